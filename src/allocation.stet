@@ -1,4 +1,6 @@
 // What it means to allocate processor time, and the checks that every answer has to pass.
+part proofs/allocation
+
 import bitset { BitSet }
 
 pub const whole = 1000  // Time is counted in thousandths of one processor.
@@ -56,6 +58,15 @@ pub spec fn excess(needs: [Need], crowd: Crowd) -> Int {
 // The demand that these shares don't meet.
 pub spec fn unmet(needs: [Need], shares: [Share]) -> Int {
   needs.sum(need => need.demand) - shares.sum(share => share.amount)
+}
+
+// Why a crowd is evidence: however time is allocated, at least the crowd's excess goes unmet.
+pub proof fn no_allocation_beats_a_crowd(needs: [Need], crowd: Crowd, shares: [Share]) {
+  require is_confined(needs, crowd), is_allocation(needs, shares)
+  claim unmet(needs, shares) >= excess(needs, crowd)
+
+  crowd_receives_at_most_its_capacity(needs, crowd, shares)
+  crowd_lacks_at_most_all_that_is_unmet(needs, crowd, shares)
 }
 
 pub fn Crowd.demand(self, needs: [Need]) -> Int {
