@@ -77,7 +77,7 @@ pub fn Crowd.demand(self, needs: [Need]) -> Int {
 
 pub fn Crowd.capacity(self) -> Int { whole * @cpus.size }
 
-fn check_allocation(needs: [Need], shares: [Share]) -> Bool {
+pub fn check_allocation(needs: [Need], shares: [Share]) -> Bool {
   claim if result { is_allocation(needs, shares) }
 
   var by_thread = List.filled(needs.size, 0), by_cpu = Map<Size, Int>()
@@ -101,7 +101,7 @@ fn check_allocation(needs: [Need], shares: [Share]) -> Bool {
   true
 }
 
-fn check_confined(needs: [Need], crowd: Crowd) -> Bool {
+pub fn check_confined(needs: [Need], crowd: Crowd) -> Bool {
   claim if result { is_confined(needs, crowd) }
 
   open = BitSet.of(crowd.cpus)
