@@ -1,0 +1,41 @@
+// What was measured on a machine. Its JSON is the format of a recording.
+import json { Json }
+import ./allocation { Load, Need, whole }
+import ./cpus { Cpus }
+
+pub type Id = Int where 1 <= it <= 4_194_304  // Linux's PID_MAX_LIMIT.
+
+pub data Thread {
+  id: Id,
+  name: Text,
+  process_id: Id,
+  process_name: Text,
+  ran: Load,
+  waited: Load,
+  allowed: Cpus,
+} where ran + waited <= whole, "ran and waited add up to more than 1000"
+
+pub data Machine { online: Cpus, threads: List<Thread> }
+  where has_distinct_ids(threads), "a thread is listed twice"
+
+Machine is Json
+
+fn has_distinct_ids(threads: [Thread]) -> Bool {
+  Set.of(threads.map(thread => thread.id)).size == threads.size
+}
+
+pub fn Thread.demand(self) -> Load { @ran + @waited }
+
+// A thread's set can name processors that are switched off, and those give it nothing.
+pub fn Machine.need_of(self, thread: Thread) -> Need {
+  claim result.demand == thread.ran + thread.waited
+  claim every cpu: Size {
+    result.allowed.has(cpu) == (thread.allowed.set.has(cpu) and @online.set.has(cpu))
+  }
+
+  var allowed = copy thread.allowed.set
+  allowed.retain_all(@online.set)
+  Need { demand: thread.demand(), allowed }
+}
+
+pub fn decode(recording: [u8]) -> Machine { json.decode_strict<Machine>(recording) }

@@ -1,0 +1,82 @@
+// These tests run the real main on a simulated machine.
+import server/scenarios { CommandResult, run_command }
+
+const rig: [u8] = embed "../examples/test-rig.json"
+
+fn with_tool(scene: fn()) {
+  scenarios.run(main, autostart: false, files: [("rig", rig)], scene)
+}
+
+// Runs `check` on the example, with one piece of its text replaced.
+fn check_edited(from: Str, to: Str, options: Str = "") -> CommandResult {
+  run_command("check --from - {options}", input: rig.replace(from, to))
+}
+
+test "names the group that overlapping sets have squeezed" with scenarios {
+  with_tool(() => {
+    stdout = """
+      9 threads on processors 0-7, 7 of them busy.
+      Demand is 4830 of 8000, where one processor is 1000.
+
+      Overloaded: 5 threads confined to processors 0-2. Demand 3900, capacity 3000, short by 900.
+        THREAD  NAME           PROCESS             RAN  WAITED  DEMAND  ALLOWED
+           921  compress       logger (920)        780     170     950  1-2
+           811  can-rx         sensord (810)       610     290     900  0-1
+           812  strain-gauges  sensord (810)       560     290     850  0-1
+           920  logger         logger (920)        520     180     700  1-2
+          1004  pto-control    pto-control (1004)  450      50     500  2
+
+      There is 4070 to spare on processors 3-7.
+
+      """
+    expect run_command("check --from rig") == CommandResult { exit_code: 1, stdout }
+  })
+}
+
+test "says when the demand fits" with scenarios {
+  with_tool(() => {
+    stdout = """
+      9 threads on processors 0-7, 7 of them busy.
+      Demand is 4830 of 8000, where one processor is 1000.
+
+      Fits: every thread's demand can be met on the processors it may use.
+
+      """
+    expect check_edited(`"1-2"`, `"1-4"`) == CommandResult { stdout }
+  })
+}
+
+test "a processor that's switched off gives nothing" with scenarios {
+  with_tool(() => {
+    report = check_edited(`"online":"0-7"`, `"online":"0,2-7"`).stdout
+    expect report.contains("2 threads confined to processor 0. Demand 1750, capacity 1000")
+    expect report.contains("3 threads confined to processor 2. Demand 2150, capacity 1000")
+  })
+}
+
+test "a thread's name can't send codes to the terminal" with scenarios {
+  with_tool(() => {
+    expect not check_edited("compress", `a\u001b[2Jb`).stdout.has(27)
+  })
+}
+
+table Damage     | from: Str   | to: Str     | message: Str {
+  repeated_id    | `"id":812`  | `"id":811`  | "a thread is listed twice"
+  over_whole     | `"ran":610` | `"ran":711` | "add up to more than 1000"
+  negative       | `"ran":610` | `"ran":-1`  | "threads[2].ran"
+  fraction       | `"ran":610` | `"ran":0.5` | "threads[2].ran"
+  backward_range | `"1-2"`     | `"2-1"`     | "must be a list of processors"
+  misspelled     | `"online"`  | `"onlin"`   | "onlin"
+  cut_off        | "]}"        | ""          | "too-many: -: "
+}
+
+test "a recording that's damaged or missing gets no verdict" with scenarios {
+  damage = each(Damage.all)
+  with_tool(() => {
+    result = check_edited(damage.from, damage.to)
+    expect result.exit_code == 2 and result.stdout == ""
+    expect result.stderr.contains(damage.message)
+    expect run_command("check --from x")
+      == CommandResult { exit_code: 2, stderr: "too-many: \"x\": no such file or folder\n" }
+  })
+}

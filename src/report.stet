@@ -1,0 +1,68 @@
+// Puts a diagnosis into words.
+import unicode
+import ./allocation { Crowd, whole }
+import ./cpus
+import ./diagnosis { Diagnosis }
+import ./machine { Machine }
+
+pub fn write(measured: Machine, found: Diagnosis) -> Text {
+  var paragraphs: List<Text> = [summary(measured, found)]
+  if found.fits() {
+    paragraphs.push("Fits: every thread's demand can be met on the processors it may use.\n")
+  } else {
+    for group in found.overloads { paragraphs.push(overload(found, group)) }
+    paragraphs.push(room_elsewhere(measured, found))
+  }
+
+  paragraphs.join("\n")
+}
+
+fn processors(numbers: [Size]) -> Text {
+  match numbers {
+    [] => "no processor"
+    [only] => "processor {only}"
+    else => "processors {cpus.format(numbers)}"
+  }
+}
+
+fn threads(count: Int) -> Text { count.with_noun("thread", "threads") }
+
+fn total_demand(found: Diagnosis) -> Int { found.needs.sum(need => Int(need.demand)) }
+
+fn summary(measured: Machine, found: Diagnosis) -> Text {
+  online = measured.online.set.list()
+  "{threads(measured.threads.size)} on {processors(online)}, {found.busy.size} of them busy.\n"
+    + "Demand is {total_demand(found)} of {whole * online.size}, where one processor is {whole}.\n"
+}
+
+fn overload(found: Diagnosis, group: Crowd) -> Text {
+  var rows: List<List<Text>> = [["THREAD", "NAME", "PROCESS", "RAN", "WAITED", "DEMAND", "ALLOWED"]]
+  for at in group.threads.sorted_by(at => -found.needs[at].demand) {
+    thread = found.busy[at]
+    rows.push([
+      "{thread.id}",
+      thread.name,
+      "{thread.process_name} ({thread.process_id})",
+      "{thread.ran}",
+      "{thread.waited}",
+      "{thread.demand()}",
+      "{thread.allowed}",
+    ])
+  }
+
+  demand = group.demand(found.needs)
+  "Overloaded: {threads(group.threads.size)} confined to {processors(group.cpus)}. "
+    + "Demand {demand}, capacity {group.capacity()}, short by {demand - group.capacity()}.\n"
+    + indented(unicode.format_table(rows, [:right, :left, :left, :right, :right, :right]))
+}
+
+// The crowded processors are full, so all the other threads' demand falls on the rest.
+fn room_elsewhere(measured: Machine, found: Diagnosis) -> Text {
+  crowded = found.solution.crowded
+  others = measured.online.set.list().filter(cpu => not crowded.cpus.has(cpu))
+  spare = whole * others.size - (total_demand(found) - crowded.demand(found.needs))
+  if spare == 0 { return "No processor has time to spare.\n" }
+  "There is {spare} to spare on {processors(others)}.\n"
+}
+
+fn indented(lines: Str) -> Text { lines.lines().map(line => "  {line}\n").join("") }
