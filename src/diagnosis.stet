@@ -1,6 +1,8 @@
 // Everything that the report says about a machine.
 import ./allocation { Crowd, Need, excess, is_confined }
+import ./holds
 import ./machine { Machine, Thread }
+import ./relief { Plan }
 import ./solver { Solution, is_solution }
 
 // `busy` has the threads that have any demand. The other fields refer to them by position.
@@ -9,9 +11,10 @@ pub data Diagnosis {
   needs: List<Need>,
   solution: Solution,
   overloads: List<Crowd>,
+  plan: Plan,
 }
 
-pub fn diagnose(measured: Machine) -> Diagnosis {
+pub fn diagnose(measured: Machine, marks: [Text]) -> Diagnosis {
   claim result.busy == measured.threads.filter(thread => thread.ran + thread.waited > 0)
   claim result.needs == result.busy.map(thread => measured.need_of(thread))
   claim is_solution(result.needs, result.solution)
@@ -19,11 +22,20 @@ pub fn diagnose(measured: Machine) -> Diagnosis {
     is_confined(result.needs, group) and excess(result.needs, group) > 0
   }
 
+  claim relief.is_checked(result.needs, result.plan)
+
+  // A fixed thread is never widened.
+  claim every grant in result.plan.grants {
+    grant.thread < result.busy.size
+      and every mark in marks { not holds.covers(mark, result.busy[grant.thread]) }
+  }
+
   busy = measured.threads.filter(thread => thread.demand() > 0)
   needs = busy.map(thread => measured.need_of(thread))
   solution = solver.solve(needs)
   overloads = solver.overloads(needs, solution)
-  Diagnosis { busy, needs, solution, overloads }
+  plan = relief.plan(needs, busy.map(thread => holds.openable(measured, thread, marks)))
+  Diagnosis { busy, needs, solution, overloads, plan }
 }
 
 pub fn Diagnosis.fits(self) -> Bool { @solution.shortfall == 0 }

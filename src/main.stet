@@ -2,6 +2,7 @@ import cli
 import io
 import system
 import ./diagnosis
+import ./holds
 import ./machine { Machine }
 import ./report
 
@@ -12,10 +13,11 @@ type Command =
 
 data Check {
   from: cli.FileOrDash,  // read this recording
+  fixed: List<Text>,     // never widen the threads or processes with this id, name or prefix*
 }
 
 Command is cli.Cli
-Check is cli.Cli { from as "--from FILE" }
+Check is cli.Cli { from as "--from FILE", fixed as "--fixed THREAD" }
 
 type Failure { message: Text }
 
@@ -30,8 +32,16 @@ fn print(output: Str) {
 
 fn check(options: Check) -> u8 {
   measured = read_recording(options.from)
-  found = diagnosis.diagnose(measured)
-  print(report.write(measured, found))
+
+  // A mistyped mark would leave the thread that it was meant for unprotected.
+  for mark in options.fixed {
+    if not measured.threads.any(thread => holds.covers(mark, thread)) {
+      fail Failure { message: "--fixed \"{mark}\" matches no thread" }
+    }
+  }
+
+  found = diagnosis.diagnose(measured, options.fixed)
+  print(report.write(measured, found, options.fixed))
   if found.fits() { 0 } else { 1 }
 }
 

@@ -28,6 +28,13 @@ test "names the group that overlapping sets have squeezed" with scenarios {
 
       There is 4070 to spare on processors 3-7.
 
+      Suggested permissions. Solved again with all of these, all the demand fits.
+        THREAD  NAME      ADD PROCESSOR  SHORT WITHOUT IT
+           921  compress              4               900
+
+      To add them, run these, and then measure again:
+        taskset -pc 1-2,4 921
+
       """
     expect run_command("check --from rig") == CommandResult { exit_code: 1, stdout }
   })
@@ -56,7 +63,45 @@ test "a processor that's switched off gives nothing" with scenarios {
 
 test "a thread's name can't send codes to the terminal" with scenarios {
   with_tool(() => {
-    expect not check_edited("compress", `a\u001b[2Jb`).stdout.has(27)
+    report = check_edited("compress", `a\u001b[2Jb`, each("", "--fixed *")).stdout
+    expect report.contains("[2Jb") and not report.has(27)
+  })
+}
+
+test "fixed threads are left out of the suggestions" with scenarios {
+  with_tool(() => {
+    result = run_command("check --from rig --fixed logger --fixed can-*")
+    expect result.exit_code == 1
+    expect result.stdout.ends_with(":\n  taskset -pc 0-1,5 812\n  taskset -pc 2,4 1004\n")
+  })
+}
+
+test "says how much can't be relieved, and why" with scenarios {
+  with_tool(() => {
+    ending = """
+      Suggested permissions. Solved again with all of these, it is still short by 400.
+        THREAD  NAME         ADD PROCESSOR  SHORT WITHOUT IT
+          1004  pto-control              4               900
+
+      To add them, run these, and then measure again:
+        taskset -pc 2,4 1004
+
+      No added permission can meet the remaining 400: 4 threads can't go beyond processors 0-2.
+        can-rx (811) is marked as fixed.
+        strain-gauges (812) is marked as fixed.
+        logger (920) is marked as fixed.
+        compress (921) is marked as fixed.
+
+      """
+    expect run_command("check --from rig --fixed sensord --fixed 920").stdout.ends_with(ending)
+    expect not run_command("check --from rig --fixed *").stdout.contains("taskset")
+  })
+}
+
+test "a mark that matches nothing is refused" with scenarios {
+  with_tool(() => {
+    expect run_command("check --from rig --fixed sensrod")
+      == CommandResult { exit_code: 2, stderr: "too-many: --fixed \"sensrod\" matches no thread\n" }
   })
 }
 

@@ -1,15 +1,16 @@
 // Finds added permissions that relieve an overload. Throughout, `openable[thread]` is the set of
 // processors that the thread could be given, which is empty if it mustn't be widened.
 import bitset { BitSet }
-import ./allocation { Need, whole }
+import ./allocation { Crowd, Need, excess, is_confined }
 import ./solver { Solution, is_solution, solve }
 
 // Lets one thread use one more processor.
 pub data Grant { thread: Size, cpu: Size }
 
 // `after` is the allocation with all the grants, and `shortfalls_without[i]` is how much demand is
-// unmet with all of them but `grants[i]`.
-pub data Plan { grants: List<Grant>, shortfalls_without: List<Int>, after: Solution }
+// unmet with all of them but `grants[i]`. `stuck` accounts for what `after` leaves unmet, and would
+// be just as crowded with every permission that could be added.
+pub data Plan { grants: List<Grant>, shortfalls_without: List<Int>, after: Solution, stuck: Crowd }
 
 pub spec fn is_permitted(openable: [BitSet], grant: Grant) -> Bool {
   grant.thread < openable.size and openable[grant.thread].has(grant.cpu)
@@ -28,9 +29,11 @@ pub fn plan(needs: [Need], openable: [BitSet]) -> Plan {
   require openable.size == needs.size
   claim every grant in result.grants { is_permitted(openable, grant) }
   claim is_checked(needs, result)
-  claim result.after.shortfall == solve(widest(needs, openable)).shortfall
+  claim is_confined(widest(needs, openable), result.stuck)
+  claim result.after.shortfall == excess(widest(needs, openable), result.stuck)
 
-  target = solve(widest(needs, openable)).shortfall
+  best = solve(widest(needs, openable))
+  target = best.shortfall
   var grants = propose(needs, openable, target)
   var at = grants.size
   while at > 0 {
@@ -38,6 +41,7 @@ pub fn plan(needs: [Need], openable: [BitSet]) -> Plan {
     if shortfall_without(needs, grants, at) == target { _ = grants.remove(at) }
   }
 
+  grants.sort_by(grant => (grant.thread, grant.cpu))
   after = solve(widened(needs, grants))
   if after.shortfall != target { panic("the plan doesn't give the relief that's possible") }
   var shortfalls_without = List<Int>()
@@ -47,7 +51,7 @@ pub fn plan(needs: [Need], openable: [BitSet]) -> Plan {
     shortfalls_without.push(shortfall)
   }
 
-  Plan { grants, shortfalls_without, after }
+  Plan { grants, shortfalls_without, after, stuck: best.crowded }
 }
 
 pub fn widened(needs: [Need], grants: [Grant]) -> List<Need> {

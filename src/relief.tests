@@ -35,7 +35,12 @@ test "threads that can't be widened leave their own excess" {
   needs = [need(700, [0]), need(700, [0]), need(700, [0])]
   found = plan(needs, sets([[], [1], []]))
   expect found.grants == [grant(1, 1)]
-  expect found.after.shortfall == 400 and found.after.crowded.threads == [0, 2]
+  expect found.after.shortfall == 400 and found.stuck.threads == [0, 2]
+}
+
+test "on a full machine, every thread is part of what can't be relieved" {
+  found = plan([need(1000, [0]), need(1000, [0]), need(1000, [1])], sets([[1], [1], [0]]))
+  expect found.grants.is_empty() and found.stuck == Crowd { threads: [0, 1, 2], cpus: [0, 1] }
 }
 
 fn model_shortfall(sketches: [Sketch], grants: [Grant]) -> Int {

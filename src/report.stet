@@ -1,17 +1,25 @@
 // Puts a diagnosis into words.
+import printf
 import unicode
 import ./allocation { Crowd, whole }
 import ./cpus
 import ./diagnosis { Diagnosis }
-import ./machine { Machine }
+import ./holds
+import ./machine { Machine, Thread }
 
-pub fn write(measured: Machine, found: Diagnosis) -> Text {
+pub fn write(measured: Machine, found: Diagnosis, marks: [Text]) -> Text {
   var paragraphs: List<Text> = [summary(measured, found)]
   if found.fits() {
     paragraphs.push("Fits: every thread's demand can be met on the processors it may use.\n")
   } else {
     for group in found.overloads { paragraphs.push(overload(found, group)) }
     paragraphs.push(room_elsewhere(measured, found))
+    if not found.plan.grants.is_empty() {
+      paragraphs.push(suggestions(found))
+      paragraphs.push(commands(found))
+    }
+
+    if found.plan.after.shortfall > 0 { paragraphs.push(beyond_relief(found, marks)) }
   }
 
   paragraphs.join("\n")
@@ -64,5 +72,47 @@ fn room_elsewhere(measured: Machine, found: Diagnosis) -> Text {
   if spare == 0 { return "No processor has time to spare.\n" }
   "There is {spare} to spare on {processors(others)}.\n"
 }
+
+fn suggestions(found: Diagnosis) -> Text {
+  var rows: List<List<Text>> = [["THREAD", "NAME", "ADD PROCESSOR", "SHORT WITHOUT IT"]]
+  for at, grant in found.plan.grants {
+    thread = found.busy[grant.thread]
+    rows.push(["{thread.id}", thread.name, "{grant.cpu}", "{found.plan.shortfalls_without[at]}"])
+  }
+
+  left = found.plan.after.shortfall
+  outcome = if left == 0 { "all the demand fits" } else { "it is still short by {left}" }
+  "Suggested permissions. Solved again with all of these, {outcome}.\n"
+    + indented(unicode.format_table(rows, [:right, :left, :right, :right]))
+}
+
+// taskset replaces a thread's whole set, so each thread gets one command, with all it had before.
+fn commands(found: Diagnosis) -> Text {
+  var text = "To add them, run these, and then measure again:\n"
+  for at, grants in found.plan.grants.group_by(grant => grant.thread) {
+    thread = found.busy[at]
+    var allowed = copy thread.allowed
+    for grant in grants { allowed.set.add(grant.cpu) }
+    text.add("  taskset -pc {allowed} {thread.id}\n")
+  }
+
+  text
+}
+
+fn beyond_relief(found: Diagnosis, marks: [Text]) -> Text {
+  stuck = found.plan.stuck
+  var text = "No added permission can meet the remaining {found.plan.after.shortfall}: "
+    + "{threads(stuck.threads.size)} can't go beyond {processors(stuck.cpus)}.\n"
+  for at in stuck.threads {
+    thread = found.busy[at]
+    if holds.hold_on(thread, marks) is some(hold) {
+      text.add("  {label(thread)} is {hold.reason}.\n")
+    }
+  }
+
+  text
+}
+
+fn label(thread: Thread) -> Text { "{printf.replace_control_chars(thread.name)} ({thread.id})" }
 
 fn indented(lines: Str) -> Text { lines.lines().map(line => "  {line}\n").join("") }

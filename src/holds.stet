@@ -1,0 +1,42 @@
+// Which threads have to stay where they are, and where the others could go.
+import bitset { BitSet }
+import ./machine { Machine, Thread }
+
+const kernel_name_bytes = 15  // Linux keeps this much of a thread's name.
+
+// A mark is what the engineer passes to --fixed. If it names a process, it covers all its threads.
+pub fn covers(mark: Str, thread: Thread) -> Bool {
+  claim if mark == thread.name or mark == thread.process_name { result }
+  claim if mark.to_int() is some(id) and (id == thread.id or id == thread.process_id) { result }
+
+  if mark.to_int() is some(id) and (id == thread.id or id == thread.process_id) { return true }
+  covers_name(mark, thread.name) or covers_name(mark, thread.process_name)
+}
+
+fn covers_name(mark: Str, name: Str) -> Bool {
+  if mark.strip_suffix("*") is some(prefix)
+      and name.starts_with(prefix.first_bytes(kernel_name_bytes)) {
+    return true
+  }
+
+  name == mark or name == mark.first_bytes(kernel_name_bytes)
+}
+
+pub table Hold | reason: Str {
+  marked       | "marked as fixed"
+}
+
+pub fn hold_on(thread: Thread, marks: [Text]) -> Hold? {
+  if marks.any(mark => covers(mark, thread)) { :marked } else { none }
+}
+
+// The processors that a suggestion may give to this thread.
+pub fn openable(measured: Machine, thread: Thread, marks: [Text]) -> BitSet {
+  claim every cpu: Size {
+    result.has(cpu)
+      == (measured.online.set.has(cpu) and not marks.any(mark => covers(mark, thread)))
+  }
+
+  if hold_on(thread, marks) is not none { return BitSet.new() }
+  measured.online.set
+}
