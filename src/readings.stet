@@ -1,0 +1,94 @@
+// One look at a thread's counters in /proc, and the demand that two of them show.
+import ./allocation { Load, whole }
+import ./cpus { Cpus }
+import ./machine { Id }
+
+type Counter = Int where 0 <= it < 1 << 62
+
+// From the file `stat`. An id can be used again, but not with the same `started`.
+pub data Identity { id: Id, name: Text, started: Counter }
+
+// From the file `status`. `sleeps` counts the times that the thread chose to stop running.
+pub data Status { is_runnable: Bool, sleeps: Counter, allowed: Cpus }
+
+// From the file `schedstat`.
+pub data Times { ran_ns: Counter, waited_ns: Counter }
+
+pub data Reading { identity: Identity, status: Status, times: Times, at: MonotonicTime }
+
+pub data Usage { ran: Load, waited: Load } where ran + waited <= whole
+
+fn counter(digits: [u8]) -> Counter? { Counter.of(try digits.parse_digits(10)) }
+
+// The name is in parentheses, and may hold any bytes, including spaces and more parentheses.
+pub fn parse_stat(stat: [u8]) -> Identity? {
+  (id, some(rest)) = stat.cut_bytes(" (") else return none
+  (name, some(after_name)) = rest.cut_last(')') else return none
+  fields = after_name.words().list()
+  Identity {
+    id: try Id.of(try id.to_int()),
+    name: name.trim_partial_char().utf8_lossy(),
+    started: try counter(try fields.get(19)),
+  }
+}
+
+pub fn parse_status(status: [u8]) -> Status? {
+  Status {
+    is_runnable: (try field(status, "State:")).starts_with("R"),
+    sleeps: try counter(try field(status, "voluntary_ctxt_switches:")),
+    allowed: try cpus.parse(try (try field(status, "Cpus_allowed_list:")).utf8()),
+  }
+}
+
+fn field(status: [u8], key: Str) -> [u8]? {
+  for line in status.split('\n') {
+    if line.strip_prefix(key) is some(value) { return value.trim() }
+  }
+
+  none
+}
+
+pub fn parse_schedstat(schedstat: [u8]) -> Times? {
+  [ran, waited, ..] = schedstat.words().list() else return none
+  Times { ran_ns: try counter(ran), waited_ns: try counter(waited) }
+}
+
+// Returns none if these aren't readings of the same thread. When a thread calls exec, it takes over
+// its process's id and start time, so only its counters can give that away.
+pub fn usage_between(first: Reading, last: Reading) -> Usage? {
+  require first.at < last.at
+
+  // A thread that never slept wanted a whole processor, however little it was given.
+  claim if result is some(usage)
+      and first.status.is_runnable
+      and last.status.is_runnable
+      and first.status.sleeps == last.status.sleeps {
+    usage.ran + usage.waited == 1000
+  }
+
+  if first.identity.started != last.identity.started { return none }
+  times = Times {
+    ran_ns: try Counter.of(last.times.ran_ns - first.times.ran_ns),
+    waited_ns: try Counter.of(last.times.waited_ns - first.times.waited_ns),
+  }
+
+  usage = usage_over(times, last.at - first.at)
+
+  // Linux only counts a wait once it's over, so a thread that's shut out altogether shows none.
+  never_slept = first.status.is_runnable
+    and last.status.is_runnable
+    and first.status.sleeps == last.status.sleeps
+  if never_slept { Usage { ran: usage.ran, waited: whole - usage.ran } } else { usage }
+}
+
+// Rounds down, so that rounding never makes an overload. The counters can gain more than the time
+// that passed, since Linux adds a wait that began earlier all at once.
+pub fn usage_over(times: Times, elapsed: Duration) -> Usage {
+  require elapsed > 0s
+  claim result.ran + result.waited == min((times.ran_ns + times.waited_ns) / elapsed.micros(), 1000)
+
+  // Nanoseconds in each microsecond are thousandths.
+  ran = min(times.ran_ns / elapsed.micros(), whole)
+  demand = min((times.ran_ns + times.waited_ns) / elapsed.micros(), whole)
+  Usage { ran, waited: demand - ran }
+}
