@@ -15,7 +15,8 @@ pub data Thread {
   allowed: Cpus,
 } where ran + waited <= whole, "ran and waited add up to more than 1000"
 
-pub data Machine { online: Cpus, threads: List<Thread> }
+// `ended` counts the threads that ended during the measurement, whose demand is unknown.
+pub data Machine { online: Cpus, ended: Size = 0, threads: List<Thread> }
   where has_distinct_ids(threads), "a thread is listed twice"
 
 Machine is Json
@@ -36,6 +37,11 @@ pub fn Machine.need_of(self, thread: Thread) -> Need {
   var allowed = copy thread.allowed.set
   allowed.retain_all(@online.set)
   Need { demand: thread.demand(), allowed }
+}
+
+// Puts each thread on a line of its own, so that a recording is easy to search and to edit.
+pub fn encode(measured: Machine) -> Text {
+  json.encode(measured).replace(`{"id":`, "\n" + `{"id":`) + "\n"
 }
 
 pub fn decode(recording: [u8]) -> Machine { json.decode_strict<Machine>(recording) }

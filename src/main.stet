@@ -4,20 +4,32 @@ import system
 import ./diagnosis
 import ./holds
 import ./machine { Machine }
+import ./measure
 import ./report
 
 // Checks whether threads' measured demand fits the processors that they may use. It exits with 0 if
 // it does, with 1 for an overload, and with 2 if it can't tell.
 type Command =
-  | check(Check)  // report on a recording
+  | check(Check)    // measure this machine, or read a recording, and report
+  | record(Record)  // measure this machine, and print a recording
+
+type Window = Duration where it > 0s, "must be more than 0s"
+
+const usual_window = 2s
 
 data Check {
-  from: cli.FileOrDash,  // read this recording
-  fixed: List<Text>,     // never widen the threads or processes with this id, name or prefix*
+  window: Window?,        // how long to measure for (default: 2s)
+  from: cli.FileOrDash?,  // read this recording in place of measuring
+  fixed: List<Text>,      // never widen the threads or processes with this id, name or prefix*
+} where window is none or from is none, "--window can't be used with --from"
+
+data Record {
+  window: Window = usual_window,  // how long to measure for
 }
 
 Command is cli.Cli
 Check is cli.Cli { from as "--from FILE", fixed as "--fixed THREAD" }
+Record is cli.Cli
 
 type Failure { message: Text }
 
@@ -26,12 +38,20 @@ fn read_recording(file: cli.FileOrDash) -> Machine {
   machine.decode(recording) catch e { fail Failure { message: "{file.text()}: {e}" } }
 }
 
+fn measure_for(window: Window) -> Machine {
+  measure.measure(window) catch e { fail Failure { message: e.message } }
+}
+
 fn print(output: Str) {
   io.write_stdout(output) catch e { fail Failure { message: "the output is incomplete: {e}" } }
 }
 
 fn check(options: Check) -> u8 {
-  measured = read_recording(options.from)
+  measured = if options.from is some(file) {
+    read_recording(file)
+  } else {
+    measure_for(options.window else usual_window)
+  }
 
   // A mistyped mark would leave the thread that it was meant for unprotected.
   for mark in options.fixed {
@@ -45,9 +65,15 @@ fn check(options: Check) -> u8 {
   if found.fits() { 0 } else { 1 }
 }
 
+fn record(options: Record) -> u8 {
+  print(machine.encode(measure_for(options.window)))
+  0
+}
+
 fn run(command: Command) -> u8 {
   match command {
     :check(options) => check(options)
+    :record(options) => record(options)
   }
 }
 

@@ -105,6 +105,14 @@ test "a mark that matches nothing is refused" with scenarios {
   })
 }
 
+test "a window has to be positive, and makes no sense for a recording" with scenarios {
+  with_tool(() => {
+    result =
+      run_command(each("check --window 0s", "record --window 0s", "check --from rig --window 1s"))
+    expect result.exit_code == 2 and result.stderr.contains("--window")
+  })
+}
+
 table Damage     | from: Str   | to: Str     | message: Str {
   repeated_id    | `"id":812`  | `"id":811`  | "a thread is listed twice"
   over_whole     | `"ran":610` | `"ran":711` | "add up to more than 1000"

@@ -39,8 +39,14 @@ fn total_demand(found: Diagnosis) -> Int { found.needs.sum(need => Int(need.dema
 
 fn summary(measured: Machine, found: Diagnosis) -> Text {
   online = measured.online.set.list()
-  "{threads(measured.threads.size)} on {processors(online)}, {found.busy.size} of them busy.\n"
-    + "Demand is {total_demand(found)} of {whole * online.size}, where one processor is {whole}.\n"
+  var text =
+    "{threads(measured.threads.size)} on {processors(online)}, {found.busy.size} of them busy.\n"
+      + "Demand is {total_demand(found)} of {whole * online.size}, where one processor is {whole}.\n"
+  if measured.ended > 0 {
+    text.add("That leaves out {threads(measured.ended)} that ended during the measurement.\n")
+  }
+
+  text
 }
 
 fn overload(found: Diagnosis, group: Crowd) -> Text {

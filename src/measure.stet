@@ -1,0 +1,98 @@
+// Measures the running machine, by reading every thread's counters twice.
+import io
+import tasks
+import ./cpus { Cpus }
+import ./machine { Id, Machine, Thread }
+import ./readings { Identity, Reading, Usage }
+
+pub type Error { pub message: Text }
+
+pub fn measure(window: Duration) -> Machine {
+  require window > 0s
+
+  own = read_with("/proc/self/stat", readings.parse_stat)
+  start = Clock.monotonic()
+  before = scan(own.id)
+  if tasks.sleep(window) is not :woke { fail Error { message: "the measurement was interrupted" } }
+  after = scan(own.id)
+  if after.all((_, seen) => seen.reading.times.ran_ns == 0) {
+    fail Error { message: "no thread shows any running time, so this kernel isn't counting it" }
+  }
+
+  var threads = List<Thread>(), followed = 0
+  for id, seen in after {
+    last = seen.reading
+    leader = after.get(seen.process_id) else continue  // The process ended during the scan.
+    var usage: Usage? = none
+    if before.get(id) is some(earlier) { usage = readings.usage_between(earlier.reading, last) }
+    if usage is not none {
+      followed += 1
+    } else if last.identity.started >= own.started {
+      // It's no older than this program, so all that it has done was done in the window.
+      usage = readings.usage_over(last.times, last.at - start)
+    }
+
+    Usage { ran, waited } = usage else continue
+    threads.push(Thread {
+      id,
+      name: last.identity.name,
+      process_id: seen.process_id,
+      process_name: leader.reading.identity.name,
+      ran,
+      waited,
+      allowed: last.status.allowed,
+    })
+  }
+
+  threads.sort_by(thread => thread.id)
+  online = read_with("/sys/devices/system/cpu/online", parse_cpus)
+  Machine { online, ended: before.size - followed, threads }
+}
+
+data Seen { process_id: Id, reading: Reading }
+
+// Leaves out this program, whose own work is no part of the machine's usual load.
+fn scan(own_id: Id) -> Map<Id, Seen> {
+  var threads = Map<Id, Seen>()
+  for process_id in ids_in("/proc") {
+    if process_id == own_id { continue }
+    folder: Path = "/proc/{process_id}/task"
+    for id in unless_ended(folder, () => ids_in(folder)) else [] {
+      thread: Path = "{folder}/{id}"
+      reading = unless_ended(thread, () => read_thread(thread)) else continue
+      threads[id] = Seen { process_id, reading }
+    }
+  }
+
+  threads
+}
+
+// A thread can end at any moment, and reads then fail in several ways. If its folder is still
+// there, the failure is real, and a verdict without that thread could be wrong.
+fn unless_ended<T>(folder: Path, read: fn() -> T fails Error) -> T? {
+  some(read()) catch e {
+    if io.exists(folder) catch _ { fail e } { fail e }
+    none
+  }
+}
+
+fn read_thread(folder: Path) -> Reading {
+  Reading {
+    identity: read_with("{folder}/stat", readings.parse_stat),
+    status: read_with("{folder}/status", readings.parse_status),
+    times: read_with("{folder}/schedstat", readings.parse_schedstat),
+    at: Clock.monotonic(),
+  }
+}
+
+fn ids_in(folder: Path) -> List<Id> {
+  names = io.list_names(folder) catch e { fail Error { message: "{e}" } }
+  names.filter_map(name => Id.of(try name.to_int()))
+}
+
+fn read_with<T: Owned>(path: Path, parse: fn([u8]) -> T?) -> T {
+  contents = io.read(path) catch e { fail Error { message: "{e}" } }
+  parse(contents) else fail Error { message: "\"{path}\" isn't in the form that Linux writes" }
+}
+
+fn parse_cpus(line: [u8]) -> Cpus? { cpus.parse(try line.trim().utf8()) }

@@ -1,0 +1,149 @@
+// These tests run the real main against a simulated /proc, which changes while it sleeps.
+import sim
+import server/scenarios { CommandResult, main_host, run_command, start_command, write_file }
+import ./main
+
+data FakeThread {
+  id: Int,
+  process_id: Int = 100,
+  name: Text = "worker",
+  started: Int = 10,
+  state: Text = "S",
+  sleeps: Int = 0,
+  ran_ms: Int = 5000,
+  waited_ms: Int = 0,
+  allowed: Text = "0",
+}
+
+fn FakeThread.stat(self) -> Text {
+  "{@id} ({@name}) {@state} 1 1 1 0 -1 0 0 0 0 0 0 0 0 0 20 0 1 0 {@started} 0 0\n"
+}
+
+fn put(thread: FakeThread) {
+  folder = "/proc/{thread.process_id}/task/{thread.id}"
+  write_file("{folder}/stat", thread.stat())
+  write_file("{folder}/schedstat", "{thread.ran_ms * 1_000_000} {thread.waited_ms * 1_000_000} 1\n")
+  write_file(
+    "{folder}/status",
+    "State:\t{thread.state}\nCpus_allowed_list:\t{thread.allowed}\n"
+      + "voluntary_ctxt_switches:\t{thread.sleeps}\n",
+  )
+}
+
+fn end(folder: Str) {
+  main_host().edit_disk(disk => {
+    disk.files.retain((path, _) => not path.starts_with("{folder}/"))
+    disk.folders.retain((path, _) => not "{path}/".starts_with("{folder}/"))
+  })
+}
+
+// The machine has four processors, and the process 100. The tool is 900, and started at tick 500.
+fn with_machine(scene: fn()) {
+  scenarios.run(main.main, autostart: false, () => {
+    own = FakeThread { id: 900, process_id: 900, name: "too-many", started: 500, state: "R" }
+    put(own)
+    write_file("/proc/self/stat", own.stat())
+    write_file("/sys/devices/system/cpu/online", "0-3\n")
+    put(FakeThread { id: 100, name: "sensord" })
+    scene()
+  })
+}
+
+fn run_while(arguments: Str, change: fn()) -> CommandResult {
+  process = start_command(arguments)
+  scenarios.wait(1s)
+  change()
+  exit_code = process.wait_for_exit(1m) else panic("it didn't end")
+  CommandResult { exit_code, stdout: process.stdout(), stderr: process.stderr() }
+}
+
+fn record_while(change: fn()) -> Machine { machine.decode(run_while("record", change).stdout) }
+
+fn usages(measured: Machine) -> List<(Int, Int, Int)> {
+  measured.threads.map(thread => (Int(thread.id), Int(thread.ran), Int(thread.waited)))
+}
+
+test "records what each thread did in the window, and leaves itself out" with scenarios {
+  sim.set_max_delay(0ms)  // Slow reads would lengthen the window, and so change the exact shares.
+  with_machine(() => {
+    put(FakeThread { id: 101 })
+    result = run_while("record --window 4s", () => {
+      put(FakeThread { id: 101, ran_ms: 6001, waited_ms: 400, allowed: "1,3" })
+    })
+
+    stdout = [
+      `{"online":"0-3","ended":0,"threads":[`,
+      `{"id":100,"name":"sensord","process_id":100,"process_name":"sensord",`
+        + `"ran":0,"waited":0,"allowed":"0"},`,
+      `{"id":101,"name":"worker","process_id":100,"process_name":"sensord",`
+        + `"ran":250,"waited":100,"allowed":"1,3"}]}`,
+      "",
+    ].join("\n")
+    expect result == CommandResult { stdout }
+  })
+}
+
+test "a thread that's shut out by another is found, though its counters stand still"
+    with scenarios {
+  with_machine(() => {
+    put(FakeThread { id: 101, state: "R" })
+    put(FakeThread { id: 102, state: "R", name: "hog" })
+    result = run_while("check --fixed hog", () => {
+      put(FakeThread { id: 102, state: "R", name: "hog", ran_ms: 7000 })
+    })
+
+    expect result.exit_code == 1
+    expect result.stdout.contains("Demand 2000, capacity 1000")
+    expect result.stdout.ends_with(":\n  taskset -pc 0-1 101\n")
+  })
+}
+
+test "threads start and end, and ids are used again" with scenarios {
+  sim.set_max_delay(0ms)
+  with_machine(() => {
+    put(FakeThread { id: 101 })
+    put(FakeThread { id: 102 })
+    put(FakeThread { id: 200, process_id: 200 })
+    measured = record_while(() => {
+      end("/proc/100/task/101")
+      end("/proc/200")
+      put(FakeThread { id: 102, started: 600, ran_ms: 201 })
+      put(FakeThread { id: 103, started: 600, ran_ms: 401, waited_ms: 200 })
+
+      // The first scan missed this old thread, so its lifetime's work says nothing about the
+      // window.
+      put(FakeThread { id: 104 })
+    })
+
+    expect usages(measured) == [(100, 0, 0), (102, 100, 0), (103, 200, 100)]
+    expect measured.ended == 3
+    report = run_command("check --from -", input: machine.encode(measured)).stdout
+    expect report.contains("That leaves out 3 threads that ended during the measurement.")
+  })
+}
+
+test "a process that ends between the listing and the reading is passed over" with scenarios {
+  with_machine(() => {
+    write_file("/proc/300/stat", "")
+    expect usages(record_while(() => {})) == [(100, 0, 0)]
+  })
+}
+
+test "there's no verdict if a live thread can't be measured" with scenarios {
+  with_machine(() => {
+    path = "/proc/100/task/100/schedstat"
+    var message = path
+    match each(0..4) {
+      0 => scenarios.remove_file(path)
+      1 => write_file(path, "nonsense")
+      2 => main_host().edit_disk(disk => disk.denied.push(path))
+      else => {
+        write_file(path, "0 0 0\n")
+        message = "this kernel isn't counting"
+      }
+    }
+
+    result = run_command("check")
+    expect result.exit_code == 2 and result.stdout == "" and result.stderr.contains(message)
+  })
+}
