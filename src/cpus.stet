@@ -7,6 +7,8 @@ type Number = Int where 0 <= it < max_cpus
 
 pub data Cpus { set: BitSet }
 
+pub fn Cpus.empty() -> Cpus { Cpus { set: BitSet.new() } }
+
 pub Cpus is Shown {
   fn text(self) -> Text { format(@set.list()) }
 }

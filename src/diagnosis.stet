@@ -30,6 +30,13 @@ pub fn diagnose(measured: Machine, marks: [Text]) -> Diagnosis {
       and every mark in marks { not holds.covers(mark, result.busy[grant.thread]) }
   }
 
+  // No suggestion is one that Linux would refuse or ignore.
+  claim every grant in result.plan.grants {
+    not result.busy[grant.thread].is_bound
+      and measured.online.set.has(grant.cpu)
+      and not measured.isolated.set.has(grant.cpu)
+  }
+
   busy = measured.threads.filter(thread => thread.demand() > 0)
   needs = busy.map(thread => measured.need_of(thread))
   solution = solver.solve(needs)

@@ -24,19 +24,29 @@ fn covers_name(mark: Str, name: Str) -> Bool {
 
 pub table Hold | reason: Str {
   marked       | "marked as fixed"
+  bound        | "bound by the kernel"
+  isolated     | "on isolated processors, which Linux wouldn't move it from"
 }
 
-pub fn hold_on(thread: Thread, marks: [Text]) -> Hold? {
-  if marks.any(mark => covers(mark, thread)) { :marked } else { none }
+pub fn hold_on(measured: Machine, thread: Thread, marks: [Text]) -> Hold? {
+  allowed = thread.allowed.set
+  if marks.any(mark => covers(mark, thread)) { return :marked }
+  if thread.is_bound { return :bound }
+  if not allowed.is_empty() and measured.isolated.set.has_all(allowed) { return :isolated }
+  none
 }
 
 // The processors that a suggestion may give to this thread.
 pub fn openable(measured: Machine, thread: Thread, marks: [Text]) -> BitSet {
   claim every cpu: Size {
     result.has(cpu)
-      == (measured.online.set.has(cpu) and not marks.any(mark => covers(mark, thread)))
+      == (hold_on(measured, thread, marks) is none
+        and measured.online.set.has(cpu)
+        and not measured.isolated.set.has(cpu))
   }
 
-  if hold_on(thread, marks) is not none { return BitSet.new() }
-  measured.online.set
+  if hold_on(measured, thread, marks) is not none { return BitSet.new() }
+  var open = copy measured.online.set
+  open.remove_all(measured.isolated.set)
+  open
 }

@@ -13,11 +13,15 @@ pub data Thread {
   ran: Load,
   waited: Load,
   allowed: Cpus,
+  is_bound: Bool = false,  // Linux refuses to change its processors, as for a kworker.
 } where ran + waited <= whole, "ran and waited add up to more than 1000"
 
-// `ended` counts the threads that ended during the measurement, whose demand is unknown.
-pub data Machine { online: Cpus, ended: Size = 0, threads: List<Thread> }
-  where has_distinct_ids(threads), "a thread is listed twice"
+pub data Machine {
+  online: Cpus,
+  isolated: Cpus = Cpus.empty(),  // Linux doesn't balance load to, from or among these.
+  ended: Size = 0,  // How many threads ended during the measurement. Their demand is unknown.
+  threads: List<Thread>,
+} where has_distinct_ids(threads), "a thread is listed twice"
 
 Machine is Json
 

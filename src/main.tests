@@ -98,6 +98,14 @@ test "says how much can't be relieved, and why" with scenarios {
   })
 }
 
+test "a thread on isolated processors isn't widened" with scenarios {
+  with_tool(() => {
+    report = check_edited(`"0-7",`, `"0-7","isolated":"0-2",`).stdout
+    expect report.contains("can-rx (811) is on isolated processors")
+      and not report.contains("taskset")
+  })
+}
+
 test "a mark that matches nothing is refused" with scenarios {
   with_tool(() => {
     expect run_command("check --from rig --fixed sensrod")

@@ -41,12 +41,14 @@ pub fn measure(window: Duration) -> Machine {
       ran,
       waited,
       allowed: last.status.allowed,
+      is_bound: last.identity.is_bound,
     })
   }
 
   threads.sort_by(thread => thread.id)
   online = read_with("/sys/devices/system/cpu/online", parse_cpus)
-  Machine { online, ended: before.size - followed, threads }
+  isolated = read_with("/sys/devices/system/cpu/isolated", parse_cpus)
+  Machine { online, isolated, ended: before.size - followed, threads }
 }
 
 data Seen { process_id: Id, reading: Reading }

@@ -7,6 +7,7 @@ data FakeThread {
   id: Int,
   process_id: Int = 100,
   name: Text = "worker",
+  flags: Int = 0,
   started: Int = 10,
   state: Text = "S",
   sleeps: Int = 0,
@@ -16,7 +17,7 @@ data FakeThread {
 }
 
 fn FakeThread.stat(self) -> Text {
-  "{@id} ({@name}) {@state} 1 1 1 0 -1 0 0 0 0 0 0 0 0 0 20 0 1 0 {@started} 0 0\n"
+  "{@id} ({@name}) {@state} 1 1 1 0 -1 {@flags} 0 0 0 0 0 0 0 0 20 0 1 0 {@started} 0 0\n"
 }
 
 fn put(thread: FakeThread) {
@@ -44,6 +45,7 @@ fn with_machine(scene: fn()) {
     put(own)
     write_file("/proc/self/stat", own.stat())
     write_file("/sys/devices/system/cpu/online", "0-3\n")
+    write_file("/sys/devices/system/cpu/isolated", "\n")
     put(FakeThread { id: 100, name: "sensord" })
     scene()
   })
@@ -72,11 +74,11 @@ test "records what each thread did in the window, and leaves itself out" with sc
     })
 
     stdout = [
-      `{"online":"0-3","ended":0,"threads":[`,
+      `{"online":"0-3","isolated":"","ended":0,"threads":[`,
       `{"id":100,"name":"sensord","process_id":100,"process_name":"sensord",`
-        + `"ran":0,"waited":0,"allowed":"0"},`,
+        + `"ran":0,"waited":0,"allowed":"0","is_bound":false},`,
       `{"id":101,"name":"worker","process_id":100,"process_name":"sensord",`
-        + `"ran":250,"waited":100,"allowed":"1,3"}]}`,
+        + `"ran":250,"waited":100,"allowed":"1,3","is_bound":false}]}`,
       "",
     ].join("\n")
     expect result == CommandResult { stdout }
@@ -95,6 +97,19 @@ test "a thread that's shut out by another is found, though its counters stand st
     expect result.exit_code == 1
     expect result.stdout.contains("Demand 2000, capacity 1000")
     expect result.stdout.ends_with(":\n  taskset -pc 0-1 101\n")
+  })
+}
+
+test "neither a bound thread nor an isolated processor is suggested" with scenarios {
+  with_machine(() => {
+    write_file("/sys/devices/system/cpu/isolated", "1,3\n")
+    put(FakeThread { id: 14, process_id: 14, state: "R", flags: 0x0420_8040 })
+    put(FakeThread { id: 101, state: "R" })
+    report = run_command("check").stdout
+    expect report.contains(
+      ":\n  taskset -pc 0,2 101\n\nIsolated, and so never suggested: processors 1,3."
+    )
+    expect run_command("check --fixed 101").stdout.contains("worker (14) is bound by the kernel.")
   })
 }
 

@@ -3,10 +3,12 @@ import ./allocation { Load, whole }
 import ./cpus { Cpus }
 import ./machine { Id }
 
+const no_setaffinity_flag = 0x0400_0000  // Linux's PF_NO_SETAFFINITY.
+
 type Counter = Int where 0 <= it < 1 << 62
 
 // From the file `stat`. An id can be used again, but not with the same `started`.
-pub data Identity { id: Id, name: Text, started: Counter }
+pub data Identity { id: Id, name: Text, started: Counter, is_bound: Bool }
 
 // From the file `status`. `sleeps` counts the times that the thread chose to stop running.
 pub data Status { is_runnable: Bool, sleeps: Counter, allowed: Cpus }
@@ -25,10 +27,12 @@ pub fn parse_stat(stat: [u8]) -> Identity? {
   (id, some(rest)) = stat.cut_bytes(" (") else return none
   (name, some(after_name)) = rest.cut_last(')') else return none
   fields = after_name.words().list()
+  flags = try counter(try fields.get(6))
   Identity {
     id: try Id.of(try id.to_int()),
     name: name.trim_partial_char().utf8_lossy(),
     started: try counter(try fields.get(19)),
+    is_bound: (flags & no_setaffinity_flag) != 0,
   }
 }
 

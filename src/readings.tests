@@ -8,12 +8,17 @@ fn stat_named(name: [u8]) -> List<u8> {
 
 test "a name may hold spaces, parentheses and line breaks" {
   name = each("can-rx", "", "a) R 1 (b", "x\ny", " (")
-  expect parse_stat(stat_named(name)) == Identity { id: 811, name, started: 4767 }
+  expect parse_stat(stat_named(name)) == Identity { id: 811, name, started: 4767, is_bound: false }
 }
 
 test "a name needn't be UTF-8, and may be cut in the middle of a character" {
   expect parse_stat(stat_named(['a', 0xff, 'b']))?.name == "a\u{fffd}b"
   expect parse_stat(stat_named(['a', 0xc3]))?.name == "a"
+}
+
+test "a kernel thread that's bound to its processor is recognized" {
+  stat = "14 (ksoftirqd/0) S 2 0 0 0 -1 69238848 0 0 0 0 1 0 0 0 20 0 1 0 13 0 0\n"
+  expect parse_stat(stat) == Identity { id: 14, name: "ksoftirqd/0", started: 13, is_bound: true }
 }
 
 test "reads the state, the sleeps and the processors" {
@@ -41,7 +46,7 @@ test "no bytes make a parser panic" (bytes: List<u8>) {
 // Two readings of a thread that sleeps now and then, two seconds apart.
 fn pair(ran: Duration, waited: Duration) -> (Reading, Reading) {
   first = Reading {
-    identity: Identity { id: 811, name: "can-rx", started: 4767 },
+    identity: Identity { id: 811, name: "can-rx", started: 4767, is_bound: false },
     status: Status {
       is_runnable: true,
       sleeps: 4,

@@ -19,9 +19,10 @@ pub fn write(measured: Machine, found: Diagnosis, marks: [Text]) -> Text {
       paragraphs.push(commands(found))
     }
 
-    if found.plan.after.shortfall > 0 { paragraphs.push(beyond_relief(found, marks)) }
+    if found.plan.after.shortfall > 0 { paragraphs.push(beyond_relief(measured, found, marks)) }
   }
 
+  if not measured.isolated.set.is_empty() { paragraphs.push(isolation(measured)) }
   paragraphs.join("\n")
 }
 
@@ -105,18 +106,24 @@ fn commands(found: Diagnosis) -> Text {
   text
 }
 
-fn beyond_relief(found: Diagnosis, marks: [Text]) -> Text {
+fn beyond_relief(measured: Machine, found: Diagnosis, marks: [Text]) -> Text {
   stuck = found.plan.stuck
   var text = "No added permission can meet the remaining {found.plan.after.shortfall}: "
     + "{threads(stuck.threads.size)} can't go beyond {processors(stuck.cpus)}.\n"
   for at in stuck.threads {
     thread = found.busy[at]
-    if holds.hold_on(thread, marks) is some(hold) {
+    if holds.hold_on(measured, thread, marks) is some(hold) {
       text.add("  {label(thread)} is {hold.reason}.\n")
     }
   }
 
   text
+}
+
+fn isolation(measured: Machine) -> Text {
+  "Isolated, and so never suggested: {processors(measured.isolated.set.list())}.\n"
+    + "Linux doesn't move threads to, from or among isolated processors. Demand that fits on them\n"
+    + "is only met if each thread is pinned to one that has room for it.\n"
 }
 
 fn label(thread: Thread) -> Text { "{printf.replace_control_chars(thread.name)} ({thread.id})" }
