@@ -33,6 +33,7 @@ pub fn diagnose(measured: Machine, marks: [Text]) -> Diagnosis {
   // No suggestion is one that Linux would refuse or ignore.
   claim every grant in result.plan.grants {
     not result.busy[grant.thread].is_bound
+      and holds.is_in_cpuset(result.busy[grant.thread], grant.cpu)
       and measured.online.set.has(grant.cpu)
       and not measured.isolated.set.has(grant.cpu)
   }

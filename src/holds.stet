@@ -36,17 +36,23 @@ pub fn hold_on(measured: Machine, thread: Thread, marks: [Text]) -> Hold? {
   none
 }
 
+pub spec fn is_in_cpuset(thread: Thread, cpu: Int) -> Bool {
+  if thread.cpuset is some(cpuset) { cpuset.set.has(cpu) } else { true }
+}
+
 // The processors that a suggestion may give to this thread.
 pub fn openable(measured: Machine, thread: Thread, marks: [Text]) -> BitSet {
   claim every cpu: Size {
     result.has(cpu)
       == (hold_on(measured, thread, marks) is none
         and measured.online.set.has(cpu)
-        and not measured.isolated.set.has(cpu))
+        and not measured.isolated.set.has(cpu)
+        and is_in_cpuset(thread, cpu))
   }
 
   if hold_on(measured, thread, marks) is not none { return BitSet.new() }
   var open = copy measured.online.set
   open.remove_all(measured.isolated.set)
+  if thread.cpuset is some(cpuset) { open.retain_all(cpuset.set) }
   open
 }

@@ -13,6 +13,7 @@ pub data Thread {
   ran: Load,
   waited: Load,
   allowed: Cpus,
+  cpuset: Cpus? = none,    // The most that its control group lets it have, if that's known.
   is_bound: Bool = false,  // Linux refuses to change its processors, as for a kworker.
 } where ran + waited <= whole, "ran and waited add up to more than 1000"
 

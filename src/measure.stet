@@ -2,6 +2,7 @@
 import io
 import tasks
 import ./cpus { Cpus }
+import ./cpusets
 import ./machine { Id, Machine, Thread }
 import ./readings { Identity, Reading, Usage }
 
@@ -20,6 +21,7 @@ pub fn measure(window: Duration) -> Machine {
   }
 
   var threads = List<Thread>(), followed = 0
+  var known_cpusets = Map<List<u8>, Cpus?>()
   for id, seen in after {
     last = seen.reading
     leader = after.get(seen.process_id) else continue  // The process ended during the scan.
@@ -33,6 +35,7 @@ pub fn measure(window: Duration) -> Machine {
     }
 
     Usage { ran, waited } = usage else continue
+    if not known_cpusets.has(seen.cgroup) { known_cpusets[seen.cgroup] = read_cpuset(seen.cgroup) }
     threads.push(Thread {
       id,
       name: last.identity.name,
@@ -41,6 +44,7 @@ pub fn measure(window: Duration) -> Machine {
       ran,
       waited,
       allowed: last.status.allowed,
+      cpuset: known_cpusets[seen.cgroup],
       is_bound: last.identity.is_bound,
     })
   }
@@ -51,7 +55,7 @@ pub fn measure(window: Duration) -> Machine {
   Machine { online, isolated, ended: before.size - followed, threads }
 }
 
-data Seen { process_id: Id, reading: Reading }
+data Seen { process_id: Id, reading: Reading, cgroup: List<u8> }
 
 // Leaves out this program, whose own work is no part of the machine's usual load.
 fn scan(own_id: Id) -> Map<Id, Seen> {
@@ -61,8 +65,11 @@ fn scan(own_id: Id) -> Map<Id, Seen> {
     folder: Path = "/proc/{process_id}/task"
     for id in unless_ended(folder, () => ids_in(folder)) else [] {
       thread: Path = "{folder}/{id}"
-      reading = unless_ended(thread, () => read_thread(thread)) else continue
-      threads[id] = Seen { process_id, reading }
+      threads[id] = unless_ended(thread, () => Seen {
+        process_id,
+        cgroup: read_if_present("{thread}/cgroup") else [],
+        reading: read_thread(thread),
+      }) else continue
     }
   }
 
@@ -87,6 +94,25 @@ fn read_thread(folder: Path) -> Reading {
   }
 }
 
+// Returns none if there are no cpusets, or they aren't mounted in the usual place.
+fn read_cpuset(cgroup: [u8]) -> Cpus? {
+  root: Path = "/sys/fs/cgroup"
+  for file in cpusets.files_to_try(cgroup) {
+    path = try root.inside(file)
+    line = read_if_present(path) else continue
+    return parse_cpus(line) else fail malformed(path)
+  }
+
+  none
+}
+
+fn read_if_present(path: Path) -> List<u8>? {
+  some(io.read(path)) catch e {
+    if e.reason is not :missing { fail Error { message: "{e}" } }
+    none
+  }
+}
+
 fn ids_in(folder: Path) -> List<Id> {
   names = io.list_names(folder) catch e { fail Error { message: "{e}" } }
   names.filter_map(name => Id.of(try name.to_int()))
@@ -94,7 +120,11 @@ fn ids_in(folder: Path) -> List<Id> {
 
 fn read_with<T: Owned>(path: Path, parse: fn([u8]) -> T?) -> T {
   contents = io.read(path) catch e { fail Error { message: "{e}" } }
-  parse(contents) else fail Error { message: "\"{path}\" isn't in the form that Linux writes" }
+  parse(contents) else fail malformed(path)
+}
+
+fn malformed(path: Path) -> Error {
+  Error { message: "\"{path}\" isn't in the form that Linux writes" }
 }
 
 fn parse_cpus(line: [u8]) -> Cpus? { cpus.parse(try line.trim().utf8()) }

@@ -113,6 +113,22 @@ test "neither a bound thread nor an isolated processor is suggested" with scenar
   })
 }
 
+test "suggestions stay inside a thread's cpuset" with scenarios {
+  with_machine(() => {
+    write_file("/sys/fs/cgroup/cpuset.cpus.effective", "0-3\n")
+    write_file("/sys/fs/cgroup/rig.slice/cpuset.cpus.effective", "0,3\n")
+    for id in 101..=103 {
+      put(FakeThread { id, state: "R" })
+      write_file("/proc/100/task/{id}/cgroup", "0::/rig.slice/sensord.service\n")
+    }
+
+    report = run_command("check").stdout
+    expect report.count("taskset") == 1 and report.contains("taskset -pc 0,3 10")
+    expect report.contains("remaining 1000: 3 threads can't go beyond processors 0,3.")
+    expect report.contains("worker (101) is kept to processors 0,3 by its cpuset.")
+  })
+}
+
 test "threads start and end, and ids are used again" with scenarios {
   sim.set_max_delay(0ms)
   with_machine(() => {

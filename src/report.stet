@@ -114,6 +114,8 @@ fn beyond_relief(measured: Machine, found: Diagnosis, marks: [Text]) -> Text {
     thread = found.busy[at]
     if holds.hold_on(measured, thread, marks) is some(hold) {
       text.add("  {label(thread)} is {hold.reason}.\n")
+    } else if thread.cpuset is some(cpuset) and not cpuset.set.has_all(measured.online.set) {
+      text.add("  {label(thread)} is kept to {processors(cpuset.set.list())} by its cpuset.\n")
     }
   }
 
