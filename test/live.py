@@ -1,0 +1,94 @@
+#!/usr/bin/env python3
+"""Crowds a real processor, measures it, runs the suggested command, and measures again."""
+import json
+import os
+import subprocess
+import sys
+import time
+
+PROGRAM = os.environ["PROGRAM"]
+cpus = sorted(os.sched_getaffinity(0))
+if len(cpus) < 2:
+    with open(os.environ["SKIP_FILE"], "w") as reason:
+        reason.write("needs two processors")
+    sys.exit(0)
+
+# Each helper says when it's ready, and stops by itself even if this script is killed.
+SPIN = """
+import signal, sys
+signal.alarm(60)
+open("/proc/self/comm", "w").write(sys.argv[1])
+print(flush=True)
+while True: pass
+"""
+CHURN = """
+import os, signal, threading
+signal.alarm(60)
+print(flush=True)
+while True:
+    thread = threading.Thread()
+    thread.start()
+    thread.join()
+    if os.fork() == 0: os._exit(0)
+    os.wait()
+"""
+helpers = []
+
+
+def start(code, *arguments):
+    helper = subprocess.Popen([sys.executable, "-c", code, *arguments], stdout=subprocess.PIPE)
+    helpers.append(helper)
+    helper.stdout.readline()
+    return helper.pid
+
+
+def run(*arguments, stdin=None):
+    return subprocess.run([PROGRAM, *arguments], input=stdin, capture_output=True, text=True)
+
+
+def record(ids):
+    """Keeps only these threads, so that other work on this machine can't change the verdict."""
+    result = run("record", "--window", "500ms")
+    assert result.returncode == 0, result
+    recording = json.loads(result.stdout)
+    recording["threads"] = [thread for thread in recording["threads"] if thread["id"] in ids]
+    return recording
+
+
+def check(recording):
+    return run("check", "--from", "-", "--fixed", "can) R (rx", stdin=json.dumps(recording))
+
+
+try:
+    fixed, free = start(SPIN, "can) R (rx"), start(SPIN, "logger")
+    for pid in fixed, free:
+        os.sched_setaffinity(pid, cpus[:1])
+    time.sleep(0.2)
+
+    result = run("check", "--window", "500ms")
+    assert result.returncode == 1, result
+    assert f"logger ({free})" in result.stdout and f"can) R (rx ({fixed})" in result.stdout, result
+    assert os.sched_getaffinity(fixed) == os.sched_getaffinity(free) == {cpus[0]}
+
+    recording = record([fixed, free])
+    assert [thread["ran"] + thread["waited"] for thread in recording["threads"]] == [1000, 1000]
+    assert all(thread["ran"] < 750 for thread in recording["threads"]), recording
+
+    result = check(recording)
+    assert result.returncode == 1 and "Demand 2000, capacity 1000" in result.stdout, result
+    [command] = [line.split() for line in result.stdout.splitlines() if "taskset" in line]
+    assert command[-1] == str(free), command
+    subprocess.run(command, check=True, stdout=subprocess.DEVNULL)
+
+    result = check(record([fixed, free]))
+    assert result.returncode == 0 and "Fits" in result.stdout, result
+
+    # Threads and processes that end while they're being read mustn't stop a measurement.
+    start(CHURN)
+    for _ in range(100):
+        result = run("record", "--window", "1ms")
+        assert result.returncode == 0, result.stderr
+finally:
+    for helper in helpers:
+        helper.kill()
+        helper.wait()
