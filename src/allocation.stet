@@ -69,6 +69,16 @@ pub proof fn no_allocation_beats_a_crowd(needs: [Need], crowd: Crowd, shares: [S
   crowd_lacks_at_most_all_that_is_unmet(needs, crowd, shares)
 }
 
+// When nothing is unmet in total, no single thread goes short.
+pub proof fn all_are_served(needs: [Need], shares: [Share], thread: Size) {
+  require is_allocation(needs, shares), unmet(needs, shares) == 0, thread < needs.size
+  claim received(shares, thread) == needs[thread].demand
+
+  lack_adds_up(needs, shares, needs.size)
+  some_lack_at_most_all(needs, shares, [thread], needs.size)
+  prove received_below(shares, needs.size) == shares.sum(share => share.amount)
+}
+
 pub fn Crowd.demand(self, needs: [Need]) -> Int {
   claim result == @threads.sum(thread => demand_of(needs, thread))
 

@@ -22,6 +22,7 @@ pub fn diagnose(measured: Machine, marks: [Text]) -> Diagnosis {
     is_confined(result.needs, group) and excess(result.needs, group) > 0
   }
 
+  claim result.fits() or not result.overloads.is_empty()
   claim relief.is_checked(result.needs, result.plan)
 
   // A fixed thread is never widened.
@@ -44,6 +45,32 @@ pub fn diagnose(measured: Machine, marks: [Text]) -> Diagnosis {
   overloads = solver.overloads(needs, solution)
   plan = relief.plan(needs, busy.map(thread => holds.openable(measured, thread, marks)))
   Diagnosis { busy, needs, solution, overloads, plan }
+}
+
+// The verdict is never "fits" while some thread would go short, and never "overloaded" while some
+// allocation, found by any means, would serve them all.
+pub proof fn verdict_is_right(found: Diagnosis, thread: Size, other: [allocation.Share]) {
+  require is_solution(found.needs, found.solution)
+  claim if found.fits() and thread < found.needs.size {
+    allocation.received(found.solution.shares, thread) == found.needs[thread].demand
+  }
+
+  claim if not found.fits() and allocation.is_allocation(found.needs, other) {
+    allocation.unmet(found.needs, other) > 0
+  }
+
+  if found.fits() and thread < found.needs.size {
+    allocation.all_are_served(found.needs, found.solution.shares, thread)
+  }
+
+  if allocation.is_allocation(found.needs, other) {
+    allocation.no_allocation_beats_a_crowd(found.needs, found.solution.crowded, other)
+    allocation.no_allocation_beats_a_crowd(
+      found.needs,
+      Crowd { threads: [], cpus: [] },
+      found.solution.shares,
+    )
+  }
 }
 
 pub fn Diagnosis.fits(self) -> Bool { @solution.shortfall == 0 }

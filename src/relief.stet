@@ -25,12 +25,16 @@ pub spec fn is_checked(needs: [Need], plan: Plan) -> Bool {
     }
 }
 
+// What the plan leaves unmet is the excess of a crowd that no added permission would let out.
+pub spec fn is_at_limit(widest_needs: [Need], plan: Plan) -> Bool {
+  is_confined(widest_needs, plan.stuck) and plan.after.shortfall == excess(widest_needs, plan.stuck)
+}
+
 pub fn plan(needs: [Need], openable: [BitSet]) -> Plan {
   require openable.size == needs.size
   claim every grant in result.grants { is_permitted(openable, grant) }
   claim is_checked(needs, result)
-  claim is_confined(widest(needs, openable), result.stuck)
-  claim result.after.shortfall == excess(widest(needs, openable), result.stuck)
+  claim is_at_limit(widest(needs, openable), result)
 
   best = solve(widest(needs, openable))
   target = best.shortfall
@@ -52,6 +56,15 @@ pub fn plan(needs: [Need], openable: [BitSet]) -> Plan {
   }
 
   Plan { grants, shortfalls_without, after, stuck: best.crowded }
+}
+
+// No other permissions would do better: any allocation that stays within what could be opened
+// leaves at least as much unmet as the plan does.
+pub proof fn no_plan_is_better(widest_needs: [Need], found: Plan, shares: [allocation.Share]) {
+  require is_at_limit(widest_needs, found), allocation.is_allocation(widest_needs, shares)
+  claim allocation.unmet(widest_needs, shares) >= found.after.shortfall
+
+  allocation.no_allocation_beats_a_crowd(widest_needs, found.stuck, shares)
 }
 
 pub fn widened(needs: [Need], grants: [Grant]) -> List<Need> {

@@ -119,6 +119,7 @@ fn shares_of(needs: [Need], pools: [Pool], edge_flows: [u32]) -> List<Share> {
 // Splits the crowded threads into groups that have no processor in common, worst first.
 pub fn overloads(needs: [Need], solution: Solution) -> List<Crowd> {
   claim every group in result { is_confined(needs, group) and excess(needs, group) > 0 }
+  claim if solution.shortfall != 0 { not result.is_empty() }
 
   var groups = separate(needs, solution.crowded.threads)
   groups.sort_by(group => group.capacity() - group.demand(needs))
@@ -126,6 +127,10 @@ pub fn overloads(needs: [Need], solution: Solution) -> List<Crowd> {
     if not allocation.check_confined(needs, group) or group.demand(needs) <= group.capacity() {
       panic("a part of the cut isn't overloaded")
     }
+  }
+
+  if groups.sum(group => group.demand(needs) - group.capacity()) != solution.shortfall {
+    panic("the groups don't account for the shortfall")
   }
 
   groups
