@@ -76,7 +76,6 @@ pub proof fn all_are_served(needs: [Need], shares: [Share], thread: Size) {
 
   lack_adds_up(needs, shares, needs.size)
   some_lack_at_most_all(needs, shares, [thread], needs.size)
-  prove received_below(shares, needs.size) == shares.sum(share => share.amount)
 }
 
 pub fn Crowd.demand(self, needs: [Need]) -> Int {
@@ -92,7 +91,6 @@ pub fn check_allocation(needs: [Need], shares: [Share]) -> Bool {
 
   var by_thread = List.filled(needs.size, 0), by_cpu = Map<Size, Int>()
   for at, share in shares {
-    invariant by_thread.size == needs.size
     invariant every thread in 0..needs.size {
       by_thread[thread] == received(shares[..at], thread) <= needs[thread].demand
     }

@@ -64,7 +64,10 @@ pub proof fn verdict_is_right(found: Diagnosis, thread: Size, other: [allocation
   }
 
   if allocation.is_allocation(found.needs, other) {
+    // No allocation leaves less unmet than the shortfall.
     allocation.no_allocation_beats_a_crowd(found.needs, found.solution.crowded, other)
+
+    // The shortfall can't be negative, since an empty crowd has no excess.
     allocation.no_allocation_beats_a_crowd(
       found.needs,
       Crowd { threads: [], cpus: [] },

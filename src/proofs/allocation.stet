@@ -15,13 +15,6 @@ proof fn counted_once(threads: [Size], share: Share) {
   if threads.size > 0 { counted_once(threads[..threads.size - 1], share) }
 }
 
-proof fn counted_at_least_once(cpus: [Size], share: Share) {
-  claim cpus.sum(cpu => if share.cpu == cpu { share.amount } else { 0 })
-    >= if cpus.has(share.cpu) { share.amount } else { 0 }
-
-  if cpus.size > 0 { counted_at_least_once(cpus[..cpus.size - 1], share) }
-}
-
 proof fn received_within_used(threads: [Size], cpus: [Size], shares: [Share]) {
   require is_ascending(threads)
   require every share in shares {
@@ -35,13 +28,9 @@ proof fn received_within_used(threads: [Size], cpus: [Size], shares: [Share]) {
     last = shares[shares.size - 1]
     received_within_used(threads, cpus, rest)
     counted_once(threads, last)
-    counted_at_least_once(cpus, last)
     prove threads.sum(thread => received(shares, thread))
       == threads.sum(thread => received(rest, thread))
         + threads.sum(thread => if last.thread == thread { last.amount } else { 0 })
-    prove cpus.sum(cpu => used(shares, cpu))
-      == cpus.sum(cpu => used(rest, cpu))
-        + cpus.sum(cpu => if last.cpu == cpu { last.amount } else { 0 })
   }
 }
 
@@ -50,7 +39,6 @@ proof fn crowd_receives_at_most_its_capacity(needs: [Need], crowd: Crowd, shares
   claim crowd.threads.sum(thread => received(shares, thread)) <= 1000 * crowd.cpus.size
 
   received_within_used(crowd.threads, crowd.cpus, shares)
-  sum_bounds(crowd.cpus, cpu => used(shares, cpu), 0, 1000)
 }
 
 spec fn lack(needs: [Need], shares: [Share], thread: Int) -> Int {
@@ -75,11 +63,7 @@ proof fn lack_adds_up(needs: [Need], shares: [Share], count: Int) {
   claim lack_below(needs, shares, count)
     == needs[..count].sum(need => need.demand) - received_below(shares, count)
 
-  if count > 0 {
-    lack_adds_up(needs, shares, count - 1)
-    prove received_below(shares, count)
-      == received_below(shares, count - 1) + received(shares, count - 1)
-  }
+  if count > 0 { lack_adds_up(needs, shares, count - 1) }
 }
 
 proof fn some_lack_at_most_all(needs: [Need], shares: [Share], threads: [Size], count: Int) {
