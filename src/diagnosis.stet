@@ -1,4 +1,5 @@
 // Everything that the report says about a machine.
+import bitset { BitSet }
 import ./allocation { Crowd, Need, excess, is_confined }
 import ./holds
 import ./machine { Machine, Thread }
@@ -24,6 +25,10 @@ pub fn diagnose(measured: Machine, marks: [Text]) -> Diagnosis {
 
   claim result.fits() or not result.overloads.is_empty()
   claim relief.is_checked(result.needs, result.plan)
+  claim relief.is_at_limit(
+    relief.widest(result.needs, openable_sets(measured, result.busy, marks)),
+    result.plan,
+  )
 
   // A fixed thread is never widened.
   claim every grant in result.plan.grants {
@@ -43,8 +48,12 @@ pub fn diagnose(measured: Machine, marks: [Text]) -> Diagnosis {
   needs = busy.map(thread => measured.need_of(thread))
   solution = solver.solve(needs)
   overloads = solver.overloads(needs, solution)
-  plan = relief.plan(needs, busy.map(thread => holds.openable(measured, thread, marks)))
+  plan = relief.plan(needs, openable_sets(measured, busy, marks))
   Diagnosis { busy, needs, solution, overloads, plan }
+}
+
+pub fn openable_sets(measured: Machine, threads: [Thread], marks: [Text]) -> List<BitSet> {
+  threads.map(thread => holds.openable(measured, thread, marks))
 }
 
 // The verdict is never "fits" while some thread would go short, and never "overloaded" while some
