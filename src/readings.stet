@@ -62,6 +62,11 @@ pub fn parse_schedstat(schedstat: [u8]) -> Times? {
 pub fn usage_between(first: Reading, last: Reading) -> Usage? {
   require first.at < last.at
 
+  claim (result is not none)
+    == (first.identity.started == last.identity.started
+      and first.times.ran_ns <= last.times.ran_ns
+      and first.times.waited_ns <= last.times.waited_ns)
+
   // A thread that never slept wanted a whole processor, however little it was given.
   claim if result is some(usage)
       and first.status.is_runnable
