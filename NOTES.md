@@ -3,8 +3,11 @@
 ## Open questions about the spec
 - **Does all of a thread's waiting count as demand?** The spec reads running and waiting time, so
   demand is their sum. That overstates the work of a crowded thread: ten threads that each need 15%
-  of one shared processor never get to sleep, so each measures as a whole processor. The report
-  shows both parts, and says to measure again after a change.
+  of one shared processor never get to sleep, so each measures as a whole processor. Threads
+  that wake at the same instant also wait for each other, and can be called overloaded on a
+  processor that's sometimes idle. The report shows both parts, and says to measure again.
+- **Should a very small overload be reported?** The spec has no tolerance, so it is. A thread that
+  polls flat out on one processor is overloaded by any other thread there with a demand of 1.
 - **Should the tool apply its suggestions?** The spec only says that it shows them, so it prints
   `taskset` commands and changes nothing.
 
@@ -19,3 +22,23 @@
    how much is left.
 6. A thread that is starved of processor time isn't mistaken for an idle one.
 7. Looking changes nothing on the machine.
+
+## Other rules
+- Demand is rounded down to a thousandth, and is at most 1000. A thread with none isn't "busy", and
+  is in no group.
+- A thread's demand may be split among its processors. All processors count the same, even
+  hyperthreads and slow cores.
+- Overloads that share no processor are separate groups, worst first.
+- A suggestion only adds processors. It prefers the emptiest one, and the thread that can move most.
+- A thread outside the overloaded group may be widened, to make room for one inside it.
+- A thread that may only use isolated processors is never widened, since Linux wouldn't move it.
+- If a thread's cpuset isn't found under /sys/fs/cgroup, it's taken to have none.
+- A `--fixed` mark that matches no thread is an error. One that names a process, or the id of its
+  first thread, covers all its threads. A name over 15 bytes also matches its first 15, as Linux cuts
+  names there.
+- A thread that starts during the window counts, with its time spread over the whole window. The
+  tool leaves itself out.
+- If a listed thread can't be read and hasn't ended, or the kernel keeps no scheduling times, there's
+  no verdict. Output that can't be written also gives the exit code 2.
+- A recording with an unknown field, a repeated thread id or a demand over 1000 is refused.
+  `isolated`, `ended`, `cpuset` and `is_bound` may be left out.

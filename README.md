@@ -1,4 +1,82 @@
 # Too Many on One Core
 
 Checks whether threads' measured demand can fit the processors they're allowed to use, and names the
-overcrowded group when it can't.
+overcrowded group when it can't. It reads each thread's processor set and its running and waiting
+time from Linux, solves the allocation as a flow problem, and suggests permissions to add. It
+changes nothing itself.
+
+## Running it
+
+Build it with `stet release -o out/too-many`. It only reads /proc and /sys, and a recording
+if you name one.
+
+    out/too-many check                            # measure this machine for 2 seconds, and report
+    out/too-many record --window 10s > rig.json   # keep a measurement, to edit or to check elsewhere
+    out/too-many check --from rig.json
+
+`--fixed` marks threads that must never be widened. It takes the id or the name of a thread or a
+process, or the start of a name, as in `'can-*'`, and can be repeated. The exit code is 0 if the
+demand fits, 1 for an overload, and 2 if there's no verdict.
+
+    $ out/too-many check --from examples/test-rig.json --fixed sensord
+    9 threads on processors 0-7, 7 of them busy.
+    Demand is 4830 of 8000, where one processor is 1000.
+
+    Overloaded: 5 threads confined to processors 0-2. Demand 3900, capacity 3000, short by 900.
+      THREAD  NAME           PROCESS             RAN  WAITED  DEMAND  ALLOWED
+         921  compress       logger (920)        780     170     950  1-2
+         811  can-rx         sensord (810)       610     290     900  0-1
+         812  strain-gauges  sensord (810)       560     290     850  0-1
+         920  logger         logger (920)        520     180     700  1-2
+        1004  pto-control    pto-control (1004)  450      50     500  2
+
+    There is 4070 to spare on processors 3-7.
+
+    Suggested permissions. Solved again with all of these, all the demand fits.
+      THREAD  NAME      ADD PROCESSOR  SHORT WITHOUT IT
+         921  compress              4               900
+
+    To add them, run these, and then measure again:
+      taskset -pc 1-2,4 921
+
+A thread's demand is the time that it ran or waited to run, in thousandths of a processor.
+
+## What it can't see
+
+- Waiting makes a crowded thread look hungrier than it is, so fewer permissions than it suggests may
+  be enough. Measure again after a change.
+- "Fits" means that an allocation exists on average over the window. Linux may not find it, and a
+  short burst can still miss a deadline.
+- It doesn't count processes that are hidden from it (in another container, or by `hidepid`), threads
+  that end during the window, or processor time that's lost to interrupts or a hypervisor.
+- A wait that's still going on when the window ends is missed, unless the thread never slept in the
+  window. A thread that's held back by a control group's quota can look like one that's crowded.
+
+Checking 20,000 threads on 256 processors takes about half a second. Each suggestion is solved for
+separately, so a plan with 5,000 of them takes about 7 seconds.
+
+## What's proved, and what's tested
+
+Proved, for any measurement:
+- No suggestion widens a thread that a `--fixed` mark covers, and a mark covers every thread with
+  exactly that id, name, process id or process name. Prefixes and over-long names are only tested.
+- No suggestion is for a thread that the kernel has bound, or for a processor that's offline,
+  isolated or outside the thread's cpuset.
+- If a group's demand exceeds the processors open to it, then no allocation at all can meet it.
+- If two readings of a thread show it runnable, with no sleep between them, they count as a whole
+  processor's demand, however little it ran. Taking and pairing the readings is only tested.
+
+Checked on every run. It's proved that these hold of any answer that the program reaches, because it
+stops with a panic if a check fails. That it always reaches one is only tested.
+- "Fits" rests on an allocation that gives every thread its demand on its own processors, with none
+  over full.
+- Every overload comes with a group of threads, and each group's whole-number demand exceeds all the
+  processors open to it.
+- The allocation is solved again with all the suggestions, and without each one, which is worse.
+- No other permissions that it may suggest would leave less demand unmet. The plan needn't be the
+  shortest, and the rule for which threads it may widen is only tested beyond what's listed above.
+
+Only tested: reading /proc, /sys and recordings, and the report's text, including its `taskset`
+commands. The tests compare the solver and the plans with a brute-force model, run the program
+against a simulated /proc, and crowd a real processor and then relieve it with the suggested command.
+Cpusets and isolated processors are tested on simulated files alone.
