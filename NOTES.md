@@ -32,6 +32,7 @@
 - A suggestion only adds processors. It prefers the emptiest one, and the thread that can move most.
 - A thread outside the overloaded group may be widened, to make room for one inside it.
 - A thread that may only use isolated processors is never widened, since Linux wouldn't move it.
+  Offline processors in its set don't count here, unless it has no others.
 - If a thread's cpuset isn't found under /sys/fs/cgroup, it's taken to have none.
 - A `--fixed` mark that matches no thread is an error. One that names a process, or the id of its
   first thread, covers all its threads. A name over 15 bytes also matches its first 15, as Linux cuts

@@ -29,11 +29,17 @@ pub table Hold | reason: Str {
 }
 
 pub fn hold_on(measured: Machine, thread: Thread, marks: [Text]) -> Hold? {
-  allowed = thread.allowed.set
   if marks.any(mark => covers(mark, thread)) { return :marked }
   if thread.is_bound { return :bound }
-  if not allowed.is_empty() and measured.isolated.set.has_all(allowed) { return :isolated }
+  if has_only_isolated(measured, thread) { return :isolated }
   none
+}
+
+// A processor that's switched off is no way out. A thread with none online goes by its whole set.
+fn has_only_isolated(measured: Machine, thread: Thread) -> Bool {
+  var own = copy thread.allowed.set
+  if own.has_any(measured.online.set) { own.retain_all(measured.online.set) }
+  measured.isolated.set.has_any(own) and measured.isolated.set.has_all(own)
 }
 
 pub spec fn is_in_cpuset(thread: Thread, cpu: Int) -> Bool {

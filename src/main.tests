@@ -106,6 +106,21 @@ test "a thread on isolated processors isn't widened" with scenarios {
   })
 }
 
+test "a processor that's switched off is no way out of isolation" with scenarios {
+  threads = [1, 2].map(
+    id => `{"id":`
+      + "{id}"
+      + `,"name":"a","process_id":1,"process_name":"a","ran":900,"waited":0,"allowed":"2-3"}`
+  )
+  input = `{"online":"0-2","isolated":"2","threads":[` + threads.join(",") + "]}"
+  with_tool(() => {
+    result = run_command("check --from -", input: input)
+    expect result.exit_code == 1 and not result.stdout.contains("taskset")
+    expect result.stdout.contains("remaining 800: 2 threads can't go beyond processor 2.")
+    expect result.stdout.count("is on isolated processors") == 2
+  })
+}
+
 test "a mark that matches nothing is refused" with scenarios {
   with_tool(() => {
     expect run_command("check --from rig --fixed sensrod")
