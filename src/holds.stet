@@ -4,13 +4,44 @@ import ./machine { Machine, Thread }
 
 const kernel_name_bytes = 15  // Linux keeps this much of a thread's name.
 
+// The mark is the name, or its start and a star, either in full or as Linux would have cut it.
+pub spec fn is_mark_for(mark: Str, name: Str) -> Bool {
+  name == mark
+    or name == mark.first_bytes(15)
+    or (mark.strip_suffix("*") is some(start) and name.starts_with(start.first_bytes(15)))
+}
+
+pub spec fn is_covered(mark: Str, thread: Thread) -> Bool {
+  (mark.to_int() is some(id) and (id == thread.id or id == thread.process_id))
+    or is_mark_for(mark, thread.name)
+    or is_mark_for(mark, thread.process_name)
+}
+
 // A mark is what the engineer passes to --fixed. If it names a process, it covers all its threads.
 pub fn covers(mark: Str, thread: Thread) -> Bool {
   claim if mark == thread.name or mark == thread.process_name { result }
   claim if mark.to_int() is some(id) and (id == thread.id or id == thread.process_id) { result }
+  claim result == is_covered(mark, thread)
 
   if mark.to_int() is some(id) and (id == thread.id or id == thread.process_id) { return true }
   covers_name(mark, thread.name) or covers_name(mark, thread.process_name)
+}
+
+// The engineer knows a thread or a process by the name that it was `given`. Marking that name, or
+// any start of it, protects the thread, whether or not Linux has cut the name short.
+pub proof fn given_name_protects(mark: Str, given: Str, thread: Thread) {
+  require thread.name == given
+    or thread.name == given.first_bytes(15)
+    or thread.process_name == given
+    or thread.process_name == given.first_bytes(15)
+  claim if mark == given { is_covered(mark, thread) }
+
+  // `first_bytes` doesn't claim just where it ends if the cut splits a character, so that's tested.
+  claim if mark.strip_suffix("*") is some(start)
+      and given.starts_with(start)
+      and given.is_boundary(min(given.size, 15)) {
+    is_covered(mark, thread)
+  }
 }
 
 fn covers_name(mark: Str, name: Str) -> Bool {

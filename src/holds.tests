@@ -1,4 +1,5 @@
 import ./cpus { Cpus }
+import ./readings
 
 fn thread(name: Str) -> Thread {
   Thread {
@@ -21,6 +22,20 @@ test "a long name covers the part of it that Linux kept" {
   expect covers(each("strain-gauge-reader", "strain-gauge-read*"), thread("strain-gauge-re"))
   expect covers("kettenspannung-ü", thread("kettenspannung-"))
   expect covers("drehzahlsensorü", thread("drehzahlsensor"))
+}
+
+// The proofs take it that Linux's cut, once it's read from /proc, is `first_bytes(15)`.
+test "wherever Linux cuts a name, that name and each start of it cover the thread" {
+  given = "x".repeat(each(10..=16)) + each("", "a", " ", ")", "*", "ü", "€", "🚜") + each("", "-rx")
+  stat = concat(["811 (", given.bytes.first_items(15), ") S" + " 0".repeat(19)])
+  seen = thread(readings.parse_stat(stat)?.name else panic("not read"))
+  expect seen.name == given.first_bytes(15)
+  expect covers(given, seen) and not covers("y{given}", seen)
+  for size in 0..=given.size {
+    start = given.first_bytes(size)
+    expect covers("{start}*", seen)
+    if start.size < 15 { expect not covers("{start}y*", seen) }
+  }
 }
 
 fn listed(text: Str) -> Cpus { cpus.parse(text) else panic("not a list of processors") }
