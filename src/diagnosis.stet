@@ -15,6 +15,19 @@ pub data Diagnosis {
   plan: Plan,
 }
 
+// What the plan leaves unmet is the excess of a crowd that no suggestion could let out.
+pub spec fn is_beyond_relief(measured: Machine, marks: [Text], found: Diagnosis) -> Bool {
+  stuck = found.plan.stuck
+  found.needs.size == found.busy.size
+    and is_confined(found.needs, stuck)
+    and found.plan.after.shortfall == excess(found.needs, stuck)
+    and every thread in stuck.threads {
+      every cpu: Size {
+        if holds.may_open(measured, found.busy[thread], marks, cpu) { stuck.cpus.has(cpu) }
+      }
+    }
+}
+
 pub fn diagnose(measured: Machine, marks: [Text]) -> Diagnosis {
   claim result.busy == measured.threads.filter(thread => thread.ran + thread.waited > 0)
   claim result.needs == result.busy.map(thread => measured.need_of(thread))
@@ -30,6 +43,8 @@ pub fn diagnose(measured: Machine, marks: [Text]) -> Diagnosis {
     result.plan,
   )
 
+  claim is_beyond_relief(measured, marks, result)
+
   // A fixed thread is never widened.
   claim every grant in result.plan.grants {
     grant.thread < result.busy.size
@@ -42,6 +57,11 @@ pub fn diagnose(measured: Machine, marks: [Text]) -> Diagnosis {
       and holds.is_in_cpuset(result.busy[grant.thread], grant.cpu)
       and measured.online.set.has(grant.cpu)
       and not measured.isolated.set.has(grant.cpu)
+  }
+
+  // No suggestion is for a thread that Linux wouldn't move.
+  claim every grant in result.plan.grants {
+    not holds.is_isolated(measured, result.busy[grant.thread])
   }
 
   busy = measured.threads.filter(thread => thread.demand() > 0)
@@ -82,6 +102,31 @@ pub proof fn verdict_is_right(found: Diagnosis, thread: Size, other: [allocation
       Crowd { threads: [], cpus: [] },
       found.solution.shares,
     )
+  }
+}
+
+// Take any other permissions that the rules allow, and any allocation that uses them. It leaves at
+// least as much demand unmet as the plan does.
+pub proof fn no_permissions_do_better(
+  measured: Machine,
+  marks: [Text],
+  found: Diagnosis,
+  others: [relief.Grant],
+  shares: [allocation.Share],
+) {
+  require is_beyond_relief(measured, marks, found)
+  require every grant in others {
+    grant.thread < found.busy.size
+      and holds.may_open(measured, found.busy[grant.thread], marks, grant.cpu)
+  }
+
+  claim if relief.widened(found.needs, others) returns wider
+      and allocation.is_allocation(wider, shares) {
+    allocation.unmet(wider, shares) >= found.plan.after.shortfall
+  }
+
+  if relief.widened(found.needs, others) returns wider and allocation.is_allocation(wider, shares) {
+    allocation.no_allocation_beats_a_crowd(wider, found.plan.stuck, shares)
   }
 }
 

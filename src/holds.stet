@@ -59,7 +59,37 @@ pub table Hold | reason: Str {
   isolated     | "on isolated processors, which Linux wouldn't move it from"
 }
 
+pub spec fn is_fixed(thread: Thread, marks: [Text]) -> Bool {
+  any mark in marks { is_covered(mark, thread) }
+}
+
+// Every processor that the thread can run on is isolated. If it can run on none, it has some that
+// are switched off, and all of those are isolated.
+pub spec fn is_isolated(measured: Machine, thread: Thread) -> Bool {
+  allowed = thread.allowed.set
+  online = measured.online.set
+  isolated = measured.isolated.set
+  if any cpu: Size { allowed.has(cpu) and online.has(cpu) } {
+    every cpu: Size {
+      if allowed.has(cpu) and online.has(cpu) { isolated.has(cpu) }
+    }
+  } else {
+    (any cpu: Size { allowed.has(cpu) }) and every cpu: Size {
+      if allowed.has(cpu) { isolated.has(cpu) }
+    }
+  }
+}
+
 pub fn hold_on(measured: Machine, thread: Thread, marks: [Text]) -> Hold? {
+  // The reason that's given is true, and no thread is held without one.
+  claim match result {
+    some(:marked) => is_fixed(thread, marks)
+    some(:bound) => thread.is_bound
+    some(:isolated) => is_isolated(measured, thread)
+    none =>
+      not is_fixed(thread, marks) and not thread.is_bound and not is_isolated(measured, thread)
+  }
+
   if marks.any(mark => covers(mark, thread)) { return :marked }
   if thread.is_bound { return :bound }
   if has_only_isolated(measured, thread) { return :isolated }
@@ -68,6 +98,8 @@ pub fn hold_on(measured: Machine, thread: Thread, marks: [Text]) -> Hold? {
 
 // A processor that's switched off is no way out. A thread with none online goes by its whole set.
 fn has_only_isolated(measured: Machine, thread: Thread) -> Bool {
+  claim result == is_isolated(measured, thread)
+
   var own = copy thread.allowed.set
   if own.has_any(measured.online.set) { own.retain_all(measured.online.set) }
   measured.isolated.set.has_any(own) and measured.isolated.set.has_all(own)
@@ -77,15 +109,18 @@ pub spec fn is_in_cpuset(thread: Thread, cpu: Int) -> Bool {
   if thread.cpuset is some(cpuset) { cpuset.set.has(cpu) } else { true }
 }
 
-// The processors that a suggestion may give to this thread.
+// Whether a suggestion may give this processor to this thread.
+pub spec fn may_open(measured: Machine, thread: Thread, marks: [Text], cpu: Int) -> Bool {
+  not is_fixed(thread, marks)
+    and not thread.is_bound
+    and not is_isolated(measured, thread)
+    and measured.online.set.has(cpu)
+    and not measured.isolated.set.has(cpu)
+    and is_in_cpuset(thread, cpu)
+}
+
 pub fn openable(measured: Machine, thread: Thread, marks: [Text]) -> BitSet {
-  claim every cpu: Size {
-    result.has(cpu)
-      == (hold_on(measured, thread, marks) is none
-        and measured.online.set.has(cpu)
-        and not measured.isolated.set.has(cpu)
-        and is_in_cpuset(thread, cpu))
-  }
+  claim every cpu: Size { result.has(cpu) == may_open(measured, thread, marks, cpu) }
 
   if hold_on(measured, thread, marks) is not none { return BitSet.new() }
   var open = copy measured.online.set
