@@ -36,6 +36,10 @@ pub fn diagnose(measured: Machine, marks: [Text]) -> Diagnosis {
     is_confined(result.needs, group) and excess(result.needs, group) > 0
   }
 
+  claim every group in result.overloads { solver.lists_only_its_own(result.needs, group) }
+  claim solver.share_no_processor(result.overloads)
+  claim solver.is_worst_first(result.needs, result.overloads)
+  claim result.overloads.sum(group => excess(result.needs, group)) == result.solution.shortfall
   claim result.fits() or not result.overloads.is_empty()
   claim relief.is_checked(result.needs, result.plan)
   claim relief.is_at_limit(

@@ -116,10 +116,38 @@ fn shares_of(needs: [Need], pools: [Pool], edge_flows: [u32]) -> List<Share> {
   shares
 }
 
+pub spec fn is_open_to_any(needs: [Need], threads: [Size], cpu: Int) -> Bool {
+  any thread in threads { thread < needs.size and needs[thread].allowed.has(cpu) }
+}
+
+// The group lists each processor once, and only if one of its threads may use it.
+pub spec fn lists_only_its_own(needs: [Need], group: Crowd) -> Bool {
+  (every at in 1..group.cpus.size { group.cpus[at - 1] < group.cpus[at] })
+    and every cpu in group.cpus { is_open_to_any(needs, group.threads, cpu) }
+}
+
+pub spec fn share_no_processor(groups: [Crowd]) -> Bool {
+  every at, group in groups {
+    every other_at, other in groups {
+      if at != other_at {
+        every cpu in group.cpus { not other.cpus.has(cpu) }
+      }
+    }
+  }
+}
+
+pub spec fn is_worst_first(needs: [Need], groups: [Crowd]) -> Bool {
+  every at in 1..groups.size { excess(needs, groups[at - 1]) >= excess(needs, groups[at]) }
+}
+
 // Splits the crowded threads into groups that have no processor in common, worst first.
 pub fn overloads(needs: [Need], solution: Solution) -> List<Crowd> {
   claim every group in result { is_confined(needs, group) and excess(needs, group) > 0 }
   claim if solution.shortfall != 0 { not result.is_empty() }
+  claim every group in result { lists_only_its_own(needs, group) }
+  claim share_no_processor(result)
+  claim is_worst_first(needs, result)
+  claim result.sum(group => excess(needs, group)) == solution.shortfall
 
   var groups = separate(needs, solution.crowded.threads)
   groups.sort_by(group => group.capacity() - group.demand(needs))
@@ -137,8 +165,25 @@ pub fn overloads(needs: [Need], solution: Solution) -> List<Crowd> {
 }
 
 fn separate(needs: [Need], threads: [Size]) -> List<Crowd> {
+  claim every group in result { lists_only_its_own(needs, group) }
+  claim share_no_processor(result)
+
   var groups = List<(List<Size>, BitSet)>()
   for thread in threads {
+    invariant every group in groups {
+      every cpu: Size {
+        if group.1.has(cpu) { is_open_to_any(needs, group.0, cpu) }
+      }
+    }
+
+    invariant every later in 0..groups.size {
+      every earlier in 0..later {
+        every cpu: Size {
+          not (groups[earlier].1.has(cpu) and groups[later].1.has(cpu))
+        }
+      }
+    }
+
     allowed = needs[thread].allowed
     if groups.find_where(((_, cpus)) => cpus.has_all(allowed)) is some(at)
         and not allowed.is_empty() {
@@ -148,6 +193,10 @@ fn separate(needs: [Need], threads: [Size]) -> List<Crowd> {
 
     var members: List<Size> = [thread], joined = copy allowed
     for (others, cpus) in groups {
+      invariant every group in groups {
+        group.1.has_any(allowed) or every cpu: Size { not (group.1.has(cpu) and joined.has(cpu)) }
+      }
+
       if cpus.has_any(allowed) {
         members.extend(others)
         joined.add_all(cpus)

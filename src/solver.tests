@@ -44,3 +44,17 @@ test "the shortfall is the model's, and the groups account for all of it" (sketc
   expect groups.flat_map(group => group.threads).sorted() == solution.crowded.threads
   expect groups.flat_map(group => group.cpus).sorted() == solution.crowded.cpus
 }
+
+test "a later thread joins the groups that it overlaps" {
+  sets: List<List<Size>> = [[0], [0], [2], [2], [4], [4], [0, 2]]
+  needs = sets.map(cpus => need(1000, cpus))
+  expect groups_of(needs)
+    == [Crowd { threads: [0, 1, 2, 3, 6], cpus: [0, 2] }, Crowd { threads: [4, 5], cpus: [4] }]
+}
+
+// Most threads have one processor, so that there are often several groups.
+test "the groups are the model's" (threads: List<(model.Busyness, u8)>, links: List<Sketch>) {
+  pinned = threads.map(((busyness, cpu)) => Sketch { busyness, mask: 1 << (Int(cpu) % 5) })
+  needs = model.needs_of(pinned + pinned + links.first_items(2))
+  expect groups_of(needs).sorted_by(group => group.threads[0]) == model.groups(needs)
+}
