@@ -36,14 +36,68 @@ pub fn parse(text: Str) -> Cpus? {
 
 fn parse_number(text: Str) -> Number? { Number.of(try text.parse_digits(10)) }
 
-// Joins each run of consecutive numbers into a range.
+// Whether taskset would read this text as naming the processor.
+pub spec fn names(text: [u8], cpu: Int) -> Bool {
+  any part in text.parts(',') { range_names(part, cpu) }
+}
+
+pub spec fn range_names(part: [u8], cpu: Int) -> Bool {
+  (from, to) = part.cut('-')
+  from.parse_digits(10) is some(first)
+    and (to else from).parse_digits(10) is some(last)
+    and first <= cpu <= last
+}
+
 pub fn format(numbers: [Size]) -> Text {
-  var ranges = List<Text>(), start: Size = 0
-  for at, last in numbers {
-    if numbers.get(at + 1) is some(next) and next == last + 1 { continue }
-    ranges.push(if start == at { "{last}" } else { "{numbers[start]}-{last}" })
-    start = at + 1
+  claim every cpu: Size { names(result, cpu) == numbers.has(cpu) }
+
+  ranges = ranges_of(numbers)
+  parts = ranges.map(range => range.text())
+  proof join_splits_back(parts.map(part => part.bytes))
+  parts.join(",")
+}
+
+data Range { first: Size, last: Size }
+
+// Joins each run of consecutive numbers into a range.
+fn ranges_of(numbers: [Size]) -> List<Range> {
+  claim every cpu: Size {
+    numbers.has(cpu) == any range in result { range.first <= cpu <= range.last }
   }
 
-  ranges.join(",")
+  var ranges = List<Range>()
+  for at, number in numbers {
+    invariant every range in ranges { range.first <= range.last }
+    invariant every cpu: Size {
+      numbers[..at].has(cpu) == any range in ranges { range.first <= cpu <= range.last }
+    }
+
+    if ranges.last() is some(range) and range.last + 1 == number {
+      ranges[ranges.size - 1].last = number
+    } else {
+      ranges.push(Range { first: number, last: number })
+    }
+  }
+
+  ranges
+}
+
+fn Range.text(self) -> Text {
+  claim not result.has(',')
+  claim every cpu: Size { range_names(result, cpu) == (@first <= cpu <= @last) }
+
+  proof number_reads_back(@first, 0)
+  proof number_reads_back(@last, 0)
+  if @first == @last { "{@first}" } else { "{@first}-{@last}" }
+}
+
+proof fn join_splits_back(parts: [[u8]]) {
+  require every part in parts { not part.has(',') }
+  claim if parts.size > 0 { parts.join(",").parts(',') == parts }
+
+  if parts.size > 1 {
+    rest = parts[..parts.size - 1]
+    join_splits_back(rest)
+    parts_join(rest.join(","), ',', parts[parts.size - 1])
+  }
 }
