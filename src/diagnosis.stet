@@ -5,6 +5,7 @@ import ./holds
 import ./machine { Machine, Thread }
 import ./relief { Plan }
 import ./solver { Solution, is_solution }
+import ./taskset
 
 // `busy` has the threads that have any demand. The other fields refer to them by position.
 pub data Diagnosis {
@@ -13,6 +14,7 @@ pub data Diagnosis {
   solution: Solution,
   overloads: List<Crowd>,
   plan: Plan,
+  commands: List<taskset.Command>,
 }
 
 // What the plan leaves unmet is the excess of a crowd that no suggestion could let out.
@@ -26,6 +28,22 @@ pub spec fn is_beyond_relief(measured: Machine, marks: [Text], found: Diagnosis)
         if holds.may_open(measured, found.busy[thread], marks, cpu) { stuck.cpus.has(cpu) }
       }
     }
+}
+
+// Whichever thread has the command's id, it isn't fixed, loses no processor, and only gains ones
+// that the rules allow.
+pub spec fn is_safe(measured: Machine, marks: [Text], command: taskset.Command) -> Bool {
+  every thread in measured.threads {
+    if thread.id == command.id {
+      not holds.is_fixed(thread, marks) and every cpu: Size {
+        if thread.allowed.set.has(cpu) {
+          command.allowed.set.has(cpu)
+        } else {
+          not command.allowed.set.has(cpu) or holds.may_open(measured, thread, marks, cpu)
+        }
+      }
+    }
+  }
 }
 
 pub fn diagnose(measured: Machine, marks: [Text]) -> Diagnosis {
@@ -68,12 +86,17 @@ pub fn diagnose(measured: Machine, marks: [Text]) -> Diagnosis {
     not holds.is_isolated(measured, result.busy[grant.thread])
   }
 
+  claim taskset.carry_out(result.commands, result.busy, result.plan.grants)
+  claim every command in result.commands { is_safe(measured, marks, command) }
+
   busy = measured.threads.filter(thread => thread.demand() > 0)
   needs = busy.map(thread => measured.need_of(thread))
   solution = solver.solve(needs)
   overloads = solver.overloads(needs, solution)
   plan = relief.plan(needs, openable_sets(measured, busy, marks))
-  Diagnosis { busy, needs, solution, overloads, plan }
+  commands = taskset.commands_for(busy, plan.grants)
+  proof commands_are_safe(measured, marks, busy, plan.grants, commands)
+  Diagnosis { busy, needs, solution, overloads, plan, commands }
 }
 
 pub fn openable_sets(measured: Machine, threads: [Thread], marks: [Text]) -> List<BitSet> {
@@ -132,6 +155,25 @@ pub proof fn no_permissions_do_better(
   if relief.widened(found.needs, others) returns wider and allocation.is_allocation(wider, shares) {
     allocation.no_allocation_beats_a_crowd(wider, found.plan.stuck, shares)
   }
+}
+
+proof fn commands_are_safe(
+  measured: Machine,
+  marks: [Text],
+  busy: [Thread],
+  grants: [relief.Grant],
+  commands: [taskset.Command],
+) {
+  require taskset.carry_out(commands, busy, grants)
+  require every thread in busy {
+    any listed in measured.threads { identical(listed, thread) }
+  }
+
+  require every grant in grants {
+    grant.thread < busy.size and holds.may_open(measured, busy[grant.thread], marks, grant.cpu)
+  }
+
+  claim every command in commands { is_safe(measured, marks, command) }
 }
 
 pub fn Diagnosis.fits(self) -> Bool { @solution.shortfall == 0 }

@@ -27,6 +27,8 @@ pub data Machine {
 Machine is Json
 
 fn has_distinct_ids(threads: [Thread]) -> Bool {
+  claim result == threads.all_distinct(thread => thread.id)
+
   Set.of(threads.map(thread => thread.id)).size == threads.size
 }
 

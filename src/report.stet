@@ -93,17 +93,9 @@ fn suggestions(found: Diagnosis) -> Text {
     + indented(unicode.format_table(rows, [:right, :left, :right, :right]))
 }
 
-// taskset replaces a thread's whole set, so each thread gets one command, with all it had before.
 fn commands(found: Diagnosis) -> Text {
-  var text = "To add them, run these, and then measure again:\n"
-  for at, grants in found.plan.grants.group_by(grant => grant.thread) {
-    thread = found.busy[at]
-    var allowed = copy thread.allowed
-    for grant in grants { allowed.set.add(grant.cpu) }
-    text.add("  taskset -pc {allowed} {thread.id}\n")
-  }
-
-  text
+  lines = found.commands.map(command => "  {command.text()}\n")
+  "To add them, run these, and then measure again:\n" + lines.join("")
 }
 
 fn beyond_relief(measured: Machine, found: Diagnosis, marks: [Text]) -> Text {

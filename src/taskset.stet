@@ -1,0 +1,58 @@
+// The commands that carry out a plan. Grants refer to `threads` by position.
+import ./cpus { Cpus }
+import ./machine { Id, Thread }
+import ./relief { Grant }
+
+// Replaces all the processors of the thread with this id.
+pub data Command { id: Id, allowed: Cpus }
+
+// The command gives the thread what it had and what it's granted, and nothing else.
+pub spec fn is_command_for(
+  command: Command,
+  threads: [Thread],
+  grants: [Grant],
+  thread: Size,
+) -> Bool {
+  thread < threads.size and command.id == threads[thread].id and every cpu: Size {
+    command.allowed.set.has(cpu)
+      == (threads[thread].allowed.set.has(cpu) or grants.has(Grant { thread, cpu }))
+  }
+}
+
+// Every thread that's granted something has its command, and there are no others.
+pub spec fn carry_out(commands: [Command], threads: [Thread], grants: [Grant]) -> Bool {
+  (every grant in grants {
+    any command in commands { is_command_for(command, threads, grants, grant.thread) }
+  })
+    and every command in commands {
+      any grant in grants { is_command_for(command, threads, grants, grant.thread) }
+    }
+}
+
+// taskset replaces a thread's whole set, so each thread gets one command, with all it had before.
+pub fn commands_for(threads: [Thread], grants: [Grant]) -> List<Command> {
+  claim carry_out(result, threads, grants)
+
+  grants.group_by(grant => grant.thread).map((at, own) => widen(threads[at], own))
+}
+
+fn widen(thread: Thread, grants: [Grant]) -> Command {
+  claim result.id == thread.id
+  claim every cpu: Size {
+    result.allowed.set.has(cpu)
+      == (thread.allowed.set.has(cpu) or any grant in grants { grant.cpu == cpu })
+  }
+
+  var allowed = copy thread.allowed
+  for grant in grants { allowed.set.add(grant.cpu) }
+  Command { id: thread.id, allowed }
+}
+
+// Without -a, taskset changes just this thread, and not the others in its process.
+pub fn Command.text(self) -> Text {
+  claim result.strip_prefix("taskset -pc ") is some(arguments)
+    and arguments.strip_suffix(" {@id}") is some(list)
+    and every cpu: Size { cpus.names(list, cpu) == @allowed.set.has(cpu) }
+
+  "taskset -pc {@allowed} {@id}"
+}
