@@ -1,7 +1,8 @@
 // Puts a diagnosis into words.
+import bitset { BitSet }
 import printf
 import unicode
-import ./allocation { Crowd, whole }
+import ./allocation { Crowd, Need, whole }
 import ./cpus
 import ./diagnosis { Diagnosis }
 import ./holds
@@ -36,13 +37,20 @@ fn processors(numbers: [Size]) -> Text {
 
 fn threads(count: Int) -> Text { count.with_noun("thread", "threads") }
 
-fn total_demand(found: Diagnosis) -> Int { found.needs.sum(need => Int(need.demand)) }
+fn totals(measured: Machine) -> Text {
+  spec measured_demand = signed_decimal(measured.threads.sum(thread => thread.ran + thread.waited))
+  spec online_time = signed_decimal(1000 * measured.online.set.list().size)
+  claim result.bytes == "Demand is " + measured_demand + " of " + online_time
+
+  demand = measured.threads.sum(thread => Int(thread.demand()))
+  "Demand is {demand} of {whole * measured.online.set.list().size}"
+}
 
 fn summary(measured: Machine, found: Diagnosis) -> Text {
   online = measured.online.set.list()
   var text =
     "{threads(measured.threads.size)} on {processors(online)}, {found.busy.size} of them busy.\n"
-      + "Demand is {total_demand(found)} of {whole * online.size}, where one processor is {whole}.\n"
+      + "{totals(measured)}, where one processor is {whole}.\n"
   if measured.ended > 0 {
     text.add("That leaves out {threads(measured.ended)} that ended during the measurement.\n")
   }
@@ -65,17 +73,49 @@ fn overload(found: Diagnosis, group: Crowd) -> Text {
     ])
   }
 
-  demand = group.demand(found.needs)
   "Overloaded: {threads(group.threads.size)} confined to {processors(group.cpus)}. "
-    + "Demand {demand}, capacity {group.capacity()}, short by {demand - group.capacity()}.\n"
+    + figures(found.needs, group)
     + indented(unicode.format_table(rows, [:right, :left, :left, :right, :right, :right]))
 }
 
-// The crowded processors are full, so all the other threads' demand falls on the rest.
+fn figures(needs: [Need], group: Crowd) -> Text {
+  claim result.bytes
+    == "Demand "
+      + signed_decimal(group.threads.sum(thread => allocation.demand_of(needs, thread)))
+      + ", capacity "
+      + signed_decimal(1000 * group.cpus.size)
+      + ", short by "
+      + signed_decimal(allocation.excess(needs, group))
+      + ".\n"
+
+  demand = group.demand(needs)
+  "Demand {demand}, capacity {group.capacity()}, short by {demand - group.capacity()}.\n"
+}
+
+fn uncrowded(measured: Machine, found: Diagnosis) -> List<Size> {
+  claim every at in 1..result.size { result[at - 1] < result[at] }
+  claim every cpu: Size {
+    result.has(cpu)
+      == (measured.online.set.has(cpu)
+        and every group in found.overloads { not group.cpus.has(cpu) })
+  }
+
+  var others = copy measured.online.set
+  others.remove_all(BitSet.of(found.overloads.flat_map(group => group.cpus)))
+  others.list()
+}
+
 fn room_elsewhere(measured: Machine, found: Diagnosis) -> Text {
-  crowded = found.solution.crowded
-  others = measured.online.set.list().filter(cpu => not crowded.cpus.has(cpu))
-  spare = whole * others.size - (total_demand(found) - crowded.demand(found.needs))
+  spec outside = uncrowded(measured, found)
+  spec unused = outside.sum(cpu => 1000 - allocation.used(found.solution.shares, cpu))
+  claim if unused == 0 {
+    result.starts_with("No processor")
+  } else {
+    result.bytes == "There is " + signed_decimal(unused) + " to spare on {processors(outside)}.\n"
+  }
+
+  others = uncrowded(measured, found)
+  spare = found.solution.spare_on(others)
   if spare == 0 { return "No processor has time to spare.\n" }
   "There is {spare} to spare on {processors(others)}.\n"
 }

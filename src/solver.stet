@@ -26,6 +26,22 @@ pub fn solve(needs: [Need]) -> Solution {
   Solution { shares, crowded, shortfall }
 }
 
+// The time that the shares leave unused on these processors.
+pub fn Solution.spare_on(self, cpus: [Size]) -> Int {
+  claim result == cpus.sum(cpu => 1000 - allocation.used(@shares, cpu))
+
+  var used = Map<Size, Int>()
+  for at, share in @shares {
+    invariant every cpu: Size {
+      (used.get(cpu) else 0) == allocation.used(@shares[..at], cpu)
+    }
+
+    used.get_or_insert(share.cpu, 0) += share.amount
+  }
+
+  cpus.sum(cpu => whole - (used.get(cpu) else 0))
+}
+
 // Threads that may use the same processors share one node. Most threads on a machine may use all
 // of them, so this keeps the network small.
 data Pool { threads: List<Size>, cpus: List<Size> }
