@@ -7,6 +7,10 @@ import ./machine { Machine }
 import ./measure
 import ./report
 
+// Looking changes nothing on the machine.
+claim never uses files except [files.read]
+claim never uses programs
+
 // Checks whether threads' measured demand fits the processors that they may use. It exits with 0 if
 // it does, with 1 for an overload, and with 2 if it can't tell.
 type Command =
@@ -47,6 +51,21 @@ fn print(output: Str) {
 }
 
 fn check(options: Check) -> u8 {
+  // The exit code and all that's printed come from one diagnosis, which was given every mark.
+  claim if succeeds {
+    any diagnosis.diagnose(seen, marks) returned answer {
+      marks == options.fixed
+        and result == (if answer.solution.shortfall == 0 { 0 } else { 1 })
+        and io.printed() == report.write(seen, answer, marks).bytes
+    }
+  }
+
+  claim before diagnosis.diagnose(seen, marks) {
+    every mark in marks {
+      any thread in seen.threads { holds.is_covered(mark, thread) }
+    }
+  }
+
   measured = if options.from is some(file) {
     read_recording(file)
   } else {
@@ -78,6 +97,9 @@ fn run(command: Command) -> u8 {
 }
 
 fn main() -> u8 {
+  claim every check(_) returned code { result == code }
+  claim if check failed _ or record failed _ { result == 2 }
+
   command = cli.read<Command>("too-many") catch e { return cli.report(e) }
   run(command) catch e { io.report(2, "too-many: {system.unquoted_line(e.message)}") }
 }

@@ -9,22 +9,46 @@ import ./holds
 import ./machine { Machine, Thread }
 
 pub fn write(measured: Machine, found: Diagnosis, marks: [Text]) -> Text {
-  var paragraphs: List<Text> = [summary(measured, found)]
-  if found.fits() {
-    paragraphs.push("Fits: every thread's demand can be met on the processors it may use.\n")
+  claim if found.fits() {
+    result.starts_with("{summary(measured, found)}\nFits")
   } else {
-    for group in found.overloads { paragraphs.push(overload(found, group)) }
-    paragraphs.push(room_elsewhere(measured, found))
-    if not found.plan.grants.is_empty() {
-      paragraphs.push(suggestions(found))
-      paragraphs.push(commands(found))
-    }
-
-    if found.plan.after.shortfall > 0 { paragraphs.push(beyond_relief(measured, found, marks)) }
+    result.starts_with("{summary(measured, found)}\n{findings(measured, found, marks)}")
   }
 
-  if not measured.isolated.set.is_empty() { paragraphs.push(isolation(measured)) }
-  paragraphs.join("\n")
+  verdict = if found.fits() {
+    "Fits: every thread's demand can be met on the processors it may use.\n"
+  } else {
+    findings(measured, found, marks)
+  }
+
+  var text = "{summary(measured, found)}\n{verdict}"
+  if not measured.isolated.set.is_empty() { text.add("\n{isolation(measured)}") }
+  text
+}
+
+fn findings(measured: Machine, found: Diagnosis, marks: [Text]) -> Text {
+  (crowding(measured, found) + advice(measured, found, marks)).join("\n")
+}
+
+fn crowding(measured: Machine, found: Diagnosis) -> List<Text> {
+  claim result.size == found.overloads.size + 1 and result.has(room_elsewhere(measured, found))
+  claim every at, group in found.overloads { result[at] == overload(found, group) }
+
+  found.overloads.map(group => overload(found, group)) + [room_elsewhere(measured, found)]
+}
+
+fn advice(measured: Machine, found: Diagnosis, marks: [Text]) -> List<Text> {
+  claim if found.plan.grants.size > 0 { result.has(commands(found)) }
+  claim if found.plan.after.shortfall > 0 { result.has(beyond_relief(measured, found, marks)) }
+
+  var paragraphs = List<Text>()
+  if not found.plan.grants.is_empty() {
+    paragraphs.push(suggestions(found))
+    paragraphs.push(commands(found))
+  }
+
+  if found.plan.after.shortfall > 0 { paragraphs.push(beyond_relief(measured, found, marks)) }
+  paragraphs
 }
 
 fn processors(numbers: [Size]) -> Text {
@@ -134,8 +158,13 @@ fn suggestions(found: Diagnosis) -> Text {
 }
 
 fn commands(found: Diagnosis) -> Text {
-  lines = found.commands.map(command => "  {command.text()}\n")
-  "To add them, run these, and then measure again:\n" + lines.join("")
+  // Below its heading, it has a line for each command, and nothing else.
+  claim result.cut('\n').1 is some(lines)
+    and lines.bytes == found.commands.flat_map(command => "  {command.text()}\n".bytes)
+
+  var text = "To add them, run these, and then measure again:\n"
+  for command in found.commands { text.add("  {command.text()}\n") }
+  text
 }
 
 fn beyond_relief(measured: Machine, found: Diagnosis, marks: [Text]) -> Text {
