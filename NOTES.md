@@ -37,8 +37,8 @@
 - A `--fixed` mark that matches no thread is an error. One that names a process, or the id of its
   first thread, covers all its threads. A name over 15 bytes also matches its first 15, as Linux cuts
   names there.
-- A thread that starts during the window counts, with its time spread over the whole window. The
-  tool leaves itself out.
+- A thread that starts during the window counts, with its time spread over the whole window. If it
+  has never slept, all of its life so far is demand. The tool leaves itself out.
 - If a listed thread can't be read and hasn't ended, or the kernel keeps no scheduling times, there's
   no verdict. Output that can't be written also gives the exit code 2.
 - A recording with an unknown field, a repeated thread id or a demand over 1000 is refused.

@@ -31,7 +31,7 @@ pub fn measure(window: Duration) -> Machine {
       followed += 1
     } else if last.identity.started >= own.started {
       // It's no older than this program, so all that it has done was done in the window.
-      usage = readings.usage_over(last.times, last.at - start)
+      usage = readings.usage_of_new(last, own.started, last.at - start)
     }
 
     Usage { ran, waited } = usage else continue

@@ -100,6 +100,21 @@ test "a thread that's shut out by another is found, though its counters stand st
   })
 }
 
+test "a thread that starts in the window and is shut out at once isn't idle" with scenarios {
+  sim.set_max_delay(0ms)
+  with_machine(() => {
+    measured = record_while(() => {
+      put(FakeThread { id: 101, started: 549, state: "R", ran_ms: 0 })
+      put(FakeThread { id: 102, started: 549, state: "R", ran_ms: 201, waited_ms: 20 })
+      put(FakeThread { id: 103, started: 549, state: "R", ran_ms: 201, sleeps: 1 })
+      put(FakeThread { id: 104, started: 700, state: "R", ran_ms: 0 })  // It has only just started.
+    })
+
+    expect usages(measured)
+      == [(100, 0, 0), (101, 0, 750), (102, 100, 650), (103, 100, 0), (104, 0, 0)]
+  })
+}
+
 test "neither a bound thread nor an isolated processor is suggested" with scenarios {
   with_machine(() => {
     write_file("/sys/devices/system/cpu/isolated", "1,3\n")

@@ -4,6 +4,7 @@ import ./cpus { Cpus }
 import ./machine { Id }
 
 const no_setaffinity_flag = 0x0400_0000  // Linux's PF_NO_SETAFFINITY.
+const tick_micros = 10_000  // Start times are counted in Linux's USER_HZ, which is 100.
 
 type Counter = Int where 0 <= it < 1 << 62
 
@@ -88,6 +89,27 @@ pub fn usage_between(first: Reading, last: Reading) -> Usage? {
     and last.status.is_runnable
     and first.status.sleeps == last.status.sleeps
   if never_slept { Usage { ran: usage.ran, waited: whole - usage.ran } } else { usage }
+}
+
+// For a thread that started during a window, which itself began no earlier than the tick `opened`.
+pub fn usage_of_new(reading: Reading, opened: Counter, window: Duration) -> Usage {
+  require window > 0s, opened <= reading.identity.started
+
+  // If it has never slept, it has wanted a processor since the end of the tick that it started in.
+  claim if reading.status.is_runnable and reading.status.sleeps == 0 {
+    result.ran + result.waited
+      >= 1000 * (window.micros() - 10_000 * (reading.identity.started + 1 - opened))
+        / window.micros()
+  } else {
+    result == usage_over(reading.times, window)
+  }
+
+  usage = usage_over(reading.times, window)
+  if not reading.status.is_runnable or reading.status.sleeps > 0 { return usage }
+  ticks_before = reading.identity.started + 1 - opened
+  if ticks_before > window.micros() / tick_micros { return usage }
+  lived = whole * (window.micros() - ticks_before * tick_micros) / window.micros()
+  Usage { ran: usage.ran, waited: max(usage.waited, lived - usage.ran) }
 }
 
 // Rounds down, so that rounding never makes an overload. The counters can gain more than the time
