@@ -193,3 +193,47 @@ test "there's no verdict if a live thread can't be measured" with scenarios {
     expect result.exit_code == 2 and result.stdout == "" and result.stderr.contains(message)
   })
 }
+
+test "there's no verdict if a limit on the processors can't be read" with scenarios {
+  with_machine(() => {
+    write_file("/proc/100/task/100/cgroup", "0::/\n")
+    path = each(
+      "/sys/fs/cgroup/cpuset.cpus.effective",
+      "/sys/devices/system/cpu/online",
+      "/sys/devices/system/cpu/isolated",
+    )
+
+    is_denied = each(true, false)
+    write_file(path, if is_denied { "0\n" } else { "nonsense\n" })
+    if is_denied { main_host().edit_disk(disk => disk.denied.push(path)) }
+    result = run_command("check")
+    expect result.exit_code == 2 and result.stdout == "" and result.stderr.contains(path)
+  })
+}
+
+test "a recording gives the same report as the machine itself" with scenarios {
+  with_machine(() => {
+    write_file("/sys/devices/system/cpu/isolated", "1\n")
+    write_file("/sys/fs/cgroup/cpuset.cpus.effective", "0-2\n")
+    put(FakeThread { id: 14, process_id: 14, state: "R", flags: 0x0420_8040 })
+    for at, name in [`{"id":`, `a\`, "x\ny"] {
+      put(FakeThread { id: 101 + at, name, state: "R" })
+      write_file("/proc/100/task/{101 + at}/cgroup", "0::/\n")
+    }
+
+    live = run_command("check")
+    expect live.exit_code == 1
+    expect ["bound by the kernel", "by its cpuset", "Isolated"].all(
+      part => live.stdout.contains(part)
+    )
+    expect run_command("check --from -", input: run_command("record").stdout) == live
+  })
+}
+
+test "output that can't be written is no verdict" with scenarios {
+  with_machine(() => {
+    process = start_command(each("check", "record"), has_piped_output: true)
+    process.close_output()
+    expect process.wait_for_exit(1m) == 2 and process.stderr().contains("the output is incomplete")
+  })
+}

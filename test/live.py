@@ -83,6 +83,12 @@ try:
     result = check(record([fixed, free]))
     assert result.returncode == 0 and "Fits" in result.stdout, result
 
+    # Linux cuts this name in the middle of its ü. A mark that missed it would give the exit code 2.
+    cut_short = json.dumps(record([start(SPIN, "drehzahlsensorü-rx")]))
+    for mark in "drehzahlsensorü-rx", "drehzahlsensorü*", "dreh*":
+        result = run("check", "--from", "-", "--fixed", mark, stdin=cut_short)
+        assert result.returncode == 0, result
+
     # Threads and processes that end while they're being read mustn't stop a measurement.
     start(CHURN)
     for _ in range(100):
