@@ -52,8 +52,24 @@ A thread's demand is the time that it ran or waited to run, in thousandths of a 
 - A wait that's still going on when the window ends is missed, unless the thread never slept in the
   window. A thread that's held back by a control group's quota can look like one that's crowded.
 
-Checking 20,000 threads on 256 processors takes about half a second. Each suggestion is solved for
-separately, so a plan with 5,000 of them takes about 7 seconds.
+## How long it takes
+
+With nothing to suggest, 20,000 threads on 256 processors take less than half a second. But the
+whole allocation is solved about three times for each suggestion, and that takes longer the more
+threads there are and the more their sets differ. Nothing is printed until the plan is complete.
+slow/timings.py measures these, in which the sets cover half of the processors, except in the last:
+
+| Threads | Processors | Each thread may use | Suggestions | Seconds |
+|-:|-:|-|-:|-:|
+| 2,000 | 64 | a run of 1 to 4 | 425 | 1 |
+| 20,000 | 256 | a run of 1 to 4 | 184 | 4 |
+| 20,000 | 256 | a run of 1 to 4 | 3,907 | 90 |
+| 20,000 | 256 | any 1 to 4 | 3,874 | 200 |
+| 20,000 | 256 | a run of 1 to 64 | 148 | 17 |
+| 5,001 | 8,192 | processor 0 | 5,000 | 60 |
+
+These aren't limits. With runs of 1 to 64, a plan of nearly 4,000 suggestions took 11 minutes. To
+get the verdict and the groups at once, with no plan, pass `--fixed '*'`.
 
 ## What's proved, and what's tested
 

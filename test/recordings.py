@@ -1,0 +1,65 @@
+"""Makes large recordings, and confirms what the built tool says about them."""
+import json
+import os
+import random
+import re
+import subprocess
+
+
+def check(threads, cpu_count, *options, seconds=50):
+    recording = json.dumps({"online": f"0-{cpu_count - 1}", "threads": list(threads.values())})
+    command = [os.environ["PROGRAM"], "check", "--from", "-", *options]
+    return subprocess.run(command, input=recording, capture_output=True, text=True, timeout=seconds)
+
+
+def thread(id, demand, allowed, name="worker"):
+    return dict(
+        id=id, name=name, process_id=id, process_name=name, ran=demand, waited=0, allowed=allowed
+    )
+
+
+def expand(cpus):
+    ranges = [part.split("-") for part in cpus.split(",")]
+    return {cpu for ends in ranges for cpu in range(int(ends[0]), int(ends[-1]) + 1)}
+
+
+def confirm_relief(threads, cpu_count, *options, seconds=50):
+    """Returns how many permissions the commands add."""
+    result = check(threads, cpu_count, *options, seconds=seconds)
+    assert result.returncode == 1, result.stderr
+    groups = [part for part in result.stdout.split("\n\n") if part.startswith("Overloaded")]
+    assert groups
+    for group in groups:
+        heading, _, *rows = group.splitlines()
+        members = [threads[id] for id in {int(row.split()[0]) for row in rows}]
+        demand = sum(member["ran"] for member in members)
+        capacity = 1000 * len(set().union(*(expand(member["allowed"]) for member in members)))
+        assert demand > capacity and f"Demand {demand}, capacity {capacity}," in heading, heading
+
+    added = 0
+    for cpus, id in re.findall(r"taskset -pc (\S+) (\d+)", result.stdout):
+        widened = threads[int(id)]
+        assert widened["name"] != "sensor" and expand(cpus) > expand(widened["allowed"])
+        added += len(expand(cpus) - expand(widened["allowed"]))
+        widened["allowed"] = cpus
+    assert check(threads, cpu_count).returncode == 0
+    return added
+
+
+def overlapping(count, most_demand, choose_set):
+    rng = random.Random(1)
+    ids = range(1, count + 1)
+    return {id: thread(id, rng.randint(0, most_demand), choose_set(rng)) for id in ids}
+
+
+def runs(longest, among):
+    def choose(rng):
+        more = rng.randrange(longest)
+        first = rng.randrange(among - more)
+        return f"{first}-{first + more}"
+
+    return choose
+
+
+def scattered(most, among):
+    return lambda rng: ",".join(map(str, rng.sample(range(among), rng.randint(1, most))))
