@@ -27,7 +27,18 @@ pub fn write(measured: Machine, found: Diagnosis, marks: [Text]) -> Text {
 }
 
 fn findings(measured: Machine, found: Diagnosis, marks: [Text]) -> Text {
-  (crowding(measured, found) + advice(measured, found, marks)).join("\n")
+  claim every paragraph in crowding(measured, found) { result.contains(paragraph) }
+  claim every paragraph in advice(measured, found, marks) { result.contains(paragraph) }
+
+  paragraphs = crowding(measured, found) + advice(measured, found, marks)
+  proof joining_keeps_each(paragraphs.map(paragraph => paragraph.bytes))
+  paragraphs.join("\n")
+}
+
+proof fn joining_keeps_each(parts: [[u8]]) {
+  claim every part in parts { parts.join("\n").contains(part) }
+
+  if parts.size > 1 { joining_keeps_each(parts[..parts.size - 1]) }
 }
 
 fn crowding(measured: Machine, found: Diagnosis) -> List<Text> {
@@ -71,6 +82,8 @@ fn totals(measured: Machine) -> Text {
 }
 
 fn summary(measured: Machine, found: Diagnosis) -> Text {
+  claim result.contains(totals(measured))
+
   online = measured.online.set.list()
   var text =
     "{threads(measured.threads.size)} on {processors(online)}, {found.busy.size} of them busy.\n"
@@ -83,6 +96,8 @@ fn summary(measured: Machine, found: Diagnosis) -> Text {
 }
 
 fn overload(found: Diagnosis, group: Crowd) -> Text {
+  claim result.contains(figures(found.needs, group))
+
   var rows: List<List<Text>> = [["THREAD", "NAME", "PROCESS", "RAN", "WAITED", "DEMAND", "ALLOWED"]]
   for at in group.threads.sorted_by(at => -found.needs[at].demand) {
     thread = found.busy[at]
