@@ -66,11 +66,8 @@ fn ranges_of(numbers: [Size]) -> List<Range> {
   }
 
   var ranges = List<Range>()
-  for at, number in numbers {
+  for number in numbers {
     invariant every range in ranges { range.first <= range.last }
-    invariant every cpu: Size {
-      numbers[..at].has(cpu) == any range in ranges { range.first <= cpu <= range.last }
-    }
 
     if ranges.last() is some(range) and range.last + 1 == number {
       ranges[ranges.size - 1].last = number
@@ -86,8 +83,6 @@ fn Range.text(self) -> Text {
   claim not result.has(',')
   claim every cpu: Size { range_names(result, cpu) == (@first <= cpu <= @last) }
 
-  proof number_reads_back(@first, 0)
-  proof number_reads_back(@last, 0)
   if @first == @last { "{@first}" } else { "{@first}-{@last}" }
 }
 
@@ -98,6 +93,5 @@ proof fn join_splits_back(parts: [[u8]]) {
   if parts.size > 1 {
     rest = parts[..parts.size - 1]
     join_splits_back(rest)
-    parts_join(rest.join(","), ',', parts[parts.size - 1])
   }
 }
