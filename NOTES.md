@@ -8,6 +8,9 @@
   processor that's sometimes idle. The report shows both parts, and says to measure again.
 - **Should a very small overload be reported?** The spec has no tolerance, so it is. A thread that
   polls flat out on one processor is overloaded by any other thread there with a demand of 1.
+- **How long has a thread waited, if it wakes during the window and is then shut out to its end?**
+  Two readings can't tell, so that wait isn't counted, and rule 6 can fail for one measurement. If
+  the thread is still shut out during the next one, that counts it in full.
 - **Should the tool apply its suggestions?** The spec only says that it shows them, so it prints
   `taskset` commands and changes nothing.
 
@@ -22,6 +25,7 @@
    how much is left.
 6. A thread that is starved of processor time isn't mistaken for an idle one.
 7. Looking changes nothing on the machine.
+8. If I run the printed commands, they add just the plan's processors, and take none away.
 
 ## Other rules
 - Demand is rounded down to a thousandth, and is at most 1000. A thread with none isn't "busy", and

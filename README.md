@@ -51,6 +51,8 @@ A thread's demand is the time that it ran or waited to run, in thousandths of a 
   that end during the window, or processor time that's lost to interrupts or a hypervisor.
 - A wait that's still going on when the window ends is missed, unless the thread never slept in the
   window. A thread that's held back by a control group's quota can look like one that's crowded.
+- A new thread's age is counted from the start of the tool's own process. If an old shell starts the
+  tool with `exec`, that age comes out too low, and the thread's unfinished wait can be missed too.
 
 ## How long it takes
 
@@ -74,25 +76,43 @@ get the verdict and the groups at once, with no plan, pass `--fixed '*'`.
 ## What's proved, and what's tested
 
 Proved, for any measurement:
-- No suggestion widens a thread that a `--fixed` mark covers, and a mark covers every thread with
-  exactly that id, name, process id or process name. Prefixes and over-long names are only tested.
-- No suggestion is for a thread that the kernel has bound, or for a processor that's offline,
-  isolated or outside the thread's cpuset.
-- If a group's demand exceeds the processors open to it, then no allocation at all can meet it.
-- If two readings of a thread show it runnable, with no sleep between them, they count as a whole
-  processor's demand, however little it ran. Taking and pairing the readings is only tested.
+- **Marks.** A `--fixed` mark covers just the threads whose id, name, start of a name or process it
+  gives, also where Linux has cut the name to 15 bytes. That a name is read from /proc as the proof
+  supposes, and a prefix of a name that was cut inside a character, are only tested.
+- **Who is widened.** A thread is held back exactly when it's fixed, bound by the kernel, or has
+  only isolated processors to use. No suggestion is for such a thread, or for a processor that's
+  offline, isolated or outside the thread's cpuset.
+- **The commands.** Each widened thread gets a `taskset` command, whose list names just the
+  processors that it had and those that the plan adds. None has the id of a fixed thread. That
+  taskset reads a list as the proof does, and that a thread's name can't pass for a command
+  elsewhere in the report, are only tested.
+- **The groups.** A group lists only processors that one of its threads may use, each once. Groups
+  share no processor, and come worst first. That they're split as far as they can be is only tested.
+  If a group's demand exceeds the processors open to it, then no allocation at all can meet it.
+- **The figures.** The printed demand and capacity, of the machine and of each group, are the sums
+  for those threads and processors, and "short by" is their difference. The spare time is what the
+  allocation leaves unused on the online processors that are in no group.
+- **The exit code.** Once `check` has printed its whole report, it exits with 0 if no demand is
+  unmet, and with 1 otherwise. If it fails, as it does for a mark that covers nothing, it exits with 2.
+- **Starved threads.** If two readings of a thread show it runnable, with no sleep between them,
+  they count as a whole processor's demand, however little it ran. A new thread that has never slept
+  counts for at least the part of the window after its start. Taking and pairing the readings, and
+  placing that start in the window, are only tested.
+- **Looking changes nothing.** It only reads files, and runs no program.
 
 Checked on every run. It's proved that these hold of any answer that the program reaches, because it
-stops with a panic if a check fails. That it always reaches one is only tested.
+stops with a panic (exit code 101) if a check fails. That it always reaches one is only tested.
 - "Fits" rests on an allocation that gives every thread its demand on its own processors, with none
   over full.
 - Every overload comes with a group of threads, and each group's whole-number demand exceeds all the
-  processors open to it.
+  processors open to it. What the groups are short by adds up to all that's unmet.
 - The allocation is solved again with all the suggestions, and without each one, which is worse.
-- No other permissions that it may suggest would leave less demand unmet. The plan needn't be the
-  shortest, and the rule for which threads it may widen is only tested beyond what's listed above.
+- No other permissions, among all that "Who is widened" allows, would leave less demand unmet. The
+  plan needn't be the shortest.
 
-Only tested: reading /proc, /sys and recordings, and the report's text, including its `taskset`
-commands. The tests compare the solver and the plans with a brute-force model, run the program
-against a simulated /proc, and crowd a real processor and then relieve it with the suggested command.
-Cpusets and isolated processors are tested on simulated files alone.
+Only tested: reading the command line, /proc, /sys and recordings, and handing what was read to the
+diagnosis; which of several good plans is chosen; and the rest of the report, which is its tables,
+the counts and processor lists in its sentences, and what it says is left after the plan. The tests
+compare the solver, the plans, and the printed report and exit code with a brute-force model, run the
+program against a simulated /proc, and crowd a real processor and then relieve it with the suggested
+command. Cpusets and isolated processors are tested on simulated files and recordings alone.
