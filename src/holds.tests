@@ -24,6 +24,13 @@ test "a long name covers the part of it that Linux kept" {
   expect covers("drehzahlsensorü", thread("drehzahlsensor"))
 }
 
+test "a long prefix doesn't cover a name that only begins like it" {
+  // A kernel thread's isn't cut.
+  expect covers("irq/128-enp3s0-rx*", thread("irq/128-enp3s0-rx-0"))
+  expect not covers("irq/128-enp3s0-rx*", thread("irq/128-enp3s0-tx-0"))
+  expect not covers("drehzahlsensorü*", thread("drehzahlsensor2"))
+}
+
 // The proofs take it that Linux's cut, once it's read from /proc, is `first_bytes(15)`.
 test "wherever Linux cuts a name, that name and each start of it cover the thread" {
   given = "x".repeat(each(10..=16)) + each("", "a", " ", ")", "*", "ü", "€", "🚜") + each("", "-rx")
