@@ -17,11 +17,21 @@ pub spec fn is_covered(mark: Str, thread: Thread) -> Bool {
     or is_mark_for(mark, thread.process_name)
 }
 
+// The name starts this way, or else is long enough to have been cut, and does as far as it goes.
+spec fn could_start_with(name: Str, start: Str) -> Bool {
+  name.starts_with(start) or (12 <= name.size <= 15 and start.starts_with(name))
+}
+
 // A mark is what the engineer passes to --fixed. If it names a process, it covers all its threads.
 pub fn covers(mark: Str, thread: Thread) -> Bool {
   claim if mark == thread.name or mark == thread.process_name { result }
   claim if mark.to_int() is some(id) and (id == thread.id or id == thread.process_id) { result }
   claim result == is_covered(mark, thread)
+
+  // A prefix never covers a thread whose names are known to start some other way.
+  claim if result and mark.to_int() is none and mark.strip_suffix("*") is some(start) {
+    could_start_with(thread.name, start) or could_start_with(thread.process_name, start)
+  }
 
   if mark.to_int() is some(id) and (id == thread.id or id == thread.process_id) { return true }
   covers_name(mark, thread.name) or covers_name(mark, thread.process_name)
