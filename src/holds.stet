@@ -8,7 +8,8 @@ const kernel_name_bytes = 15  // Linux keeps this much of a thread's name.
 pub spec fn is_mark_for(mark: Str, name: Str) -> Bool {
   name == mark
     or name == mark.first_bytes(15)
-    or (mark.strip_suffix("*") is some(start) and name.starts_with(start.first_bytes(15)))
+    or (mark.strip_suffix("*") is some(start)
+      and (name.starts_with(start) or name == start.first_bytes(15)))
 }
 
 pub spec fn is_covered(mark: Str, thread: Thread) -> Bool {
@@ -56,7 +57,7 @@ pub proof fn given_name_protects(mark: Str, given: Str, thread: Thread) {
 
 fn covers_name(mark: Str, name: Str) -> Bool {
   if mark.strip_suffix("*") is some(prefix)
-      and name.starts_with(prefix.first_bytes(kernel_name_bytes)) {
+      and (name.starts_with(prefix) or name == prefix.first_bytes(kernel_name_bytes)) {
     return true
   }
 
