@@ -68,6 +68,14 @@ test "a thread's name can't send codes to the terminal" with scenarios {
   })
 }
 
+test "a thread's name can't pass for a command" with scenarios {
+  with_tool(() => {
+    report = check_edited("compress", "taskset -pc 0 1", "--fixed *").stdout
+    expect report.contains("taskset -pc 0 1 (921) is marked as fixed.")
+    expect not report.lines().any(line => line.trim().starts_with("taskset"))
+  })
+}
+
 test "fixed threads are left out of the suggestions" with scenarios {
   with_tool(() => {
     result = run_command("check --from rig --fixed logger --fixed can-*")
