@@ -12,6 +12,7 @@ table Role | thread_name: Str  | process_name: Str | marks: Str {
   gauge    | "strain-gauge-re" | "sensord"         | "strain-gauge-reader strain-gauge-read* sensord"
   scanner  | "scan-rx"         | "logger"          | ""
   forger   | `\n  taskset 1`   | `\n\nFits`        | ""
+  impostor | "taskset -pc 0 1" | "taskset -pc 0 2" | ""
 }
 
 const all_marks: List<Text> = [
