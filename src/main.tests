@@ -95,10 +95,10 @@ test "says how much can't be relieved, and why" with scenarios {
         taskset -pc 2,4 1004
 
       No added permission can meet the remaining 400: 4 threads can't go beyond processors 0-2.
-        can-rx (811) is marked as fixed.
-        strain-gauges (812) is marked as fixed.
-        logger (920) is marked as fixed.
-        compress (921) is marked as fixed.
+        Thread can-rx (811) is marked as fixed.
+        Thread strain-gauges (812) is marked as fixed.
+        Thread logger (920) is marked as fixed.
+        Thread compress (921) is marked as fixed.
 
       """
     expect run_command("check --from rig --fixed sensord --fixed 920").stdout.ends_with(ending)

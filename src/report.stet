@@ -204,6 +204,9 @@ fn isolation(measured: Machine) -> Text {
     + "is only met if each thread is pinned to one that has room for it.\n"
 }
 
-fn label(thread: Thread) -> Text { "{printf.replace_control_chars(thread.name)} ({thread.id})" }
+// A thread chooses its own name, which could pass for a command if it opened a line.
+fn label(thread: Thread) -> Text {
+  "Thread {printf.replace_control_chars(thread.name)} ({thread.id})"
+}
 
 fn indented(lines: Str) -> Text { lines.lines().map(line => "  {line}\n").join("") }
