@@ -1,5 +1,6 @@
 // These tests run the real main against a simulated /proc, which changes while it sleeps.
 import sim
+import system { FakeDisk }
 import server/scenarios { CommandResult, main_host, run_command, start_command, write_file }
 import ./main
 
@@ -20,15 +21,20 @@ fn FakeThread.stat(self) -> Text {
   "{@id} ({@name}) {@state} 1 1 1 0 -1 {@flags} 0 0 0 0 0 0 0 0 20 0 1 0 {@started} 0 0\n"
 }
 
+fn FakeThread.files(self) -> List<(Text, Text)> {
+  folder = "/proc/{@process_id}/task/{@id}"
+  [
+    ("{folder}/stat", @stat()),
+    ("{folder}/schedstat", "{@ran_ms * 1_000_000} {@waited_ms * 1_000_000} 1\n"),
+    (
+      "{folder}/status",
+      "State:\t{@state}\nCpus_allowed_list:\t{@allowed}\nvoluntary_ctxt_switches:\t{@sleeps}\n",
+    ),
+  ]
+}
+
 fn put(thread: FakeThread) {
-  folder = "/proc/{thread.process_id}/task/{thread.id}"
-  write_file("{folder}/stat", thread.stat())
-  write_file("{folder}/schedstat", "{thread.ran_ms * 1_000_000} {thread.waited_ms * 1_000_000} 1\n")
-  write_file(
-    "{folder}/status",
-    "State:\t{thread.state}\nCpus_allowed_list:\t{thread.allowed}\n"
-      + "voluntary_ctxt_switches:\t{thread.sleeps}\n",
-  )
+  for (path, contents) in thread.files() { write_file(path, contents) }
 }
 
 fn end(folder: Str) {
@@ -166,6 +172,20 @@ test "threads start and end, and ids are used again" with scenarios {
     report = run_command("check --from -", input: machine.encode(measured)).stdout
     expect report.contains("That leaves out 3 threads that ended during the measurement.")
   })
+}
+
+test "a thread that Linux leaves out of a listing is still measured"
+    with Fs, Disk, FileInfo, FileControl = FakeDisk.new() {
+  Fs.files["/proc/self/stat"] = FakeThread { id: 900, started: 500 }.stat().into_bytes()
+  Fs.files["/sys/devices/system/cpu/online"] = copy "0-3\n".bytes
+  Fs.files["/sys/devices/system/cpu/isolated"] = copy "\n".bytes
+  for thread in [FakeThread { id: 100 }, FakeThread { id: 101, state: "R" }] {
+    for (path, contents) in thread.files() { Fs.files[path] = copy contents.bytes }
+  }
+
+  Fs.list.answer_next(:ok(["100"]))  // The processes.
+  Fs.list.answer_next(:ok(["100"]))  // That process's threads.
+  expect usages(measure(2s)) == [(100, 0, 0), (101, 0, 1000)]
 }
 
 test "a process that ends between the listing and the reading is passed over" with scenarios {
