@@ -188,6 +188,25 @@ test "a thread that Linux leaves out of a listing is still measured"
   expect usages(measure(2s)) == [(100, 0, 0), (101, 0, 1000)]
 }
 
+test "whenever an old thread comes into view, it's counted or there's no verdict" with scenarios {
+  with_machine(() => {
+    put(FakeThread { id: 101, state: "R" })
+    (result, _) = sim.pause_at_file_operation(
+      each(1..=40),
+      1m,
+      () => run_while("check", () => put(FakeThread { id: 102, state: "R" })),
+      _ => put(FakeThread { id: 102, state: "R" }),
+    )
+
+    if result.exit_code == 1 {
+      expect result.stdout.contains("Demand 2000, capacity 1000")
+    } else {
+      stderr = "too-many: thread 102 was missed at the start, so please measure again\n"
+      expect result == CommandResult { exit_code: 2, stderr }
+    }
+  })
+}
+
 test "a process that ends between the listing and the reading is passed over" with scenarios {
   with_machine(() => {
     write_file("/proc/300/stat", "")
