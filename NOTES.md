@@ -44,6 +44,7 @@
 - A thread that starts during the window counts, with its time spread over the whole window. If it
   has never slept, all of its life so far is demand. The tool leaves itself out.
 - If a listed thread can't be read and hasn't ended, or the kernel keeps no scheduling times, there's
-  no verdict. Output that can't be written also gives the exit code 2.
+  no verdict. Nor is there if an old thread is only found at the end of the window. Output that can't
+  be written also gives the exit code 2.
 - A recording with an unknown field, a repeated thread id or a demand over 1000 is refused.
   `isolated`, `ended`, `cpuset` and `is_bound` may be left out.

@@ -32,6 +32,8 @@ pub fn measure(window: Duration) -> Machine {
     } else if last.identity.started >= own.started {
       // It's no older than this program, so all that it has done was done in the window.
       usage = readings.usage_of_new(last, own.started, last.at - start)
+    } else if not before.has(id) {
+      fail Error { message: "thread {id} was missed at the start, so please measure again" }
     }
 
     Usage { ran, waited } = usage else continue
@@ -63,7 +65,7 @@ fn scan(own_id: Id) -> Map<Id, Seen> {
   for process_id in ids_in("/proc") {
     if process_id == own_id { continue }
     folder: Path = "/proc/{process_id}/task"
-    for id in unless_ended(folder, () => ids_in(folder)) else [] {
+    for id in unless_ended(folder, () => threads_in(folder)) else [] {
       thread: Path = "{folder}/{id}"
       threads[id] = unless_ended(thread, () => Seen {
         process_id,
@@ -112,6 +114,9 @@ fn read_if_present(path: Path) -> List<u8>? {
     none
   }
 }
+
+// If a thread ends during a listing, Linux can skip others. It's unlikely to skip the same twice.
+fn threads_in(folder: Path) -> List<Id> { Set.of(ids_in(folder) + ids_in(folder)).keys() }
 
 fn ids_in(folder: Path) -> List<Id> {
   names = io.list_names(folder) catch e { fail Error { message: "{e}" } }

@@ -155,6 +155,7 @@ test "threads start and end, and ids are used again" with scenarios {
   with_machine(() => {
     put(FakeThread { id: 101 })
     put(FakeThread { id: 102 })
+    put(FakeThread { id: 104 })
     put(FakeThread { id: 200, process_id: 200 })
     measured = record_while(() => {
       end("/proc/100/task/101")
@@ -162,15 +163,15 @@ test "threads start and end, and ids are used again" with scenarios {
       put(FakeThread { id: 102, started: 600, ran_ms: 201 })
       put(FakeThread { id: 103, started: 600, ran_ms: 401, waited_ms: 200 })
 
-      // The first scan missed this old thread, so its lifetime's work says nothing about the
+      // An old thread took over this id by exec, and its lifetime's work says nothing about the
       // window.
-      put(FakeThread { id: 104 })
+      put(FakeThread { id: 104, ran_ms: 4000 })
     })
 
     expect usages(measured) == [(100, 0, 0), (102, 100, 0), (103, 200, 100)]
-    expect measured.ended == 3
+    expect measured.ended == 4
     report = run_command("check --from -", input: machine.encode(measured)).stdout
-    expect report.contains("That leaves out 3 threads that ended during the measurement.")
+    expect report.contains("That leaves out 4 threads that ended during the measurement.")
   })
 }
 
