@@ -121,6 +121,44 @@ test "a thread that starts in the window and is shut out at once isn't idle" wit
   })
 }
 
+test "a thread that wakes in the window and is shut out to its end isn't idle" with scenarios {
+  sim.set_max_delay(0ms)
+  with_machine(() => {
+    put(FakeThread { id: 101 })
+    put(FakeThread { id: 102 })
+    measured = record_while(() => {
+      put(FakeThread { id: 101, state: "R" })
+      put(FakeThread { id: 102, state: "R" })
+
+      // Half a second after the window, one of them gets its turn.
+      scenarios.wait(1499ms)
+      put(FakeThread { id: 101, ran_ms: 5001, waited_ms: 1499, sleeps: 1 })
+    })
+
+    expect usages(measured) == [(100, 0, 0), (101, 0, 500), (102, 0, 1000)]
+  })
+}
+
+test "a new thread that's shut out isn't idle if an old shell became the tool" with scenarios {
+  with_machine(() => {
+    write_file("/proc/self/stat", FakeThread { id: 900, started: 20 }.stat())
+    measured = record_while(() => put(FakeThread { id: 101, started: 600, state: "R", ran_ms: 0 }))
+    expect usages(measured) == [(100, 0, 0), (101, 0, 1000)]
+  })
+}
+
+test "the part of a wait that came before the window isn't demand" with scenarios {
+  sim.set_max_delay(0ms)
+  with_machine(() => {
+    put(FakeThread { id: 101, state: "R" })
+    process = start_command("record")
+    scenarios.wait(199ms)
+    put(FakeThread { id: 101, ran_ms: 5001, waited_ms: 9000, sleeps: 1 })
+    expect process.wait_for_exit(1m) == 0
+    expect usages(machine.decode(process.stdout())) == [(100, 0, 0), (101, 0, 100)]
+  })
+}
+
 test "neither a bound thread nor an isolated processor is suggested" with scenarios {
   with_machine(() => {
     write_file("/sys/devices/system/cpu/isolated", "1,3\n")
