@@ -1,4 +1,5 @@
 // These tests run the real main against a simulated /proc, which changes while it sleeps.
+import random
 import sim
 import system { FakeDisk }
 import server/scenarios { CommandResult, main_host, run_command, start_command, write_file }
@@ -156,6 +157,63 @@ test "the part of a wait that came before the window isn't demand" with scenario
     put(FakeThread { id: 101, ran_ms: 5001, waited_ms: 9000, sleeps: 1 })
     expect process.wait_for_exit(1m) == 0
     expect usages(machine.decode(process.stdout())) == [(100, 0, 0), (101, 0, 100)]
+  })
+}
+
+// What a thread does for 10 ms.
+type Tick = asleep | waiting | running
+
+// At least 8 seconds, in spells of a few ticks or of up to 4 seconds.
+fn random_life(edit rng: random.Rng) -> List<Tick> {
+  var life = List<Tick>()
+  while life.size < 800 {
+    life.grow_by(rng.below(if rng.below(2) == 0 { 3 } else { 100 }), :asleep)
+    life.grow_by(rng.below(if rng.below(3) == 0 { 400 } else { 20 }), :waiting)
+    life.grow_by(1 + rng.below(10), :running)
+  }
+
+  life
+}
+
+// Counts as Linux does, which adds a wait only when it's over.
+fn FakeThread.begin_tick(edit self, life: [Tick], tick: Int) {
+  (done, next) = (life[tick - 1], life[tick])
+  if done is :running { @ran_ms += 10 }
+  if done is :running and next is :asleep { @sleeps += 1 }
+  if done is :waiting and next is :running {
+    began = (life[..tick].find_last_where(earlier => earlier is not :waiting) else -1) + 1
+    @waited_ms += 10 * (tick - began)
+  }
+
+  @state = if next is :asleep { "S" } else { "R" }
+}
+
+test "demand is the part of the window in which the thread really was runnable" (seed: u64)
+    with scenarios {
+  sim.set_max_delay(0ms)
+  var rng = random.new(seed), thread = FakeThread { id: 101 }
+  life = random_life(edit rng)
+  with_machine(() => {
+    // The window is the ticks from 300 to 500, and falls a millisecond behind them.
+    for tick in 1..=300 { thread.begin_tick(life, tick) }
+    put(thread)
+    process = start_command("record")
+    scenarios.wait(9ms)
+    for tick in 301..=700 {
+      earlier = copy thread
+      thread.begin_tick(life, tick)
+      if thread != earlier { put(thread) }
+      scenarios.wait(10ms)
+    }
+
+    expect process.wait_for_exit(1m) == 0
+    demand = Int(machine.decode(process.stdout()).threads[1].demand())
+    if life[500..=700].all(tick => tick is :waiting) {
+      expect demand == 1000  // It's starved, and nothing shows since when.
+    } else {
+      // It may be out by a hundredth of the window, and by one tick of running.
+      expect (demand - 5 * life[300..500].count(tick => tick is not :asleep)).abs() <= 15
+    }
   })
 }
 
