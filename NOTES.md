@@ -8,9 +8,6 @@
   processor that's sometimes idle. The report shows both parts, and says to measure again.
 - **Should a very small overload be reported?** The spec has no tolerance, so it is. A thread that
   polls flat out on one processor is overloaded by any other thread there with a demand of 1.
-- **How long has a thread waited, if it wakes during the window and is then shut out to its end?**
-  Two readings can't tell, so that wait isn't counted, and rule 6 can fail for one measurement. If
-  the thread is still shut out during the next one, that counts it in full.
 - **Should the tool apply its suggestions?** The spec only says that it shows them, so it prints
   `taskset` commands and changes nothing.
 
@@ -30,6 +27,9 @@
 ## Other rules
 - Demand is rounded down to a thousandth, and is at most 1000. A thread with none isn't "busy", and
   is in no group.
+- Only the part of a wait that falls in the window is demand. To learn that, a thread that's waiting
+  at either end is watched until it runs, so a measurement can take up to two windows. One that's
+  still shut out a whole window after the end counts as a whole processor.
 - A thread's demand may be split among its processors. All processors count the same, even
   hyperthreads and slow cores.
 - Overloads that share no processor are separate groups, worst first.

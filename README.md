@@ -39,7 +39,8 @@ demand fits, 1 for an overload, and 2 if there's no verdict.
     To add them, run these, and then measure again:
       taskset -pc 1-2,4 921
 
-A thread's demand is the time that it ran or waited to run, in thousandths of a processor.
+A thread's demand is the time that it ran or waited to run, in thousandths of a processor. If one is
+still waiting when the window ends, the tool watches it until it runs, for up to another window.
 
 ## What it can't see
 
@@ -49,10 +50,10 @@ A thread's demand is the time that it ran or waited to run, in thousandths of a 
   short burst can still miss a deadline.
 - It doesn't count processes that are hidden from it (in another container, or by `hidepid`), threads
   that end during the window, or processor time that's lost to interrupts or a hypervisor.
-- A wait that's still going on when the window ends is missed, unless the thread never slept in the
-  window. A thread that's held back by a control group's quota can look like one that's crowded.
-- A new thread's age is counted from the start of the tool's own process. If an old shell starts the
-  tool with `exec`, that age comes out too low, and the thread's unfinished wait can be missed too.
+- A wait that crosses an end of the window is split to within about a hundredth of the window, or
+  less exactly if there are thousands of threads to read. If the thread ends as soon as that wait
+  does, the wait can be missed.
+- A thread that's held back by a control group's quota can look like one that's crowded.
 
 ## How long it takes
 
@@ -96,8 +97,9 @@ Proved, for any measurement:
   unmet, and with 1 otherwise. If it fails, as it does for a mark that covers nothing, it exits with 2.
 - **Starved threads.** If two readings of a thread show it runnable, with no sleep between them,
   they count as a whole processor's demand, however little it ran. A new thread that has never slept
-  counts for at least the part of the window after its start. Taking and pairing the readings, and
-  placing that start in the window, are only tested.
+  counts for at least the part of the window after its start. Of a wait that was going on at a
+  reading, no more is put before the reading than really came before it. Taking and pairing the
+  readings, watching a thread until it runs, and placing a start in the window are only tested.
 - **Looking changes nothing.** It only reads files, and runs no program.
 
 Checked on every run. It's proved that these hold of any answer that the program reaches, because it

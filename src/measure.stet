@@ -1,4 +1,4 @@
-// Measures the running machine, by reading every thread's counters twice.
+// Measures the running machine, by reading every thread's counters at each end of a window.
 import io
 import tasks
 import ./cpus { Cpus }
@@ -13,12 +13,21 @@ pub fn measure(window: Duration) -> Machine {
 
   own = read_with("/proc/self/stat", readings.parse_stat)
   start = Clock.monotonic()
-  before = scan(own.id)
-  if tasks.sleep(window) is not :woke { fail Error { message: "the measurement was interrupted" } }
-  after = scan(own.id)
+  var before = scan(own.id)
+  end = Clock.monotonic() + window
+  _ = count_waits(edit before, runnable_in(before), window)
+  sleep(end - Clock.monotonic())
+  var after = scan(own.id)
   if after.all((_, seen) => seen.reading.times.ran_ns == 0) {
     fail Error { message: "no thread shows any running time, so this kernel isn't counting it" }
   }
+
+  // A thread that never slept wanted the whole window, so there's no need to see its wait out.
+  unsure = runnable_in(after).filter(
+    id => not (before.get(id) is some(first)
+      and readings.never_slept(first.reading, after[id].reading))
+  )
+  shut_out = count_waits(edit after, unsure, window)
 
   var threads = List<Thread>(), followed = 0
   var known_cpusets = Map<List<u8>, Cpus?>()
@@ -36,7 +45,8 @@ pub fn measure(window: Duration) -> Machine {
       fail Error { message: "thread {id} was missed at the start, so please measure again" }
     }
 
-    Usage { ran, waited } = usage else continue
+    counted = usage else continue
+    Usage { ran, waited } = if shut_out.has(id) { counted.filled() } else { counted }
     if not known_cpusets.has(seen.cgroup) { known_cpusets[seen.cgroup] = read_cpuset(seen.cgroup) }
     threads.push(Thread {
       id,
@@ -76,6 +86,45 @@ fn scan(own_id: Id) -> Map<Id, Seen> {
   }
 
   threads
+}
+
+fn runnable_in(threads: Map<Id, Seen>) -> List<Id> {
+  threads.keys().filter(id => threads[id].reading.status.is_runnable)
+}
+
+// Watches each of these threads until it gets to run, and adds the wait that it was in to its
+// reading. Returns those that are still shut out after a whole window.
+fn count_waits(edit threads: Map<Id, Seen>, take ids: List<Id>, window: Duration) -> Set<Id> {
+  end = Clock.monotonic() + window
+  var waiting = ids, last_look = 0s
+  while not waiting.is_empty() {
+    // Looking takes a processor too, so it's kept to a tenth of the time.
+    sleep(min(max(window / 100, last_look * 9), end - Clock.monotonic()))
+    start = Clock.monotonic()
+    var still_waiting = List<Id>()
+    for id in waiting {
+      edit seen = threads[id]
+      folder: Path = "/proc/{seen.process_id}/task/{id}"
+      later = unless_ended(folder, () => read_thread(folder)) else continue
+      if readings.never_slept(seen.reading, later) and seen.reading.times == later.times {
+        still_waiting.push(id)
+      } else {
+        seen.reading.times.waited_ns += readings.wait_before(seen.reading, later)
+      }
+    }
+
+    waiting = still_waiting
+    if start >= end { break }
+    last_look = Clock.monotonic() - start
+  }
+
+  Set.of(waiting)
+}
+
+fn sleep(time: Duration) {
+  if time > 0s and tasks.sleep(time) is not :woke {
+    fail Error { message: "the measurement was interrupted" }
+  }
 }
 
 // A thread can end at any moment, and reads then fail in several ways. If its folder is still

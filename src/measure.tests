@@ -115,6 +115,13 @@ test "a thread that starts in the window and is shut out at once isn't idle" wit
       put(FakeThread { id: 102, started: 549, state: "R", ran_ms: 201, waited_ms: 20 })
       put(FakeThread { id: 103, started: 549, state: "R", ran_ms: 201, sleeps: 1 })
       put(FakeThread { id: 104, started: 700, state: "R", ran_ms: 0 })  // It has only just started.
+
+      // Half a second after the window, they all get their turns.
+      scenarios.wait(1499ms)
+      put(FakeThread { id: 101, started: 549, ran_ms: 1, waited_ms: 1999, sleeps: 1 })
+      put(FakeThread { id: 102, started: 549, ran_ms: 202, waited_ms: 1798, sleeps: 1 })
+      put(FakeThread { id: 103, started: 549, ran_ms: 202, waited_ms: 499, sleeps: 2 })
+      put(FakeThread { id: 104, started: 700, ran_ms: 1, waited_ms: 499, sleeps: 1 })
     })
 
     expect usages(measured)
@@ -137,6 +144,24 @@ test "a thread that wakes in the window and is shut out to its end isn't idle" w
     })
 
     expect usages(measured) == [(100, 0, 0), (101, 0, 500), (102, 0, 1000)]
+  })
+}
+
+test "a thread that ends or is replaced while it's watched keeps its reading" with scenarios {
+  sim.set_max_delay(0ms)
+  with_machine(() => {
+    put(FakeThread { id: 101 })
+    put(FakeThread { id: 102 })
+    measured = record_while(() => {
+      for id in 101..=102 { put(FakeThread { id, state: "R", ran_ms: 5200 }) }
+      put(FakeThread { id: 103, started: 549, state: "R", ran_ms: 0 })
+      scenarios.wait(1499ms)
+      end("/proc/100/task/101")
+      end("/proc/100/task/103")
+      put(FakeThread { id: 102, started: 740, state: "R", ran_ms: 5200, waited_ms: 900 })
+    })
+
+    expect usages(measured) == [(100, 0, 0), (101, 100, 0), (102, 100, 0), (103, 0, 750)]
   })
 }
 

@@ -85,10 +85,43 @@ pub fn usage_between(first: Reading, last: Reading) -> Usage? {
   usage = usage_over(times, last.at - first.at)
 
   // Linux only counts a wait once it's over, so a thread that's shut out altogether shows none.
-  never_slept = first.status.is_runnable
+  if never_slept(first, last) { usage.filled() } else { usage }
+}
+
+// The usage of a thread that was waiting whenever it didn't run.
+pub fn Usage.filled(self) -> Usage {
+  claim result.ran == @ran and result.ran + result.waited == 1000
+
+  Usage { ran: @ran, waited: whole - @ran }
+}
+
+pub fn never_slept(first: Reading, last: Reading) -> Bool {
+  first.identity.started == last.identity.started
+    and first.status.is_runnable
     and last.status.is_runnable
     and first.status.sleeps == last.status.sleeps
-  if never_slept { Usage { ran: usage.ran, waited: whole - usage.ran } } else { usage }
+}
+
+// How long the thread had been waiting when it was read, in nanoseconds. The counters show that
+// once the wait is over, since they then gain more than the time that has passed.
+pub fn wait_before(reading: Reading, later: Reading) -> Counter {
+  require reading.at <= later.at
+
+  // However the waiting that was counted really fell on each side of the reading, the answer is
+  // never too much, and is too little by no more than the rest of the time between the readings.
+  spec gained = later.times.waited_ns - reading.times.waited_ns
+  spec running = later.times.ran_ns - reading.times.ran_ns
+  claim every since in 0..=gained {
+    rest = 1000 * (later.at - reading.at).micros() - running - since
+    if reading.identity.started == later.identity.started and running >= 0 and rest >= 0 {
+      gained - since - rest <= result <= gained - since
+    }
+  }
+
+  ran = later.times.ran_ns - reading.times.ran_ns
+  waited = later.times.waited_ns - reading.times.waited_ns
+  if reading.identity.started != later.identity.started or ran < 0 or waited < 0 { return 0 }
+  (ran + waited - 1000 * (later.at - reading.at).micros()).clamp(0, waited)
 }
 
 // For a thread that started during a window, which itself began no earlier than the tick `opened`.
@@ -113,7 +146,7 @@ pub fn usage_of_new(reading: Reading, opened: Counter, window: Duration) -> Usag
 }
 
 // Rounds down, so that rounding never makes an overload. The counters can gain more than the time
-// that passed, since Linux adds a wait that began earlier all at once.
+// that passed, since Linux adds to them late.
 pub fn usage_over(times: Times, elapsed: Duration) -> Usage {
   require elapsed > 0s
   claim result.ran + result.waited == min((times.ran_ns + times.waited_ns) / elapsed.micros(), 1000)
