@@ -1,13 +1,31 @@
 # Notes
 
 ## Open questions about the spec
+- **May it say "Fits" when it couldn't count some of the work?** It does, with the exit code 0.
+  Four threads at a time, each living 80 ms, can fill one processor and show a demand of about 25.
+  The only sign is the line about threads that ended, and processes that are hidden leave none. It
+  could instead compare its total with each processor's busy time in /proc/stat, and warn or give
+  no verdict if much is missing. That needs a threshold.
 - **Does all of a thread's waiting count as demand?** The spec reads running and waiting time, so
   demand is their sum. That overstates the work of a crowded thread: ten threads that each need 15%
   of one shared processor never get to sleep, so each measures as a whole processor. Threads
   that wake at the same instant also wait for each other, and can be called overloaded on a
-  processor that's sometimes idle. The report shows both parts, and says to measure again.
+  processor that's sometimes idle: five that each run 10% of the time measure about 1570. So can
+  threads that a control group's quota holds back. The report shows both parts, and says to measure
+  again. Counting running time alone would never find an overload.
 - **Should a very small overload be reported?** The spec has no tolerance, so it is. A thread that
   polls flat out on one processor is overloaded by any other thread there with a demand of 1.
+- **Should isolated processors count as capacity?** They do, with a warning. Four flat-out threads
+  that may use 0-3 "fit" when 1-3 are isolated, though Linux may leave them all on 0. It could
+  count only the processor that such a thread is on.
+- **Should a cpuset's isolated partition count as isolated?** It doesn't, so a thread inside one can
+  be offered another of its processors, which Linux wouldn't move it to. Newer kernels list these in
+  /sys/fs/cgroup/cpuset.cpus.isolated, which could be read too.
+- **Should a cpuset limit the verdict?** It only limits suggestions. A recording that's edited to
+  allow a thread more than its cpuset can "fit", though Linux wouldn't grant that. It could be
+  refused, except for bound threads.
+- **Is a plan of thousands of suggestions worth the wait?** It's always worked out in full before
+  anything is printed, which can take minutes (see README.md). The verdict could be printed first.
 - **Should the tool apply its suggestions?** The spec only says that it shows them, so it prints
   `taskset` commands and changes nothing.
 

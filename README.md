@@ -49,7 +49,9 @@ still waiting when the window ends, the tool watches it until it runs, for up to
 - "Fits" means that an allocation exists on average over the window. Linux may not find it, and a
   short burst can still miss a deadline.
 - It doesn't count processes that are hidden from it (in another container, or by `hidepid`), threads
-  that end during the window, or processor time that's lost to interrupts or a hypervisor.
+  that end during the window, or processor time that's lost to interrupts or a hypervisor. So it can
+  say "Fits" of a processor that's crowded with short-lived threads.
+- It only knows of processors that were isolated at boot, and not of a cpuset's isolated partition.
 - A wait that crosses an end of the window is split to within about a hundredth of the window, or
   less exactly if there are thousands of threads to read. If the thread ends as soon as that wait
   does, the wait can be missed.
