@@ -61,8 +61,11 @@
   names there.
 - A thread that starts during the window counts, with its time spread over the whole window. If it
   has never slept, all of its life so far is demand. The tool leaves itself out.
+- A processor's `used` is the part of the window in which it wasn't idle or waiting for a disk,
+  rounded down. If a processor comes online during the measurement, there's no verdict.
 - If a listed thread can't be read and hasn't ended, or the kernel keeps no scheduling times, there's
   no verdict. Nor is there if an old thread is only found at the end of the window. Output that can't
   be written also gives the exit code 2.
 - A recording with an unknown field, a repeated thread id or a demand over 1000 is refused.
-  `isolated`, `ended`, `cpuset` and `is_bound` may be left out.
+  So is one whose `used` isn't a whole number from 0 to 1000 for each online processor. `isolated`,
+  `ended`, `used`, `cpuset` and `is_bound` may be left out, but `record` always writes `used`.

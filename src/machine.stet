@@ -21,10 +21,14 @@ pub data Machine {
   online: Cpus,
   isolated: Cpus = Cpus.empty(),  // Linux doesn't balance load to, from or among these.
   ended: Size = 0,  // How many threads ended during the measurement. Their demand is unknown.
+  used: List<Load>? = none,  // How much each online processor wasn't idle, lowest first.
   threads: List<Thread>,
-} where has_distinct_ids(threads), "a thread is listed twice"
+}
+  where has_distinct_ids(threads), "a thread is listed twice",
+    if used is some(loads) { loads.size == online.set.list().size },
+    "used must have one number for each online processor"
 
-Machine is Json
+Machine is Json { null_is_none = false }
 
 fn has_distinct_ids(threads: [Thread]) -> Bool {
   claim result == threads.all_distinct(thread => thread.id)

@@ -164,3 +164,13 @@ test "a recording that's damaged or missing gets no verdict" with scenarios {
       == CommandResult { exit_code: 2, stderr: "too-many: \"x\": no such file or folder\n" }
   })
 }
+
+test "`used` is a whole number from 0 to 1000 for each online processor" with scenarios {
+  used =
+    each("[]", "[0,0]", "[0,0,0,0]", "[0,1001,0]", "[-1,0,0]", "[0,0.5,0]", `[0,"1",0]`, "null")
+  with_tool(() => {
+    expect check_edited(`"0-7",`, `"0,2,7","used":[0,1000,7],`).exit_code == 1
+    result = check_edited(`"0-7",`, `"0,2,7","used":` + used + ",")
+    expect result.exit_code == 2 and result.stdout == "" and result.stderr.contains("used")
+  })
+}

@@ -1,22 +1,26 @@
 // Measures the running machine, by reading every thread's counters at each end of a window.
 import io
 import tasks
+import ./allocation { Load }
 import ./cpus { Cpus }
 import ./cpusets
 import ./machine { Id, Machine, Thread }
-import ./readings { Identity, Reading, Usage }
+import ./readings { Identity, Idle, Reading, Usage }
 
 pub type Error { pub message: Text }
 
 pub fn measure(window: Duration) -> Machine {
   require window > 0s
+  claim if succeeds { result.used is not none }
 
   own = read_with("/proc/self/stat", readings.parse_stat)
   start = Clock.monotonic()
   var before = scan(own.id)
+  idle_before = read_idle()  // The scans are this program's own work, so they're kept outside.
   end = Clock.monotonic() + window
   _ = count_waits(edit before, runnable_in(before), window)
   sleep(end - Clock.monotonic())
+  idle_after = read_idle()
   var after = scan(own.id)
   if after.all((_, seen) => seen.reading.times.ran_ns == 0) {
     fail Error { message: "no thread shows any running time, so this kernel isn't counting it" }
@@ -64,7 +68,8 @@ pub fn measure(window: Duration) -> Machine {
   threads.sort_by(thread => thread.id)
   online = read_with("/sys/devices/system/cpu/online", parse_cpus)
   isolated = read_with("/sys/devices/system/cpu/isolated", parse_cpus)
-  Machine { online, isolated, ended: before.size - followed, threads }
+  used = online.set.list().map(cpu => used_on(cpu, idle_before, idle_after))
+  Machine { online, isolated, ended: before.size - followed, used, threads }
 }
 
 data Seen { process_id: Id, reading: Reading, cgroup: List<u8> }
@@ -143,6 +148,15 @@ fn read_thread(folder: Path) -> Reading {
     times: read_with("{folder}/schedstat", readings.parse_schedstat),
     at: Clock.monotonic(),
   }
+}
+
+fn read_idle() -> Idle {
+  Idle { ticks: read_with("/proc/stat", readings.parse_idle_ticks), at: Clock.monotonic() }
+}
+
+fn used_on(cpu: Size, first: Idle, last: Idle) -> Load {
+  readings.used_between(first, last, cpu)
+    else fail Error { message: "processor {cpu} wasn't online throughout, so please measure again" }
 }
 
 // Returns none if there are no cpusets, or they aren't mounted in the usual place.

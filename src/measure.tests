@@ -45,12 +45,24 @@ fn end(folder: Str) {
   })
 }
 
+// /proc/stat, once each of these processors has been idle for so many more ticks of 10 ms.
+fn stat_after(idle_ticks: [Int], processors: [Int] = [0, 1, 2, 3]) -> Text {
+  var stat = "cpu  40 0 40 28000 1200 0 0 0 0 0\n"
+  for at, cpu in processors {
+    stat.add("cpu{cpu} 10 0 10 {7000 + idle_ticks[at]} 300 0 0 0 0 0\n")
+  }
+
+  stat + "ctxt 262706\n"
+}
+
 // The machine has four processors, and the process 100. The tool is 900, and started at tick 500.
+// No processor is ever idle, unless the scene says so.
 fn with_machine(scene: fn()) {
   scenarios.run(main.main, autostart: false, () => {
     own = FakeThread { id: 900, process_id: 900, name: "too-many", started: 500, state: "R" }
     put(own)
     write_file("/proc/self/stat", own.stat())
+    write_file("/proc/stat", stat_after([0, 0, 0, 0]))
     write_file("/sys/devices/system/cpu/online", "0-3\n")
     write_file("/sys/devices/system/cpu/isolated", "\n")
     put(FakeThread { id: 100, name: "sensord" })
@@ -78,10 +90,11 @@ test "records what each thread did in the window, and leaves itself out" with sc
     put(FakeThread { id: 101 })
     result = run_while("record --window 4s", () => {
       put(FakeThread { id: 101, ran_ms: 6001, waited_ms: 400, allowed: "1,3" })
+      write_file("/proc/stat", stat_after([400, 300, 399, 0]))
     })
 
     stdout = [
-      `{"online":"0-3","isolated":"","ended":0,"threads":[`,
+      `{"online":"0-3","isolated":"","ended":0,"used":[0,250,2,1000],"threads":[`,
       `{"id":100,"name":"sensord","process_id":100,"process_name":"sensord",`
         + `"ran":0,"waited":0,"allowed":"0","is_bound":false},`,
       `{"id":101,"name":"worker","process_id":100,"process_name":"sensord",`
@@ -89,6 +102,42 @@ test "records what each thread did in the window, and leaves itself out" with sc
       "",
     ].join("\n")
     expect result == CommandResult { stdout }
+  })
+}
+
+test "a processor that goes offline is left out, and one that comes online spoils the window"
+    with scenarios {
+  sim.set_max_delay(0ms)
+  with_machine(() => {
+    measured = record_while(() => {
+      write_file("/sys/devices/system/cpu/online", "0,2-3\n")
+      write_file("/proc/stat", stat_after([20, 40, 60], processors: [0, 2, 3]))
+    })
+
+    expect measured.used == [900, 800, 700]
+    result = run_while("record", () => {
+      write_file("/sys/devices/system/cpu/online", "0-3\n")
+      write_file("/proc/stat", stat_after([99, 99, 99, 99]))
+    })
+
+    stderr = "too-many: processor 1 wasn't online throughout, so please measure again\n"
+    expect result == CommandResult { exit_code: 2, stderr }
+  })
+}
+
+test "the processors' use covers just the window, though a wait is watched after it"
+    with scenarios {
+  sim.set_max_delay(0ms)
+  with_machine(() => {
+    put(FakeThread { id: 101 })
+    measured = record_while(() => {
+      put(FakeThread { id: 101, state: "R" })
+      write_file("/proc/stat", stat_after([0, 100, 200, 200]))
+      scenarios.wait(1499ms)
+      write_file("/proc/stat", stat_after([50, 150, 200, 250]))
+    })
+
+    expect measured.used == [1000, 500, 0, 0]
   })
 }
 
@@ -299,6 +348,7 @@ test "threads start and end, and ids are used again" with scenarios {
 test "a thread that Linux leaves out of a listing is still measured"
     with Fs, Disk, FileInfo, FileControl = FakeDisk.new() {
   Fs.files["/proc/self/stat"] = FakeThread { id: 900, started: 500 }.stat().into_bytes()
+  Fs.files["/proc/stat"] = stat_after([0, 0, 0, 0]).into_bytes()
   Fs.files["/sys/devices/system/cpu/online"] = copy "0-3\n".bytes
   Fs.files["/sys/devices/system/cpu/isolated"] = copy "\n".bytes
   for thread in [FakeThread { id: 100 }, FakeThread { id: 101, state: "R" }] {
@@ -314,7 +364,7 @@ test "whenever an old thread comes into view, it's counted or there's no verdict
   with_machine(() => {
     put(FakeThread { id: 101, state: "R" })
     (result, _) = sim.pause_at_file_operation(
-      each(1..=40),
+      each(1..=50),
       1m,
       () => run_while("check", () => put(FakeThread { id: 102, state: "R" })),
       _ => put(FakeThread { id: 102, state: "R" }),
@@ -355,13 +405,14 @@ test "there's no verdict if a live thread can't be measured" with scenarios {
   })
 }
 
-test "there's no verdict if a limit on the processors can't be read" with scenarios {
+test "there's no verdict if a file about the processors can't be read" with scenarios {
   with_machine(() => {
     write_file("/proc/100/task/100/cgroup", "0::/\n")
     path = each(
       "/sys/fs/cgroup/cpuset.cpus.effective",
       "/sys/devices/system/cpu/online",
       "/sys/devices/system/cpu/isolated",
+      "/proc/stat",
     )
 
     is_denied = each(true, false)

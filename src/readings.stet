@@ -1,10 +1,10 @@
-// One look at a thread's counters in /proc, and the demand that two of them show.
+// One look at a thread's or the processors' counters in /proc, and what two of them show.
 import ./allocation { Load, whole }
 import ./cpus { Cpus }
 import ./machine { Id }
 
 const no_setaffinity_flag = 0x0400_0000  // Linux's PF_NO_SETAFFINITY.
-const tick_micros = 10_000  // Start times are counted in Linux's USER_HZ, which is 100.
+const tick_micros = 10_000  // Start and idle times are counted in Linux's USER_HZ, which is 100.
 
 type Counter = Int where 0 <= it < 1 << 62
 
@@ -155,4 +155,39 @@ pub fn usage_over(times: Times, elapsed: Duration) -> Usage {
   ran = min(times.ran_ns / elapsed.micros(), whole)
   demand = min((times.ran_ns + times.waited_ns) / elapsed.micros(), whole)
   Usage { ran, waited: demand - ran }
+}
+
+// From /proc/stat: the ticks that each online processor has spent idle, or waiting for a disk.
+pub data Idle { ticks: Map<Int, Counter>, at: MonotonicTime }
+
+pub fn parse_idle_ticks(stat: [u8]) -> Map<Int, Counter>? {
+  var ticks = Map<Int, Counter>()
+  for line in stat.split('\n') {
+    fields = line.strip_prefix("cpu") else continue
+    if fields.starts_with(" ") { continue }  // This line has the totals.
+    [cpu, _user, _nice, _system, idle, iowait, ..] = fields.words().list() else return none
+    ticks[try cpu.parse_digits(10)] = try Counter.of((try counter(idle)) + (try counter(iowait)))
+  }
+
+  if ticks.is_empty() { none } else { ticks }
+}
+
+// How much of the time between the readings the processor wasn't idle, or none if it was offline at
+// either. This goes by the clock and not by the busy ticks, which Linux only samples.
+pub fn used_between(first: Idle, last: Idle, cpu: Int) -> Load? {
+  require first.at < last.at
+
+  // The ticks are rounded, so they can gain more than the time that passed, or even lose one.
+  spec micros = (last.at - first.at).micros()
+  claim if first.ticks.get(cpu) is some(from) and last.ticks.get(cpu) is some(to) {
+    result is some(used)
+      and used == (1000 * (micros - 10_000 * (to - from)) / micros).clamp(0, 1000)
+  } else {
+    result is none
+  }
+
+  ticks = max((try last.ticks.get(cpu)) - (try first.ticks.get(cpu)), 0)
+  elapsed = (last.at - first.at).micros()
+  if ticks > elapsed / tick_micros { return 0 }
+  whole * (elapsed - ticks * tick_micros) / elapsed
 }

@@ -40,6 +40,7 @@ test "no bytes make a parser panic" (bytes: List<u8>) {
     parse_stat(stat_named(bytes)),
     parse_status(bytes),
     parse_schedstat(bytes),
+    parse_idle_ticks(concat(["cpu", bytes])),
   )
 }
 
@@ -94,4 +95,27 @@ test "another thread with the same id isn't compared with the first" {
   last.identity.started += 1
   expect usage_between(first, last) is none
   expect usage_after(-1s, 0s) is none
+}
+
+test "waiting for a disk is idle, and interrupts and stolen time aren't" {
+  stat = "cpu  1 2 3 4 5 6 7 8 0 0\ncpu0 1 2 4 800 16 32 64 128 0 0\ncpu12 0 0 0 5 0\nintr 9 0\n"
+  expect parse_idle_ticks(stat) == Map.of_pairs([(0, 816), (12, 5)])
+  expect parse_idle_ticks(each("", "cpu  1 2 3 4 5\n", "cpu0 1 2 3 4\n", "cpu0 1 2 3 x 5\n"))
+    is none
+}
+
+fn used_after(idle_ticks: Int, elapsed: Duration) -> Load? {
+  first = Idle { ticks: Map.of_pairs([(3, 7000)]), at: Clock.monotonic() }
+  last = Idle { ticks: Map.of_pairs([(3, 7000 + idle_ticks)]), at: first.at + elapsed }
+  used_between(first, last, 3)
+}
+
+test used_after {
+  0, 2s       => 1000
+  80, 2s      => 600
+  200, 2s     => 0
+  201, 2s     => 0
+  -1, 2s      => 1000
+  1, 30ms     => 666
+  1 << 61, 2s => 0
 }
