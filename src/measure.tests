@@ -141,6 +141,20 @@ test "the processors' use covers just the window, though a wait is watched after
   })
 }
 
+test "short jobs that come and go between the scans don't pass for spare time" with scenarios {
+  sim.set_max_delay(0ms)
+  with_machine(() => {
+    put(FakeThread { id: 101, allowed: "1" })
+    result = run_while("check", () => {
+      put(FakeThread { id: 101, allowed: "1", ran_ms: 5800, waited_ms: 480 })
+      write_file("/proc/stat", stat_after([200, 0, 200, 200]))
+    })
+
+    expect result.exit_code == 2
+    expect result.stdout.ends_with("\n\nNo verdict: uncounted work may be crowding processor 1.\n")
+  })
+}
+
 test "a thread that's shut out by another is found, though its counters stand still"
     with scenarios {
   with_machine(() => {

@@ -1,0 +1,113 @@
+// These tests run the real main on recordings whose demand may fit only on paper.
+import server/scenarios { CommandResult, run_command }
+import ./main
+
+// Recordings are written here with ' for ".
+fn thread(id: Int, name: Str, ran: Int, waited: Int, allowed: Str, more: Str = "") -> Text {
+  "\{'id':{id},'name':'{name}','process_id':{id},'process_name':'{name}',"
+    + "'ran':{ran},'waited':{waited},'allowed':'{allowed}'{more}}"
+}
+
+fn expect_check(fields: Str, threads: [Text], expected: CommandResult, options: Str = "") {
+  input = "\{{fields},'threads':[{threads.join(",")}]}\n".replace("'", `"`)
+  scenarios.run(main.main, autostart: false, () => {
+    expect run_command("check --from - {options}", input: input) == expected
+  })
+}
+
+test "there's no verdict on a processor that's full of uncounted work" with scenarios {
+  stdout = """
+    1 thread on processors 0-3, 1 of them busy.
+    Demand is 640 of 4000, where one processor is 1000.
+    That leaves out 2 threads that ended during the measurement.
+    Another 620 was used by work that no listed thread accounts for.
+
+    No verdict: uncounted work may be crowding processor 1.
+
+    """
+  expect_check(
+    "'online':'0-3','ended':2,'used':[10,1000,5,5]",
+    [thread(811, "can-rx", 400, 240, "1")],
+    CommandResult { exit_code: 2, stdout },
+  )
+}
+
+test "one line names all the processors in doubt, by their own numbers" with scenarios {
+  stdout = """
+    0 threads on processors 1-3,6, 0 of them busy.
+    Demand is 0 of 4000, where one processor is 1000.
+    Another 2800 was used by work that no listed thread accounts for.
+
+    No verdict: uncounted work may be crowding processors 1,3,6.
+
+    """
+  expect_check("'online':'1-3,6','used':[900,0,1000,900]", [], CommandResult {
+    exit_code: 2,
+    stdout,
+  })
+}
+
+test "a processor isn't in doubt if its own threads fill it, or it has some room" with scenarios {
+  stdout = """
+    2 threads on processors 0-3, 1 of them busy.
+    Demand is 1000 of 4000, where one processor is 1000.
+    Another 1049 was used by work that no listed thread accounts for.
+
+    Fits: every thread's demand can be met on the processors it may use.
+
+    """
+  threads = [
+    thread(700, "poller", 1000, 0, "2,6", ",'cpuset':'2'"),
+    thread(31, "kworker/3:0", 0, 0, "3", ",'cpuset':'0-1','is_bound':true"),
+  ]
+
+  expect_check("'online':'0-3','used':[150,0,1000,899]", threads, CommandResult { stdout })
+}
+
+test "uncounted work of 99 and a wait of 99 raise no doubt" with scenarios {
+  stdout = """
+    2 threads on processors 0-3, 2 of them busy.
+    Demand is 1500 of 4000, where one processor is 1000.
+
+    Fits: every thread's demand can be met on the processors it may use.
+
+    Isolated, and so never suggested: processors 2-3.
+    Linux doesn't move threads to, from or among isolated processors. Demand that fits on them
+    is only met if each thread is pinned to one that has room for it.
+
+    """
+  expect_check(
+    "'online':'0-3','isolated':'2-3','used':[1000,0,500,0]",
+    [thread(920, "logger", 901, 0, "0-1"), thread(811, "can-rx", 500, 99, "2-3")],
+    CommandResult { stdout },
+  )
+}
+
+test "an overload is reported in full, though a processor is in doubt" with scenarios {
+  stdout = """
+    2 threads on processors 0-1, 2 of them busy.
+    Demand is 1500 of 2000, where one processor is 1000.
+    Another 300 was used by work that no listed thread accounts for.
+
+    Overloaded: 2 threads confined to processor 0. Demand 1500, capacity 1000, short by 500.
+      THREAD  NAME    PROCESS       RAN  WAITED  DEMAND  ALLOWED
+         811  can-rx  can-rx (811)  400     500     900  0
+         920  logger  logger (920)  300     300     600  0
+
+    There is 1000 to spare on processor 1.
+
+    Suggested permissions. Solved again with all of these, all the demand fits.
+      THREAD  NAME    ADD PROCESSOR  SHORT WITHOUT IT
+         920  logger              1               500
+
+    To add them, run these, and then measure again:
+      taskset -pc 0-1 920
+
+    """
+  expect_check(
+    "'online':'0-1','used':[1000,0]",
+    [thread(811, "can-rx", 400, 500, "0"), thread(920, "logger", 300, 300, "0")],
+    CommandResult { exit_code: 1, stdout },
+    options: "--fixed can-rx",
+  )
+}
