@@ -2,6 +2,7 @@ import cli
 import io
 import system
 import ./diagnosis
+import ./doubts
 import ./holds
 import ./machine { Machine }
 import ./measure
@@ -50,12 +51,17 @@ fn print(output: Str) {
   io.write_stdout(output) catch e { fail Failure { message: "the output is incomplete: {e}" } }
 }
 
+// Doubt never hides an overload or makes one up, and never passes for a fit.
+spec fn exit_code_for(measured: Machine, shortfall: Int) -> Int {
+  if shortfall != 0 { 1 } else if doubts.is_in_doubt(measured) { 2 } else { 0 }
+}
+
 fn check(options: Check) -> u8 {
   // The exit code and all that's printed come from one diagnosis, which was given every mark.
   claim if succeeds {
     any diagnosis.diagnose(seen, marks) returned answer {
       marks == options.fixed
-        and result == (if answer.solution.shortfall == 0 { 0 } else { 1 })
+        and result == exit_code_for(seen, answer.solution.shortfall)
         and io.printed() == report.write(seen, answer, marks).bytes
     }
   }

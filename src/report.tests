@@ -1,7 +1,7 @@
 // These tests run the real main on small random machines, and judge it by what it prints alone. The
 // rules are worked out again here, on bit masks, without the program's code.
 import random
-import server/scenarios { run_command }
+import server/scenarios { CommandResult, run_command }
 import ./main
 import ./model
 
@@ -23,12 +23,14 @@ data Worker {
   id: Int,
   role: Role,
   demand: allocation.Load,
+  ran: Int,
   allowed: Int,
   cpuset: Int,
   is_bound: Bool,
 }
 
-data Rig { online: Int, isolated: Int, workers: List<Worker>, marks: List<Text> }
+// `used` has a number for each of the five processors, whether or not it's online.
+data Rig { online: Int, isolated: Int, used: List<Int>?, workers: List<Worker>, marks: List<Text> }
 
 fn Worker.has_mark(self, mark: Str) -> Bool { mark == "{@id}" or @role.marks.words().has(mark) }
 
@@ -36,10 +38,12 @@ fn random_rig(edit rng: random.Rng) -> Rig {
   var workers = List<Worker>()
   for id in 1..=rng.below(10) {
     allowed = (1 << rng.below(5)) | (rng.below(32) & rng.below(32) & rng.below(32))
+    demand = model.Busyness.all[rng.below(model.Busyness.all.size)].demand
     workers.push(Worker {
       id,
       role: Role.all[rng.below(Role.all.size)],
-      demand: model.Busyness.all[rng.below(model.Busyness.all.size)].demand,
+      demand,
+      ran: [demand / 3, demand, max(demand - 99, 0), max(demand - 100, 0)][rng.below(4)],
       allowed,
       cpuset: if rng.below(3) == 0 { allowed | rng.below(32) } else { 31 },
       is_bound: rng.below(8) == 0,
@@ -50,7 +54,46 @@ fn random_rig(edit rng: random.Rng) -> Rig {
   marks =
     all_marks.filter(mark => workers.any(worker => worker.has_mark(mark)) and rng.below(5) == 0)
   online: Int = 31 & ~(1 << rng.below(10))
-  Rig { online, isolated: rng.below(32) & rng.below(32) & rng.below(32), workers, marks }
+  isolated = rng.below(32) & rng.below(32) & rng.below(32)
+  var rig = Rig { online, isolated, used: none, workers, marks }
+  if rng.below(4) > 0 { rig.used = random_use(rig, edit rng) }
+  rig
+}
+
+// These often meet a threshold exactly, or miss it by one.
+fn random_use(rig: Rig, edit rng: random.Rng) -> List<Int> {
+  var used = List<Int>()
+  for cpu in 0..model.cpu_count {
+    own = rig.pinned_work(cpu)
+    used.push(min([0, own, own + 99, own + 100, 899, 900, 1000][rng.below(7)], 1000))
+  }
+
+  if rng.below(2) == 0 {
+    excess = Rig { ..rig, used }.uncounted() - 99 - rng.below(2)
+    edit one = used[rng.below(model.cpu_count)]
+    one = (one - excess).clamp(0, 1000)
+  }
+
+  used
+}
+
+fn Rig.online_cpus(self) -> List<Size> { model.set_of(@online).list() }
+
+fn Rig.pinned_work(self, cpu: Int) -> Int {
+  @workers.filter(worker => (worker.allowed & @online & ~(1 << cpu)) == 0).sum(worker => worker.ran)
+}
+
+fn Rig.uncounted(self) -> Int {
+  used = @used else return 0
+  @online_cpus().sum(cpu => used[cpu]) - @workers.sum(worker => worker.ran)
+}
+
+fn Rig.cpus_in_doubt(self) -> Int {
+  used = @used else return 0
+  if @uncounted() < 100 { return 0 }
+  @online_cpus()
+    .filter(cpu => used[cpu] >= 900 and used[cpu] - @pinned_work(cpu) >= 100)
+    .sum(cpu => 1 << cpu)
 }
 
 fn listed(mask: Int) -> Text { model.set_of(mask).list().map(cpu => "{cpu}").join(",") }
@@ -61,13 +104,12 @@ fn Rig.recording(self) -> Text {
   entries = @workers.map(
     worker => "\{'id':{worker.id},'name':'{worker.role.thread_name}',"
       + "'process_id':100,'process_name':'{worker.role.process_name}','is_bound':{worker.is_bound},"
-      + "'ran':{worker.demand / 3},'waited':{worker.demand - worker.demand / 3},"
+      + "'ran':{worker.ran},'waited':{worker.demand - worker.ran},"
       + "'allowed':'{listed(worker.allowed)}','cpuset':'{listed(worker.cpuset)}'}"
   )
-  "\{'online':'{listed(@online)}','isolated':'{listed(@isolated)}','threads':[{entries.join(",")}]}".replace(
-    "'",
-    `"`,
-  )
+  var fields = "'online':'{listed(@online)}','isolated':'{listed(@isolated)}'"
+  if @used is some(used) { fields.add(",'used':{@online_cpus().map(cpu => used[cpu])}") }
+  "\{{fields},'threads':[{entries.join(",")}]}".replace("'", `"`)
 }
 
 fn Rig.needs(self) -> List<Need> {
@@ -134,7 +176,7 @@ fn expect_groups(rig: Rig, report: Str) {
     for row in rows_in(paragraph) {
       worker = rig.workers[rig.position(row[0])]
       [ran, waited, total, allowed] = row.last_items(4) else panic("a column is missing")
-      expect number(ran) == worker.demand / 3 and mask_in(allowed) == worker.allowed
+      expect number(ran) == worker.ran and mask_in(allowed) == worker.allowed
       expect number(ran) + number(waited) == number(total) and number(total) == worker.demand
     }
 
@@ -200,6 +242,26 @@ fn expect_relief(rig: Rig, report: Str) {
   expect undone == rig
 }
 
+fn expect_uncounted(rig: Rig, report: Str) {
+  ending = "\nAnother {rig.uncounted()} was used by work that no listed thread accounts for."
+  expect report.cut_text("\n\n").0.ends_with(ending) == (rig.uncounted() >= 100)
+  expect report.contains("\nAnother") == (rig.uncounted() >= 100)
+}
+
+fn expect_verdict(rig: Rig, result: CommandResult) {
+  var expected = List<(Text, Int)>()  // Each line up to its processors, and those.
+  if rig.cpus_in_doubt() != 0 {
+    expected.push(("No verdict: uncounted work may be crowding", rig.cpus_in_doubt()))
+  }
+
+  exit_code = if rig.shortfall() > 0 { 1 } else if expected.is_empty() { 0 } else { 2 }
+  expect result.stderr == "" and result.exit_code == exit_code
+  expect result.stdout.contains("\nFits") == (exit_code == 0)
+  lines = result.stdout.lines().filter(line => line.starts_with("No verdict"))
+  printed = lines.map(line => (copy line.cut_text(" processor").0, mask_in(line.trim_suffix("."))))
+  expect printed == if exit_code == 2 { expected } else { [] }
+}
+
 test "the exit code, the figures and the commands agree with the model" (seed: u64) with scenarios {
   var rng = random.new(seed)
   scenarios.run(
@@ -209,13 +271,12 @@ test "the exit code, the figures and the commands agree with the model" (seed: u
       rig = random_rig(edit rng)
       options = rig.marks.map(mark => " --fixed {mark}").join("")
       result = run_command("check --from -{options}", input: rig.recording())
-      fits = rig.shortfall() == 0
       demand = rig.workers.sum(worker => Int(worker.demand))
-      expect result.stderr == "" and result.exit_code == if fits { 0 } else { 1 }
+      expect_verdict(rig, result)
       expect result.stdout.contains("\nDemand is {demand} of {capacity(rig.online)},")
-      expect result.stdout.contains("\nFits") == fits
+      expect_uncounted(rig, result.stdout)
       expect_groups(rig, result.stdout)
-      if not fits { expect_spare(rig, result.stdout) }
+      if rig.shortfall() > 0 { expect_spare(rig, result.stdout) }
       expect_relief(rig, result.stdout)
     },
   )
