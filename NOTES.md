@@ -1,11 +1,6 @@
 # Notes
 
 ## Open questions about the spec
-- **May it say "Fits" when it couldn't count some of the work?** It does, with the exit code 0.
-  Four threads at a time, each living 80 ms, can fill one processor and show a demand of about 25.
-  The only sign is the line about threads that ended, and processes that are hidden leave none. It
-  could instead compare its total with each processor's busy time in /proc/stat, and warn or give
-  no verdict if much is missing. That needs a threshold.
 - **Does all of a thread's waiting count as demand?** The spec reads running and waiting time, so
   demand is their sum. That overstates the work of a crowded thread: ten threads that each need 15%
   of one shared processor never get to sleep, so each measures as a whole processor. Threads
@@ -41,6 +36,8 @@
 6. A thread that is starved of processor time isn't mistaken for an idle one.
 7. Looking changes nothing on the machine.
 8. If I run the printed commands, they add just the plan's processors, and take none away.
+9. I get "Fits" and the exit code 0 only when the demand fits and no processor is in doubt.
+10. Doubt never hides an overload, or makes one up.
 
 ## Other rules
 - Demand is rounded down to a thousandth, and is at most 1000. A thread with none isn't "busy", and

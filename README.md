@@ -42,6 +42,35 @@ demand fits, 1 for an overload, and 2 if there's no verdict.
 A thread's demand is the time that it ran or waited to run, in thousandths of a processor. If one is
 still waiting when the window ends, the tool watches it until it runs, for up to another window.
 
+## When it says "No verdict"
+
+If the demand fits but there are signs that work is being dropped anyway, "No verdict" lines take
+the place of "Fits", and the exit code is 2. An overload is reported as usual, whatever is in doubt.
+The rules are simple, and can guess wrong either way.
+
+    No verdict: uncounted work may be crowding processor 1.
+
+The tool also measures how much of the window each online processor wasn't idle, which a recording
+keeps as `used`. Waiting for a disk is idle. *Uncounted work* is the sum of `used` less the time that
+all the listed threads ran, and any report mentions it once it's 100 or more. A processor is then in
+doubt if its `used` is 900 or more, and at least 100 more than was run by the threads that have no
+other online processor.
+
+**What to do:** find out what else runs there. Look for short jobs from scripts, for interrupts in
+/proc/interrupts, and for processes that are hidden from the tool, which running it as root on the
+host will show. Move that work away from the threads that matter, and measure again.
+
+- Linux counts idle time coarsely, in steps of 10 ms. In a short window that can make up uncounted
+  work or hide it: each processor can be out by 100 in a window of 100 ms, and by 5 in one of 2 s.
+  The errors add up over the processors, so try a longer `--window` first.
+- Spare time and suggestions ignore uncounted work, so a suggested processor may be full of it.
+- It doesn't know where an unpinned thread ran. A processor that such a thread fills can be blamed
+  for uncounted work that was done elsewhere.
+- It misses uncounted work that leaves a processor under 900, even if that comes in bursts.
+- The tool's own watching of threads that wait is uncounted work, of up to about 100.
+- A recording without `used` has no uncounted work. If you take threads out of one, their time
+  becomes uncounted.
+
 ## What it can't see
 
 - Waiting makes a crowded thread look hungrier than it is, so fewer permissions than it suggests may
@@ -49,8 +78,8 @@ still waiting when the window ends, the tool watches it until it runs, for up to
 - "Fits" means that an allocation exists on average over the window. Linux may not find it, and a
   short burst can still miss a deadline.
 - It doesn't count processes that are hidden from it (in another container, or by `hidepid`), threads
-  that end during the window, or processor time that's lost to interrupts or a hypervisor. So it can
-  say "Fits" of a processor that's crowded with short-lived threads.
+  that end during the window, or processor time that's lost to interrupts or a hypervisor. These
+  show only as uncounted work, and are no part of the demand.
 - It only knows of processors that were isolated at boot, and not of a cpuset's isolated partition.
 - A wait that crosses an end of the window is split to within about a hundredth of the window, or
   less exactly if there are thousands of threads to read. If the thread ends as soon as that wait
@@ -95,8 +124,9 @@ Proved, for any measurement:
 - **The figures.** The printed demand and capacity, of the machine and of each group, are the sums
   for those threads and processors, and "short by" is their difference. The spare time is what the
   allocation leaves unused on the online processors that are in no group.
-- **The exit code.** Once `check` has printed its whole report, it exits with 0 if no demand is
-  unmet, and with 1 otherwise. If it fails, as it does for a mark that covers nothing, it exits with 2.
+- **The exit code.** Once `check` has printed its whole report, it exits with 1 if some demand is
+  unmet, and otherwise with 2 if anything is in doubt and 0 if nothing is. If it fails, as it does
+  for a mark that covers nothing, it exits with 2.
 - **Starved threads.** If two readings of a thread show it runnable, with no sleep between them,
   they count as a whole processor's demand, however little it ran. A new thread that has never slept
   counts for at least the part of the window after its start. Of a wait that was going on at a

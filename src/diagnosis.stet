@@ -1,6 +1,7 @@
 // Everything that the report says about a machine.
 import bitset { BitSet }
 import ./allocation { Crowd, Need, excess, is_confined }
+import ./doubts { Doubts }
 import ./holds
 import ./machine { Machine, Thread }
 import ./relief { Plan }
@@ -15,6 +16,13 @@ pub data Diagnosis {
   overloads: List<Crowd>,
   plan: Plan,
   commands: List<taskset.Command>,
+  doubts: Doubts,
+}
+
+pub table Verdict | exit_code: u8 {
+  fits            | 0
+  overloaded      | 1
+  in_doubt        | 2
 }
 
 // What the plan leaves unmet is the excess of a crowd that no suggestion could let out.
@@ -88,6 +96,8 @@ pub fn diagnose(measured: Machine, marks: [Text]) -> Diagnosis {
 
   claim taskset.carry_out(result.commands, result.busy, result.plan.grants)
   claim every command in result.commands { is_safe(measured, marks, command) }
+  claim doubts.are_all_of(result.doubts, measured)
+  claim result.doubts.is_empty() == not doubts.is_in_doubt(measured)
 
   busy = measured.threads.filter(thread => thread.demand() > 0)
   needs = busy.map(thread => measured.need_of(thread))
@@ -96,7 +106,7 @@ pub fn diagnose(measured: Machine, marks: [Text]) -> Diagnosis {
   plan = relief.plan(needs, openable_sets(measured, busy, marks))
   commands = taskset.commands_for(busy, plan.grants)
   proof commands_are_safe(measured, marks, busy, plan.grants, commands)
-  Diagnosis { busy, needs, solution, overloads, plan, commands }
+  Diagnosis { busy, needs, solution, overloads, plan, commands, doubts: doubts.find(measured) }
 }
 
 pub fn openable_sets(measured: Machine, threads: [Thread], marks: [Text]) -> List<BitSet> {
@@ -177,3 +187,7 @@ proof fn commands_are_safe(
 }
 
 pub fn Diagnosis.fits(self) -> Bool { @solution.shortfall == 0 }
+
+pub fn Diagnosis.verdict(self) -> Verdict {
+  if not @fits() { :overloaded } else if @doubts.is_empty() { :fits } else { :in_doubt }
+}

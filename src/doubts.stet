@@ -1,6 +1,12 @@
 // Signs that a machine may be dropping work, even if its threads' demand fits.
 import ./machine { Machine, Thread }
 
+const notable = 100  // This much uncounted work is worth a mention.
+const nearly_full = 900
+
+// `cpus` are the processors that uncounted work may be crowding, lowest first.
+pub data Doubts { cpus: List<Size> }
+
 pub spec fn uncounted_work(measured: Machine) -> Int {
   used = measured.used else return 0
   used.sum() - measured.threads.sum(thread => thread.ran)
@@ -17,20 +23,86 @@ spec fn is_pinned(measured: Machine, thread: Thread, cpu: Int) -> Bool {
   }
 }
 
-spec fn pinned_work(measured: Machine, threads: [Thread], cpu: Int) -> Int {
-  threads.sum(thread => if is_pinned(measured, thread, cpu) { thread.ran } else { 0 })
+spec fn pinned_work(measured: Machine, cpu: Int) -> Int {
+  measured.threads.sum(thread => if is_pinned(measured, thread, cpu) { thread.ran } else { 0 })
+}
+
+spec fn is_crowded(measured: Machine, cpu: Int, used: Int) -> Bool {
+  used >= 900 and used >= pinned_work(measured, cpu) + 100
 }
 
 pub spec fn is_cpu_in_doubt(measured: Machine, cpu: Int) -> Bool {
   uncounted_work(measured) >= 100
     and measured.used is some(used)
     and any at, online in measured.online.set.list() {
-      online == cpu
-        and used[at] >= 900
-        and used[at] >= pinned_work(measured, measured.threads, cpu) + 100
+      online == cpu and is_crowded(measured, cpu, used[at])
     }
 }
 
 pub spec fn is_in_doubt(measured: Machine) -> Bool {
   any cpu: Size { is_cpu_in_doubt(measured, cpu) }
+}
+
+pub fn Doubts.is_empty(self) -> Bool { @cpus.is_empty() }
+
+pub spec fn are_all_of(found: Doubts, measured: Machine) -> Bool {
+  every cpu: Size { found.cpus.has(cpu) == is_cpu_in_doubt(measured, cpu) }
+}
+
+pub fn find(measured: Machine) -> Doubts {
+  claim are_all_of(result, measured)
+  claim result.is_empty() == not is_in_doubt(measured)
+
+  Doubts { cpus: cpus_in_doubt(measured) }
+}
+
+// The processor time that no listed thread accounts for, or none if there's too little to mention.
+pub fn uncounted(measured: Machine) -> Int? {
+  claim (result is not none) == (uncounted_work(measured) >= 100)
+  claim if result is some(work) { work == uncounted_work(measured) }
+
+  used = try measured.used
+  work = used.sum(load => Int(load)) - measured.threads.sum(thread => Int(thread.ran))
+  if work >= notable { work } else { none }
+}
+
+fn cpus_in_doubt(measured: Machine) -> List<Size> {
+  claim every cpu: Size { result.has(cpu) == is_cpu_in_doubt(measured, cpu) }
+
+  used = measured.used else return []
+  if uncounted(measured) is none { return [] }
+  pinned = pinned_work_by_cpu(measured)
+  online = measured.online.set.list()
+  var found = List<Size>()
+  for at, cpu in online {
+    invariant every listed in found { is_cpu_in_doubt(measured, listed) }
+    invariant every earlier in 0..at {
+      if is_crowded(measured, online[earlier], used[earlier]) { found.has(online[earlier]) }
+    }
+
+    if used[at] >= nearly_full and used[at] - (pinned.get(cpu) else 0) >= notable {
+      found.push(cpu)
+    }
+  }
+
+  found
+}
+
+fn pinned_work_by_cpu(measured: Machine) -> Map<Size, Int> {
+  claim every cpu: Size { (result.get(cpu) else 0) == pinned_work(measured, cpu) }
+
+  var work = Map<Size, Int>()
+  for thread in measured.threads {
+    if only_cpu(measured, thread) is some(cpu) { work.get_or_insert(cpu, 0) += thread.ran }
+  }
+
+  work
+}
+
+fn only_cpu(measured: Machine, thread: Thread) -> Size? {
+  claim every cpu: Size { (result == cpu) == is_pinned(measured, thread, cpu) }
+
+  own = measured.need_of(thread).allowed
+  lowest = try own.first_from(0)
+  if own.first_from(lowest + 1) is none { lowest } else { none }
 }

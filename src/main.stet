@@ -87,7 +87,7 @@ fn check(options: Check) -> u8 {
 
   found = diagnosis.diagnose(measured, options.fixed)
   print(report.write(measured, found, options.fixed))
-  if found.fits() { 0 } else { 1 }
+  found.verdict().exit_code
 }
 
 fn record(options: Record) -> u8 {

@@ -5,25 +5,32 @@ import unicode
 import ./allocation { Crowd, Need, whole }
 import ./cpus
 import ./diagnosis { Diagnosis }
+import ./doubts { Doubts }
 import ./holds
 import ./machine { Machine, Thread }
 
 pub fn write(measured: Machine, found: Diagnosis, marks: [Text]) -> Text {
-  claim if found.fits() {
+  claim if not found.fits() {
+    result.starts_with("{summary(measured, found)}\n{findings(measured, found, marks)}")
+  } else if found.doubts.is_empty() {
     result.starts_with("{summary(measured, found)}\nFits")
   } else {
-    result.starts_with("{summary(measured, found)}\n{findings(measured, found, marks)}")
+    result.starts_with("{summary(measured, found)}\nNo verdict")
   }
 
-  verdict = if found.fits() {
-    "Fits: every thread's demand can be met on the processors it may use.\n"
-  } else {
-    findings(measured, found, marks)
+  verdict = match found.verdict() {
+    :fits => "Fits: every thread's demand can be met on the processors it may use.\n"
+    :overloaded => findings(measured, found, marks)
+    :in_doubt => no_verdict(found.doubts)
   }
 
   var text = "{summary(measured, found)}\n{verdict}"
   if not measured.isolated.set.is_empty() { text.add("\n{isolation(measured)}") }
   text
+}
+
+fn no_verdict(found: Doubts) -> Text {
+  "No verdict: uncounted work may be crowding {processors(found.cpus)}.\n"
 }
 
 fn findings(measured: Machine, found: Diagnosis, marks: [Text]) -> Text {
@@ -83,6 +90,12 @@ fn totals(measured: Machine) -> Text {
 
 fn summary(measured: Machine, found: Diagnosis) -> Text {
   claim result.contains(totals(measured))
+  spec work = doubts.uncounted_work(measured)
+  claim if work >= 100 {
+    result.bytes.ends_with(
+      "Another " + signed_decimal(work) + " was used by work that no listed thread accounts for.\n"
+    )
+  }
 
   online = measured.online.set.list()
   var text =
@@ -90,6 +103,10 @@ fn summary(measured: Machine, found: Diagnosis) -> Text {
       + "{totals(measured)}, where one processor is {whole}.\n"
   if measured.ended > 0 {
     text.add("That leaves out {threads(measured.ended)} that ended during the measurement.\n")
+  }
+
+  if doubts.uncounted(measured) is some(uncounted) {
+    text.add("Another {uncounted} was used by work that no listed thread accounts for.\n")
   }
 
   text

@@ -2,9 +2,12 @@
 """Crowds a real processor, measures it, runs the suggested command, and measures again."""
 import json
 import os
+import re
 import subprocess
 import sys
 import time
+
+from recordings import expand
 
 PROGRAM = os.environ["PROGRAM"]
 cpus = sorted(os.sched_getaffinity(0))
@@ -32,6 +35,18 @@ while True:
     if os.fork() == 0: os._exit(0)
     os.wait()
 """
+SHORT_JOBS = """
+import os, signal, sys, time
+signal.alarm(60)
+os.sched_setaffinity(0, [int(sys.argv[1])])
+print(flush=True)
+while True:
+    if os.fork() == 0:
+        end = time.monotonic() + 0.02
+        while time.monotonic() < end: pass
+        os._exit(0)
+    os.wait()
+"""
 helpers = []
 
 
@@ -46,11 +61,16 @@ def run(*arguments, stdin=None):
     return subprocess.run([PROGRAM, *arguments], input=stdin, capture_output=True, text=True)
 
 
-def record(ids):
-    """Keeps only these threads, so that other work on this machine can't change the verdict."""
+def record_all():
     result = run("record", "--window", "500ms")
     assert result.returncode == 0, result
-    recording = json.loads(result.stdout)
+    return json.loads(result.stdout)
+
+
+def record(ids):
+    """Keeps only these threads, so that other work on this machine can't change the verdict."""
+    recording = record_all()
+    del recording["used"]  # It has that other work in it too.
     recording["threads"] = [thread for thread in recording["threads"] if thread["id"] in ids]
     return recording
 
@@ -88,6 +108,14 @@ try:
     for mark in "drehzahlsensorü-rx", "drehzahlsensorü*", "dreh*":
         result = run("check", "--from", "-", "--fixed", mark, stdin=cut_short)
         assert result.returncode == 0, result
+
+    # Short jobs fill a processor, and the one thread there that lasts has next to no demand.
+    parent = start(SHORT_JOBS, str(cpus[-1]))
+    recording = record_all()
+    recording["threads"] = [thread for thread in recording["threads"] if thread["id"] == parent]
+    result = run("check", "--from", "-", stdin=json.dumps(recording))
+    doubt = re.search(r"No verdict: uncounted work .* processors? (.*)\.", result.stdout)
+    assert result.returncode == 2 and cpus[-1] in expand(doubt[1]), result
 
     # Threads and processes that end while they're being read mustn't stop a measurement.
     start(CHURN)
