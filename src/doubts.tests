@@ -111,3 +111,49 @@ test "an overload is reported in full, though a processor is in doubt" with scen
     options: "--fixed can-rx",
   )
 }
+
+test "there's no verdict on threads that wait among isolated processors" with scenarios {
+  stdout = """
+    2 threads on processors 0-3, 2 of them busy.
+    Demand is 2000 of 4000, where one processor is 1000.
+
+    No verdict: thread 811 waited 500, and Linux won't spread it over processors 2-3.
+    No verdict: thread 812 waited 500, and Linux won't spread it over processors 2-3.
+
+    Isolated, and so never suggested: processors 2-3.
+    Linux doesn't move threads to, from or among isolated processors. Demand that fits on them
+    is only met if each thread is pinned to one that has room for it.
+
+    """
+  expect_check(
+    "'online':'0-3','isolated':'2-3'",
+    [thread(812, "gauges", 500, 500, "2-3"), thread(811, "can-rx", 500, 500, "2-3")],
+    CommandResult { exit_code: 2, stdout },
+  )
+}
+
+test "both kinds of doubt start at their thresholds, and go by online processors" with scenarios {
+  stdout = """
+    3 threads on processors 0,2-3,5, 3 of them busy.
+    Demand is 1900 of 4000, where one processor is 1000.
+    Another 100 was used by work that no listed thread accounts for.
+
+    No verdict: uncounted work may be crowding processor 0.
+    No verdict: thread 920 waited 100, and Linux won't spread it over processors 3,5.
+
+    Isolated, and so never suggested: processor 5.
+    Linux doesn't move threads to, from or among isolated processors. Demand that fits on them
+    is only met if each thread is pinned to one that has room for it.
+
+    """
+  threads = [
+    thread(811, "can-rx", 800, 100, "0-1"),
+    thread(812, "gauges", 801, 0, "3"),
+    thread(920, "logger", 99, 100, "3-5"),
+  ]
+
+  expect_check("'online':'0,2-3,5','isolated':'5','used':[900,0,900,0]", threads, CommandResult {
+    exit_code: 2,
+    stdout,
+  })
+}
