@@ -39,8 +39,18 @@ pub spec fn is_cpu_in_doubt(measured: Machine, cpu: Int) -> Bool {
     }
 }
 
+// It waited, and one of its processors is isolated, so that Linux won't move it to or from another.
+pub spec fn is_thread_in_doubt(measured: Machine, thread: Thread) -> Bool {
+  thread.waited >= 100 and any cpu: Size {
+    can_use(measured, thread, cpu)
+      and measured.isolated.set.has(cpu)
+      and any other: Size { can_use(measured, thread, other) and other != cpu }
+  }
+}
+
 pub spec fn is_in_doubt(measured: Machine) -> Bool {
-  any cpu: Size { is_cpu_in_doubt(measured, cpu) }
+  (any cpu: Size { is_cpu_in_doubt(measured, cpu) })
+    or any thread in measured.threads { is_thread_in_doubt(measured, thread) }
 }
 
 pub fn Doubts.is_empty(self) -> Bool { @cpus.is_empty() }

@@ -254,6 +254,16 @@ fn expect_verdict(rig: Rig, result: CommandResult) {
     expected.push(("No verdict: uncounted work may be crowding", rig.cpus_in_doubt()))
   }
 
+  for worker in rig.workers.sorted_by(worker => worker.id) {
+    own = worker.allowed & rig.online
+    waited = worker.demand - worker.ran
+    if waited >= 100 and model.set_of(own).count() >= 2 and (own & rig.isolated) != 0 {
+      expected.push(
+        ("No verdict: thread {worker.id} waited {waited}, and Linux won't spread it over", own)
+      )
+    }
+  }
+
   exit_code = if rig.shortfall() > 0 { 1 } else if expected.is_empty() { 0 } else { 2 }
   expect result.stderr == "" and result.exit_code == exit_code
   expect result.stdout.contains("\nFits") == (exit_code == 0)
