@@ -10,9 +10,6 @@
   again. Counting running time alone would never find an overload.
 - **Should a very small overload be reported?** The spec has no tolerance, so it is. A thread that
   polls flat out on one processor is overloaded by any other thread there with a demand of 1.
-- **Should isolated processors count as capacity?** They do, with a warning. Four flat-out threads
-  that may use 0-3 "fit" when 1-3 are isolated, though Linux may leave them all on 0. It could
-  count only the processor that such a thread is on.
 - **Should a cpuset's isolated partition count as isolated?** It doesn't, so a thread inside one can
   be offered another of its processors, which Linux wouldn't move it to. Newer kernels list these in
   /sys/fs/cgroup/cpuset.cpus.isolated, which could be read too.
@@ -36,7 +33,7 @@
 6. A thread that is starved of processor time isn't mistaken for an idle one.
 7. Looking changes nothing on the machine.
 8. If I run the printed commands, they add just the plan's processors, and take none away.
-9. I get "Fits" and the exit code 0 only when the demand fits and no processor is in doubt.
+9. I get "Fits" and the exit code 0 only when the demand fits and no processor or thread is in doubt.
 10. Doubt never hides an overload, or makes one up.
 
 ## Other rules
@@ -46,7 +43,7 @@
   at either end is watched until it runs, so a measurement can take up to two windows. One that's
   still shut out a whole window after the end counts as a whole processor.
 - A thread's demand may be split among its processors. All processors count the same, even
-  hyperthreads and slow cores.
+  hyperthreads, slow cores and isolated ones.
 - Overloads that share no processor are separate groups, worst first.
 - A suggestion only adds processors. It prefers the emptiest one, and the thread that can move most.
 - A thread outside the overloaded group may be widened, to make room for one inside it.

@@ -71,6 +71,21 @@ host will show. Move that work away from the threads that matter, and measure ag
 - A recording without `used` has no uncounted work. If you take threads out of one, their time
   becomes uncounted.
 
+The other kind of line is about isolated processors:
+
+    No verdict: thread 811 waited 500, and Linux won't spread it over processors 2-3.
+
+Linux doesn't move threads to, from or among those, so it can leave two on one while another is idle.
+A thread is in doubt if it waited 100 or more, and may use two or more online processors of which any
+is isolated.
+
+**What to do:** pin the thread to one processor that has room for it, as with `taskset -pc 3 811`, or
+allow it only processors that aren't isolated. Then measure again.
+
+- It doesn't know where the thread ran, or why it waited. The cause may be a quota, or threads that
+  wake together, even on a processor that isn't isolated.
+- It misses a thread that waited less than 100, which can be enough to drop a reading.
+
 ## What it can't see
 
 - Waiting makes a crowded thread look hungrier than it is, so fewer permissions than it suggests may

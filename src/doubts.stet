@@ -1,11 +1,13 @@
 // Signs that a machine may be dropping work, even if its threads' demand fits.
 import ./machine { Machine, Thread }
 
-const notable = 100  // This much uncounted work is worth a mention.
+const notable = 100  // This much uncounted work, or waiting, is more than noise.
 const nearly_full = 900
 
-// `cpus` are the processors that uncounted work may be crowding, lowest first.
-pub data Doubts { cpus: List<Size> }
+pub data Doubts {
+  cpus: List<Size>,       // Uncounted work may be crowding these. They're lowest first.
+  threads: List<Thread>,  // These waited, and Linux won't spread them. They're by rising id.
+}
 
 pub spec fn uncounted_work(measured: Machine) -> Int {
   used = measured.used else return 0
@@ -53,17 +55,30 @@ pub spec fn is_in_doubt(measured: Machine) -> Bool {
     or any thread in measured.threads { is_thread_in_doubt(measured, thread) }
 }
 
-pub fn Doubts.is_empty(self) -> Bool { @cpus.is_empty() }
+pub fn Doubts.is_empty(self) -> Bool { @cpus.is_empty() and @threads.is_empty() }
 
 pub spec fn are_all_of(found: Doubts, measured: Machine) -> Bool {
-  every cpu: Size { found.cpus.has(cpu) == is_cpu_in_doubt(measured, cpu) }
+  (every cpu: Size { found.cpus.has(cpu) == is_cpu_in_doubt(measured, cpu) })
+    and is_permutation(
+      found.threads,
+      measured.threads.filter(thread => is_thread_in_doubt(measured, thread)),
+    )
 }
 
 pub fn find(measured: Machine) -> Doubts {
   claim are_all_of(result, measured)
   claim result.is_empty() == not is_in_doubt(measured)
 
-  Doubts { cpus: cpus_in_doubt(measured) }
+  threads = measured.threads.filter(thread => waits_unspread(measured, thread))
+  Doubts { cpus: cpus_in_doubt(measured), threads: threads.sorted_by(thread => thread.id) }
+}
+
+fn waits_unspread(measured: Machine, thread: Thread) -> Bool {
+  claim result == is_thread_in_doubt(measured, thread)
+
+  thread.waited >= notable
+    and measured.isolated.set.has_any(measured.need_of(thread).allowed)
+    and only_cpu(measured, thread) is none
 }
 
 // The processor time that no listed thread accounts for, or none if there's too little to mention.

@@ -21,7 +21,7 @@ pub fn write(measured: Machine, found: Diagnosis, marks: [Text]) -> Text {
   verdict = match found.verdict() {
     :fits => "Fits: every thread's demand can be met on the processors it may use.\n"
     :overloaded => findings(measured, found, marks)
-    :in_doubt => no_verdict(found.doubts)
+    :in_doubt => no_verdict(measured, found.doubts)
   }
 
   var text = "{summary(measured, found)}\n{verdict}"
@@ -29,8 +29,21 @@ pub fn write(measured: Machine, found: Diagnosis, marks: [Text]) -> Text {
   text
 }
 
-fn no_verdict(found: Doubts) -> Text {
-  "No verdict: uncounted work may be crowding {processors(found.cpus)}.\n"
+fn no_verdict(measured: Machine, found: Doubts) -> Text {
+  claim if not found.is_empty() { result.starts_with("No verdict") }
+
+  var text = ""
+  if not found.cpus.is_empty() {
+    text.add("No verdict: uncounted work may be crowding {processors(found.cpus)}.\n")
+  }
+
+  for thread in found.threads {
+    own = processors(measured.need_of(thread).allowed.list())
+    text.add("No verdict: thread {thread.id} waited {thread.waited}, ")
+    text.add("and Linux won't spread it over {own}.\n")
+  }
+
+  text
 }
 
 fn findings(measured: Machine, found: Diagnosis, marks: [Text]) -> Text {
