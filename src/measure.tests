@@ -318,6 +318,21 @@ test "neither a bound thread nor an isolated processor is suggested" with scenar
   })
 }
 
+test "a cpuset's isolated partition is as isolated as processors that were at boot" with scenarios {
+  sim.set_max_delay(0ms)
+  with_machine(() => {
+    write_file("/sys/fs/cgroup/cpuset.cpus.isolated", "2-3\n")
+    for id in 101..=102 { put(FakeThread { id, state: "R", allowed: "2-3" }) }
+    result = run_while("check", () => write_file("/proc/stat", stat_after([200, 200, 200, 200])))
+    expect result.exit_code == 2
+    expect result.stdout.contains("thread 102 waited 1000, and Linux won't spread it over")
+
+    for id in 101..=102 { put(FakeThread { id, state: "R", allowed: "2" }) }
+    report = run_command("check").stdout
+    expect report.contains("(101) is on isolated processors") and not report.contains("taskset")
+  })
+}
+
 test "suggestions stay inside a thread's cpuset" with scenarios {
   with_machine(() => {
     write_file("/sys/fs/cgroup/cpuset.cpus.effective", "0-3\n")
