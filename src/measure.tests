@@ -4,6 +4,7 @@ import sim
 import system { FakeDisk }
 import server/scenarios { CommandResult, main_host, run_command, start_command, write_file }
 import ./main
+import ./model
 
 data FakeThread {
   id: Int,
@@ -333,6 +334,25 @@ test "a cpuset's isolated partition is as isolated as processors that were at bo
   })
 }
 
+// A set of the simulated machine's processors, with a bit for each.
+type Mask = Int where 0 <= it < 16
+
+fn line_of(mask: Int) -> Text { "{Cpus { set: model.set_of(mask) }}\n" }
+
+test "a processor is isolated exactly if Linux lists it so, in either place" (
+  at_boot: Mask,
+  in_partitions: Mask?,
+) with scenarios {
+  with_machine(() => {
+    write_file("/sys/devices/system/cpu/isolated", line_of(at_boot))
+    if in_partitions is some(mask) {
+      write_file("/sys/fs/cgroup/cpuset.cpus.isolated", line_of(mask))
+    }
+
+    expect "{record_while(() => {}).isolated}\n" == line_of(at_boot | (in_partitions else 0))
+  })
+}
+
 test "suggestions stay inside a thread's cpuset" with scenarios {
   with_machine(() => {
     write_file("/sys/fs/cgroup/cpuset.cpus.effective", "0-3\n")
@@ -441,6 +461,7 @@ test "there's no verdict if a file about the processors can't be read" with scen
       "/sys/fs/cgroup/cpuset.cpus.effective",
       "/sys/devices/system/cpu/online",
       "/sys/devices/system/cpu/isolated",
+      "/sys/fs/cgroup/cpuset.cpus.isolated",
       "/proc/stat",
     )
 
