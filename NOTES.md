@@ -10,9 +10,6 @@
   again. Counting running time alone would never find an overload.
 - **Should a very small overload be reported?** The spec has no tolerance, so it is. A thread that
   polls flat out on one processor is overloaded by any other thread there with a demand of 1.
-- **Should a cpuset's isolated partition count as isolated?** It doesn't, so a thread inside one can
-  be offered another of its processors, which Linux wouldn't move it to. Newer kernels list these in
-  /sys/fs/cgroup/cpuset.cpus.isolated, which could be read too.
 - **Should a cpuset limit the verdict?** It only limits suggestions. A recording that's edited to
   allow a thread more than its cpuset can "fit", though Linux wouldn't grant that. It could be
   refused, except for bound threads.
@@ -47,6 +44,8 @@
 - Overloads that share no processor are separate groups, worst first.
 - A suggestion only adds processors. It prefers the emptiest one, and the thread that can move most.
 - A thread outside the overloaded group may be widened, to make room for one inside it.
+- A processor is isolated, for every purpose, if it was isolated at boot or Linux lists it as in a
+  cpuset's isolated partition.
 - A thread that may only use isolated processors is never widened, since Linux wouldn't move it.
   Offline processors in its set don't count here, unless it has no others.
 - If a thread's cpuset isn't found under /sys/fs/cgroup, it's taken to have none.

@@ -95,7 +95,8 @@ allow it only processors that aren't isolated. Then measure again.
 - It doesn't count processes that are hidden from it (in another container, or by `hidepid`), threads
   that end during the window, or processor time that's lost to interrupts or a hypervisor. These
   show only as uncounted work, and are no part of the demand.
-- It only knows of processors that were isolated at boot, and not of a cpuset's isolated partition.
+- It knows of processors that were isolated at boot, and of cpusets' isolated partitions only where
+  Linux lists them in /sys/fs/cgroup/cpuset.cpus.isolated. Older kernels and most containers don't.
 - A wait that crosses an end of the window is split to within about a hundredth of the window, or
   less exactly if there are thousands of threads to read. If the thread ends as soon as that wait
   does, the wait can be missed.

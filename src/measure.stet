@@ -67,7 +67,7 @@ pub fn measure(window: Duration) -> Machine {
 
   threads.sort_by(thread => thread.id)
   online = read_with("/sys/devices/system/cpu/online", parse_cpus)
-  isolated = read_with("/sys/devices/system/cpu/isolated", parse_cpus)
+  isolated = read_isolated()
   used = online.set.list().map(cpu => used_on(cpu, idle_before, idle_after))
   Machine { online, isolated, ended: before.size - followed, used, threads }
 }
@@ -163,12 +163,25 @@ fn used_on(cpu: Size, first: Idle, last: Idle) -> Load {
 fn read_cpuset(cgroup: [u8]) -> Cpus? {
   root: Path = "/sys/fs/cgroup"
   for file in cpusets.files_to_try(cgroup) {
-    path = try root.inside(file)
-    line = read_if_present(path) else continue
-    return parse_cpus(line) else fail malformed(path)
+    if read_cpus_if_present(try root.inside(file)) is some(cpuset) { return cpuset }
   }
 
   none
+}
+
+// Those that were isolated at boot, and those in cpusets' isolated partitions, if Linux lists them.
+fn read_isolated() -> Cpus {
+  var isolated = read_with("/sys/devices/system/cpu/isolated", parse_cpus)
+  if read_cpus_if_present("/sys/fs/cgroup/cpuset.cpus.isolated") is some(partitions) {
+    isolated.set.add_all(partitions.set)
+  }
+
+  isolated
+}
+
+fn read_cpus_if_present(path: Path) -> Cpus? {
+  line = try read_if_present(path)
+  parse_cpus(line) else fail malformed(path)
 }
 
 fn read_if_present(path: Path) -> List<u8>? {
