@@ -157,3 +157,15 @@ test "both kinds of doubt start at their thresholds, and go by online processors
     stdout,
   })
 }
+
+test "a recording that allows a thread more than its cpuset is refused" with scenarios {
+  stderr = "too-many: -: thread 811 is allowed processor 1, which is outside its cpuset\n"
+  expect_check(
+    "'online':'0-3'",
+    [
+      thread(811, "can-rx", 500, 400, "0-1", ",'cpuset':'0'"),
+      thread(812, "gauges", 500, 400, "0-1", ",'cpuset':'0'"),
+    ],
+    CommandResult { exit_code: 2, stderr },
+  )
+}
