@@ -36,6 +36,21 @@ fn has_distinct_ids(threads: [Thread]) -> Bool {
   Set.of(threads.map(thread => thread.id)).size == threads.size
 }
 
+// Linux grants a thread no online processor outside its cpuset, unless the kernel has bound it.
+pub spec fn keeps_to_cpuset(thread: Thread, online: Cpus) -> Bool {
+  if not thread.is_bound and thread.cpuset is some(cpuset) {
+    every cpu: Size {
+      if thread.allowed.set.has(cpu) and online.set.has(cpu) { cpuset.set.has(cpu) }
+    }
+  } else {
+    true
+  }
+}
+
+pub spec fn keeps_to_cpusets(measured: Machine) -> Bool {
+  every thread in measured.threads { keeps_to_cpuset(thread, measured.online) }
+}
+
 pub fn Thread.demand(self) -> Load { @ran + @waited }
 
 // A thread's set can name processors that are switched off, and those give it nothing.

@@ -12,6 +12,10 @@ import ./report
 claim never uses files except [files.read]
 claim never uses programs
 
+// Nothing is judged or recorded that allows a thread more than its cpuset.
+claim before diagnosis.diagnose(measured, _) { machine.keeps_to_cpusets(measured) }
+claim before machine.encode(measured) { machine.keeps_to_cpusets(measured) }
+
 // Checks whether threads' measured demand fits the processors that they may use. It exits with 0 if
 // it does, with 1 for an overload, and with 2 if it can't tell.
 type Command =

@@ -492,6 +492,42 @@ test "a recording gives the same report as the machine itself" with scenarios {
   })
 }
 
+// A cpuset is read after its threads, and may have changed since, so the two needn't agree.
+test "whatever Linux shows, its recording is accepted and judged as the machine is" (
+  allowed: Mask,
+  cpuset: Mask,
+  isolated: Mask,
+  is_bound: Bool,
+  is_idle: Bool,
+) with scenarios {
+  sim.set_max_delay(0ms)
+  with_machine(() => {
+    write_file("/sys/devices/system/cpu/online", "0-2\n")
+    write_file("/sys/fs/cgroup/cpuset.cpus.isolated", line_of(isolated))
+    write_file("/sys/fs/cgroup/cpuset.cpus.effective", line_of(cpuset))
+    flags = if is_bound { 0x0420_8040 } else { 0 }
+    for id in 101..=102 {
+      put(FakeThread { id, flags, state: "R", allowed: line_of(allowed).trim() })
+      write_file("/proc/100/task/{id}/cgroup", "0::/\n")
+    }
+
+    results = ["check", "record"].map(command => {
+      write_file("/proc/stat", stat_after([0; 4]))
+      run_while(command, () => if is_idle { write_file("/proc/stat", stat_after([200; 4])) })
+    })
+
+    (live, recording) = (results[0], results[1].stdout)
+    expect live.stderr == "" and run_command("check --from -", input: recording) == live
+
+    // The thread keeps the processors that Linux showed, and could be offered just its cpuset's.
+    thread = machine.decode(recording).threads[1]
+    expect thread.allowed.set == model.set_of(allowed)
+    var others = copy (thread.cpuset else panic("the cpuset was lost")).set
+    others.remove_all(thread.allowed.set)
+    expect others == model.set_of(cpuset & ~allowed)
+  })
+}
+
 test "output that can't be written is no verdict" with scenarios {
   with_machine(() => {
     process = start_command(each("check", "record"), has_piped_output: true)

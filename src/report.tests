@@ -291,3 +291,20 @@ test "the exit code, the figures and the commands agree with the model" (seed: u
     },
   )
 }
+
+test "a recording is refused just if it allows what a cpuset wouldn't" (seed: u64) with scenarios {
+  var rng = random.new(seed), rig = random_rig(edit rng)
+  for edit worker in rig.workers { worker.cpuset &= ~(1 << rng.below(10)) }
+  beyond = rig.workers.first_where(
+    worker => not worker.is_bound and (worker.allowed & rig.online & ~worker.cpuset) != 0
+  )
+  scenarios.run(main.main, autostart: false, () => {
+    result = run_command("check --from -", input: rig.recording())
+    if beyond is some(worker) {
+      expect result.exit_code == 2 and result.stdout == ""
+      expect result.stderr.contains("thread {worker.id} ") and result.stderr.contains("cpuset")
+    } else {
+      expect_verdict(rig, result)
+    }
+  })
+}
