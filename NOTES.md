@@ -1,6 +1,12 @@
 # Notes
 
 ## Open questions about the spec
+- **What if Linux itself shows a thread outside its cpuset?** That can happen if the cpuset is narrowed
+  during the measurement, or the one that's found isn't the thread's own. A recording like that is
+  refused, but `record` mustn't write one. So the thread's own set is believed, and its cpuset is
+  taken to include it. If the cpuset really is narrower, Linux would drop those processors from a
+  suggested command. It could give no verdict instead, but a mismatch that lasts would then make the
+  tool useless on that machine.
 - **Does all of a thread's waiting count as demand?** The spec reads running and waiting time, so
   demand is their sum. That overstates the work of a crowded thread: ten threads that each need 15%
   of one shared processor never get to sleep, so each measures as a whole processor. Threads
@@ -10,9 +16,6 @@
   again. Counting running time alone would never find an overload.
 - **Should a very small overload be reported?** The spec has no tolerance, so it is. A thread that
   polls flat out on one processor is overloaded by any other thread there with a demand of 1.
-- **Should a cpuset limit the verdict?** It only limits suggestions. A recording that's edited to
-  allow a thread more than its cpuset can "fit", though Linux wouldn't grant that. It could be
-  refused, except for bound threads.
 - **Is a plan of thousands of suggestions worth the wait?** It's always worked out in full before
   anything is printed, which can take minutes (see README.md). The verdict could be printed first.
 - **Should the tool apply its suggestions?** The spec only says that it shows them, so it prints
@@ -32,6 +35,7 @@
 8. If I run the printed commands, they add just the plan's processors, and take none away.
 9. I get "Fits" and the exit code 0 only when the demand fits and no processor or thread is in doubt.
 10. Doubt never hides an overload, or makes one up.
+11. Whatever `record` writes, `check --from` accepts, and judges as `check` would have.
 
 ## Other rules
 - Demand is rounded down to a thousandth, and is at most 1000. A thread with none isn't "busy", and
@@ -60,5 +64,7 @@
   no verdict. Nor is there if an old thread is only found at the end of the window. Output that can't
   be written also gives the exit code 2.
 - A recording with an unknown field, a repeated thread id or a demand over 1000 is refused.
-  So is one whose `used` isn't a whole number from 0 to 1000 for each online processor. `isolated`,
-  `ended`, `used`, `cpuset` and `is_bound` may be left out, but `record` always writes `used`.
+  So is one whose `used` isn't a whole number from 0 to 1000 for each online processor, or in which
+  a thread that isn't bound is allowed an online processor outside its cpuset. The message names the
+  first such thread. `isolated`, `ended`, `used`, `cpuset` and `is_bound` may be left out, but
+  `record` always writes `used`.

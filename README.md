@@ -16,7 +16,8 @@ if you name one.
 
 `--fixed` marks threads that must never be widened. It takes the id or the name of a thread or a
 process, or the start of a name, as in `'can-*'`, and can be repeated. The exit code is 0 if the
-demand fits, 1 for an overload, and 2 if there's no verdict.
+demand fits, 1 for an overload, and 2 if there's no verdict. A recording that allows a thread
+more than its `cpuset` is refused, so to try a wider set, widen that too.
 
     $ out/too-many check --from examples/test-rig.json --fixed sensord
     9 threads on processors 0-7, 7 of them busy.

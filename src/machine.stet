@@ -1,4 +1,5 @@
 // What was measured on a machine. Its JSON is the format of a recording.
+import bitset { BitSet }
 import json { Json }
 import ./allocation { Load, Need, whole }
 import ./cpus { Cpus }
@@ -53,6 +54,25 @@ pub spec fn keeps_to_cpusets(measured: Machine) -> Bool {
 
 pub fn Thread.demand(self) -> Load { @ran + @waited }
 
+// The online processors that the thread is allowed, though its cpuset wouldn't grant them.
+pub fn Thread.beyond_cpuset(self, online: Cpus) -> BitSet {
+  claim every cpu: Size {
+    result.has(cpu)
+      == (not @is_bound
+        and @cpuset is some(cpuset)
+        and @allowed.set.has(cpu)
+        and online.set.has(cpu)
+        and not cpuset.set.has(cpu))
+  }
+
+  if @is_bound { return BitSet.new() }
+  cpuset = @cpuset else return BitSet.new()
+  var beyond = copy @allowed.set
+  beyond.retain_all(online.set)
+  beyond.remove_all(cpuset.set)
+  beyond
+}
+
 // A thread's set can name processors that are switched off, and those give it nothing.
 pub fn Machine.need_of(self, thread: Thread) -> Need {
   claim result.demand == thread.ran + thread.waited
@@ -70,4 +90,23 @@ pub fn encode(measured: Machine) -> Text {
   json.encode(measured).replace(`{"id":`, "\n" + `{"id":`) + "\n"
 }
 
-pub fn decode(recording: [u8]) -> Machine { json.decode_strict<Machine>(recording) }
+pub data BeyondCpuset { id: Id, cpu: Size }
+
+pub BeyondCpuset is Shown {
+  fn text(self) -> LogLine {
+    "thread {@id} is allowed processor {@cpu}, which is outside its cpuset"
+  }
+}
+
+pub fn decode(recording: [u8]) -> Machine {
+  claim if succeeds { keeps_to_cpusets(result) }
+
+  measured = json.decode_strict<Machine>(recording)
+  for thread in measured.threads {
+    if thread.beyond_cpuset(measured.online).first_from(0) is some(cpu) {
+      fail BeyondCpuset { id: thread.id, cpu }
+    }
+  }
+
+  measured
+}

@@ -11,7 +11,7 @@ pub type Error { pub message: Text }
 
 pub fn measure(window: Duration) -> Machine {
   require window > 0s
-  claim if succeeds { result.used is not none }
+  claim if succeeds { result.used is not none and machine.keeps_to_cpusets(result) }
 
   own = read_with("/proc/self/stat", readings.parse_stat)
   start = Clock.monotonic()
@@ -69,7 +69,18 @@ pub fn measure(window: Duration) -> Machine {
   online = read_with("/sys/devices/system/cpu/online", parse_cpus)
   isolated = read_isolated()
   used = online.set.list().map(cpu => used_on(cpu, idle_before, idle_after))
+  threads = threads.map(thread => reconciled(thread, online))
   Machine { online, isolated, ended: before.size - followed, used, threads }
+}
+
+// The cpuset that was found can lack processors that the thread had, as when it has just been
+// narrowed. The thread's own set is what Linux went by, so those count as part of its cpuset.
+fn reconciled(thread: Thread, online: Cpus) -> Thread {
+  claim machine.keeps_to_cpuset(result, online)
+
+  var cpuset = copy thread.cpuset else return thread
+  cpuset.set.add_all(thread.beyond_cpuset(online))
+  Thread { ..thread, cpuset }
 }
 
 data Seen { process_id: Id, reading: Reading, cgroup: List<u8> }
