@@ -25,3 +25,12 @@ confirm_relief({id: thread(id, 1000, "0") for id in range(1, 501)}, 8192)
 result = check({id: thread(id, 1000, "0-3") for id in range(1, 210_001)}, 4)
 assert result.returncode == 1 and "Demand 210000000, capacity 4000," in result.stdout
 assert "No processor has time to spare." in result.stdout and "taskset" not in result.stdout
+
+# Every one of the most processors that Linux can have is in doubt, and so are all these threads.
+threads = {id: thread(id, 0, f"{id % 8191}-{id % 8191 + 1}") for id in range(70_000, 0, -1)}
+for each in threads.values():
+    each.update(waited=100, cpuset="0-8191")
+result = check(threads, 8192, isolated="0-8191", used=[1000] * 8192)
+first, *others = [line for line in result.stdout.splitlines() if line.startswith("No verdict")]
+assert result.returncode == 2 and first.endswith("crowding processors 0-8191."), result.stderr
+assert [int(line.split()[3]) for line in others] == sorted(threads)

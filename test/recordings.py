@@ -6,8 +6,9 @@ import re
 import subprocess
 
 
-def check(threads, cpu_count, *options, seconds=50):
-    recording = json.dumps({"online": f"0-{cpu_count - 1}", "threads": list(threads.values())})
+def check(threads, cpu_count, *options, seconds=50, **fields):
+    fields.update(online=f"0-{cpu_count - 1}", threads=list(threads.values()))
+    recording = json.dumps(fields)
     command = [os.environ["PROGRAM"], "check", "--from", "-", *options]
     return subprocess.run(command, input=recording, capture_output=True, text=True, timeout=seconds)
 
