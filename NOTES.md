@@ -1,25 +1,12 @@
 # Notes
 
 ## Open questions about the spec
-- **What if Linux itself shows a thread outside its cpuset?** That can happen if the cpuset is narrowed
-  during the measurement, or the one that's found isn't the thread's own. A recording like that is
-  refused, but `record` mustn't write one. So the thread's own set is believed, and its cpuset is
-  taken to include it. If the cpuset really is narrower, Linux would drop those processors from a
+- **What if Linux itself shows a thread outside its cpuset?** That can happen if the cpuset is
+  narrowed during the measurement, or the one that's found isn't the thread's own. A recording like
+  that is refused, so `record` mustn't write one. The thread's own set is believed, and its cpuset
+  is taken to include it. If the cpuset really is narrower, Linux would drop those processors from a
   suggested command. It could give no verdict instead, but a mismatch that lasts would then make the
   tool useless on that machine.
-- **Does all of a thread's waiting count as demand?** The spec reads running and waiting time, so
-  demand is their sum. That overstates the work of a crowded thread: ten threads that each need 15%
-  of one shared processor never get to sleep, so each measures as a whole processor. Threads
-  that wake at the same instant also wait for each other, and can be called overloaded on a
-  processor that's sometimes idle: five that each run 10% of the time measure about 1570. So can
-  threads that a control group's quota holds back. The report shows both parts, and says to measure
-  again. Counting running time alone would never find an overload.
-- **Should a very small overload be reported?** The spec has no tolerance, so it is. A thread that
-  polls flat out on one processor is overloaded by any other thread there with a demand of 1.
-- **Is a plan of thousands of suggestions worth the wait?** It's always worked out in full before
-  anything is printed, which can take minutes (see README.md). The verdict could be printed first.
-- **Should the tool apply its suggestions?** The spec only says that it shows them, so it prints
-  `taskset` commands and changes nothing.
 
 ## Rules that must always hold
 1. When I'm told of an overload, I'm shown threads whose whole-number demand really exceeds all the
@@ -31,18 +18,22 @@
 5. If added permissions can relieve an overload, I'm shown some that do. If they can't, I'm told
    how much is left.
 6. A thread that is starved of processor time isn't mistaken for an idle one.
-7. Looking changes nothing on the machine.
+7. Looking changes nothing on the machine. The program never applies its suggestions.
 8. If I run the printed commands, they add just the plan's processors, and take none away.
 9. I get "Fits" and the exit code 0 only when the demand fits and no processor or thread is in doubt.
 10. Doubt never hides an overload, or makes one up.
 11. Whatever `record` writes, `check --from` accepts, and judges as `check` would have.
 
 ## Other rules
+- All waiting is demand, even if threads only wait because they wake together or have a quota.
+- An overload is reported however small it is.
+- A report is printed whole, once its plan is complete.
 - Demand is rounded down to a thousandth, and is at most 1000. A thread with none isn't "busy", and
   is in no group.
 - Only the part of a wait that falls in the window is demand. To learn that, a thread that's waiting
   at either end is watched until it runs, so a measurement can take up to two windows. One that's
-  still shut out a whole window after the end counts as a whole processor.
+  still shut out a whole window after the end counts as a whole processor. It's acceptable to miss
+  the last wait of a thread that ends as soon as it runs.
 - A thread's demand may be split among its processors. All processors count the same, even
   hyperthreads, slow cores and isolated ones.
 - Overloads that share no processor are separate groups, worst first.
