@@ -62,8 +62,8 @@ other online processor.
 host will show. Move that work away from the threads that matter, and measure again.
 
 - Linux counts idle time coarsely, in steps of 10 ms. In a short window that can make up uncounted
-  work or hide it: each processor can be out by 100 in a window of 100 ms, and by 5 in one of 2 s.
-  The errors add up over the processors, so try a longer `--window` first.
+  work or hide it: each processor can be out by about 100 in a window of 100 ms, and 5 in one of
+  2 s. The errors add up over the processors, so try a longer `--window` first.
 - Spare time and suggestions ignore uncounted work, so a suggested processor may be full of it.
 - It doesn't know where an unpinned thread ran. A processor that such a thread fills can be blamed
   for uncounted work that was done elsewhere.
@@ -141,6 +141,14 @@ Proved, for any measurement:
 - **The figures.** The printed demand and capacity, of the machine and of each group, are the sums
   for those threads and processors, and "short by" is their difference. The spare time is what the
   allocation leaves unused on the online processors that are in no group.
+- **Doubt.** The processors and threads that are found in doubt are exactly those that the rules
+  above give, and so is the figure for uncounted work. The verdict opens with "Fits" just if the
+  demand fits and nothing is in doubt. `used` is the share of the time between two readings that the
+  idle ticks don't cover. Taking those readings, and the order and wording of the "No verdict"
+  lines, are only tested.
+- **Cpusets.** No machine is judged or recorded in which a thread that isn't bound is allowed an
+  online processor outside its cpuset. That no other recording is refused for this, and that
+  `check --from` judges what `record` wrote as `check` would have, are only tested.
 - **The exit code.** Once `check` has printed its whole report, it exits with 1 if some demand is
   unmet, and otherwise with 2 if anything is in doubt and 0 if nothing is. If it fails, as it does
   for a mark that covers nothing, it exits with 2.
@@ -165,5 +173,6 @@ Only tested: reading the command line, /proc, /sys and recordings, and handing w
 diagnosis; which of several good plans is chosen; and the rest of the report, which is its tables,
 the counts and processor lists in its sentences, and what it says is left after the plan. The tests
 compare the solver, the plans, and the printed report and exit code with a brute-force model, run the
-program against a simulated /proc, and crowd a real processor and then relieve it with the suggested
-command. Cpusets and isolated processors are tested on simulated files and recordings alone.
+program against a simulated /proc, crowd a real processor and then relieve it with the suggested
+command, and fill one with short jobs. Cpusets and isolated processors are tested on simulated files
+and recordings alone.
