@@ -16,8 +16,8 @@ if you name one.
 
 `--fixed` marks threads that must never be widened. It takes the id or the name of a thread or a
 process, or the start of a name, as in `'can-*'`, and can be repeated. The exit code is 0 if the
-demand fits, 1 for an overload, and 2 if there's no verdict. A recording that allows a thread
-more than its `cpuset` is refused, so to try a wider set, widen that too.
+demand fits and nothing is in doubt, 1 for an overload, and 2 if there's no verdict. A recording that
+allows a thread more than its `cpuset` is refused, so to try a wider set, widen that too.
 
     $ out/too-many check --from examples/test-rig.json --fixed sensord
     9 threads on processors 0-7, 7 of them busy.
@@ -142,10 +142,10 @@ Proved, for any measurement:
   for those threads and processors, and "short by" is their difference. The spare time is what the
   allocation leaves unused on the online processors that are in no group.
 - **Doubt.** The processors and threads that are found in doubt are exactly those that the rules
-  above give, and so is the figure for uncounted work. The verdict opens with "Fits" just if the
-  demand fits and nothing is in doubt. `used` is the share of the time between two readings that the
-  idle ticks don't cover. Taking those readings, and the order and wording of the "No verdict"
-  lines, are only tested.
+  above give, and the printed figure for uncounted work is right. If the demand fits, the verdict
+  opens with "No verdict" if anything is in doubt, and with "Fits" otherwise. That each doubt is
+  then named, and in order, is only tested. Two readings of a processor's idle time give the share
+  of the time between them that wasn't idle. Taking them, and making `used` of them, are only tested.
 - **Cpusets.** No machine is judged or recorded in which a thread that isn't bound is allowed an
   online processor outside its cpuset. That no other recording is refused for this, and that
   `check --from` judges what `record` wrote as `check` would have, are only tested.
