@@ -1,28 +1,30 @@
 # Notes
 
 ## Open questions about the spec
-- **What if Linux itself shows a thread outside its cpuset?** That can happen if the cpuset is
-  narrowed during the measurement, or the one that's found isn't the thread's own. A recording like
-  that is refused, so `record` mustn't write one. The thread's own set is believed, and its cpuset
-  is taken to include it. If the cpuset really is narrower, Linux would drop those processors from a
-  suggested command. It could give no verdict instead, but a mismatch that lasts would then make the
-  tool useless on that machine.
+- **Is a cpuset an "older reason" that holds a thread back?** It's taken not to be, since a cpuset
+  only limits where a thread may be widened to. So a thread that's gone, or isn't the same in every
+  window, is said to be so even if it has a narrow cpuset. The older reasons are being fixed, bound
+  or on isolated processors. This changes one line of the report, and never the plan.
 
 ## Rules that must always hold
 1. When I'm told of an overload, I'm shown threads whose whole-number demand really exceeds all the
    processors open to them.
 2. When I'm told that the threads fit, there is a way to give every one its demand on the processors
    it may use, with no processor over full.
-3. A thread that I marked as fixed is never widened.
-4. Every suggestion was checked by solving the allocation again, and the plan is worse without it.
-5. If added permissions can relieve an overload, I'm shown some that do. If they can't, I'm told
-   how much is left.
+3. A thread that I marked as fixed is never widened, even if the mark covers it in just one window.
+   Nor is one that's gone by the last window, or isn't the same in every window that lists it.
+4. Every suggestion was checked by solving the allocation again in every window, and without it some
+   window is worse.
+5. No other permitted suggestions would leave any window less short than the plan does. If it leaves
+   some short, I'm told the most that's left.
 6. A thread that is starved of processor time isn't mistaken for an idle one.
 7. Looking changes nothing on the machine. The program never applies its suggestions.
 8. If I run the printed commands, they add just the plan's processors, and take none away.
 9. I get "Fits" and the exit code 0 only when the demand fits and no processor or thread is in doubt.
+   A series gets them only if every window would alone.
 10. Doubt never hides an overload, or makes one up.
 11. Whatever `record` writes, `check --from` accepts, and judges as `check` would have.
+12. No time between the windows of a series goes unmeasured, for threads or for processors.
 
 ## Other rules
 - All waiting is demand, even if threads only wait because they wake together or have a quota.
@@ -31,9 +33,9 @@
 - Demand is rounded down to a thousandth, and is at most 1000. A thread with none isn't "busy", and
   is in no group.
 - Only the part of a wait that falls in the window is demand. To learn that, a thread that's waiting
-  at either end is watched until it runs, so a measurement can take up to two windows. One that's
-  still shut out a whole window after the end counts as a whole processor. It's acceptable to miss
-  the last wait of a thread that ends as soon as it runs.
+  at either end is watched until it runs, so a measurement can take one window more than was
+  asked for. One that's still shut out a whole window after the end counts as a whole processor. It's
+  acceptable to miss the last wait of a thread that ends as soon as it runs.
 - A thread's demand may be split among its processors. All processors count the same, even
   hyperthreads, slow cores and isolated ones.
 - Overloads that share no processor are separate groups, worst first.
@@ -44,9 +46,11 @@
 - A thread that may only use isolated processors is never widened, since Linux wouldn't move it.
   Offline processors in its set don't count here, unless it has no others.
 - If a thread's cpuset isn't found under /sys/fs/cgroup, it's taken to have none.
-- A `--fixed` mark that matches no thread is an error. One that names a process, or the id of its
-  first thread, covers all its threads. A name over 15 bytes also matches its first 15, as Linux cuts
-  names there.
+- If Linux shows a thread outside its cpuset, the thread's own set is believed, and its cpuset is
+  taken to include it.
+- A `--fixed` mark that matches no thread in any window is an error. One that names a process, or the
+  id of its first thread, covers all its threads. A name over 15 bytes also matches its first 15, as
+  Linux cuts names there.
 - A thread that starts during the window counts, with its time spread over the whole window. If it
   has never slept, all of its life so far is demand. The tool leaves itself out.
 - A processor's `used` is the part of the window in which it wasn't idle or waiting for a disk,
@@ -59,3 +63,23 @@
   a thread that isn't bound is allowed an online processor outside its cpuset. The message names the
   first such thread. `isolated`, `ended`, `used`, `cpuset` and `is_bound` may be left out, but
   `record` always writes `used`.
+
+## Other rules for a series
+- `--count` with `--from` is refused, even if it's 1. If any window can't be measured, nothing goes to
+  standard output, and the exit code is 2.
+- A series is refused at its first window that's bad, or whose online or isolated processors differ
+  from the first's. That goes for a measured series too. The message names the window, as in
+  "window 2", unless it's the first, and counts bytes from that window's start.
+- Groups that are confined to exactly the same processors are shown once, from the window where
+  they're short by most. That includes groups with no processor, of which one window can have several.
+- Groups come worst first, then by window, then by lowest processor, and one with none comes first.
+  Every tie between windows goes to the earliest.
+- An overload in any window hides the "No verdict" lines of the others. Without one, only the earliest
+  window in doubt has its lines shown.
+- Threads are matched by id. One isn't the same if its process id, `allowed`, `cpuset` or `is_bound`
+  varies. Starting late, missing from a middle window or changing name doesn't count.
+- The plan starts with the window that has the most to relieve. IN WINDOW is the one whose shortfall
+  rises most without the suggestion, and SHORT WITHOUT IT is that window's whole shortfall then.
+  Suggestions go in the last window's order, with its names.
+- "No added permission" is given once, for the window that's left shortest, with its names. It calls
+  a thread bound or isolated only if it is so in that window.
