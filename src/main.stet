@@ -7,6 +7,7 @@ import ./holds
 import ./machine { Machine }
 import ./measure
 import ./report
+import ./series { Series }
 
 // Looking changes nothing on the machine.
 claim never uses files except [files.read]
@@ -23,6 +24,7 @@ type Command =
   | record(Record)  // measure this machine, and print a recording
 
 type Window = Duration where it > 0s, "must be more than 0s"
+type Count = Int where it > 0, "must be 1 or more"
 
 const usual_window = 2s
 
@@ -33,7 +35,8 @@ data Check {
 } where window is none or from is none, "--window can't be used with --from"
 
 data Record {
-  window: Window = usual_window,  // how long to measure for
+  window: Window = usual_window,  // how long to measure each window for
+  count: Count = 1,               // measure N windows, one straight after another
 }
 
 Command is cli.Cli
@@ -47,8 +50,8 @@ fn read_recording(file: cli.FileOrDash) -> Machine {
   machine.decode(recording) catch e { fail Failure { message: "{file.text()}: {e}" } }
 }
 
-fn measure_for(window: Window) -> Machine {
-  measure.measure(window) catch e { fail Failure { message: e.message } }
+fn measure_for(window: Window, count: Count) -> Series {
+  measure.measure(window, count) catch e { fail Failure { message: e.message } }
 }
 
 fn print(output: Str) {
@@ -79,7 +82,7 @@ fn check(options: Check) -> u8 {
   measured = if options.from is some(file) {
     read_recording(file)
   } else {
-    measure_for(options.window else usual_window)
+    measure_for(options.window else usual_window, 1).windows[0]
   }
 
   // A mistyped mark would leave the thread that it was meant for unprotected.
@@ -95,7 +98,7 @@ fn check(options: Check) -> u8 {
 }
 
 fn record(options: Record) -> u8 {
-  print(machine.encode(measure_for(options.window)))
+  print(series.encode(measure_for(options.window, options.count)))
   0
 }
 

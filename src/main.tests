@@ -144,6 +144,13 @@ test "a window has to be positive, and makes no sense for a recording" with scen
   })
 }
 
+test "a count has to be a positive whole number" with scenarios {
+  with_tool(() => {
+    result = run_command("record --count {each("0", "-1", "1.5", "x")}")
+    expect result.exit_code == 2 and result.stdout == "" and result.stderr.contains("--count")
+  })
+}
+
 table Damage     | from: Str   | to: Str     | message: Str {
   repeated_id    | `"id":812`  | `"id":811`  | "a thread is listed twice"
   over_whole     | `"ran":610` | `"ran":711` | "add up to more than 1000"

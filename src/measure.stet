@@ -1,51 +1,110 @@
-// Measures the running machine, by reading every thread's counters at each end of a window.
+// Measures the running machine, by reading every thread's counters at each end of each window.
 import io
 import tasks
 import ./allocation { Load }
 import ./cpus { Cpus }
 import ./cpusets
 import ./machine { Id, Machine, Thread }
-import ./readings { Identity, Idle, Reading, Usage }
+import ./readings { Counter, Identity, Idle, Reading, Usage }
+import ./series { Series }
 
 pub type Error { pub message: Text }
 
-pub fn measure(window: Duration) -> Machine {
-  require window > 0s
-  claim if succeeds { result.used is not none and machine.keeps_to_cpusets(result) }
+// What was read at one end of a window. The next window starts from the very same readings, so no
+// time falls between the two.
+data Edge {
+  idle: Idle,
+  began: MonotonicTime,  // The threads were scanned between this and `finished`.
+  threads: Map<Id, Seen>,
+  finished: MonotonicTime,
+}
+
+pub fn measure(window: Duration, count: Int) -> Series {
+  require window > 0s, count > 0
+  claim if succeeds {
+    result.windows.size == count and every each in result.windows { each.used is not none }
+  }
 
   own = read_with("/proc/self/stat", readings.parse_stat)
   start = Clock.monotonic()
-  var before = scan(own.id)
-  idle_before = read_idle()  // The scans are this program's own work, so they're kept outside.
-  end = Clock.monotonic() + window
-  _ = count_waits(edit before, runnable_in(before), window)
-  sleep(end - Clock.monotonic())
-  idle_after = read_idle()
-  var after = scan(own.id)
-  if after.all((_, seen) => seen.reading.times.ran_ns == 0) {
+  threads = scan(own.id)
+
+  // A scan is this program's own work, so the first and the last are kept outside `used`.
+  var edge = Edge { began: start, threads, finished: Clock.monotonic(), idle: read_idle() }
+  _ = count_waits(edit edge.threads, runnable_in(edge.threads), window)
+  var measured = Series.of(measure_next(edit edge, own, start, window, is_last: count == 1))
+  for number in 2..=count {
+    next = measure_next(edit edge, own, start, window, is_last: number == count)
+    measured.add(next) catch e { fail Error { message: "{e}, so please measure again" } }
+  }
+
+  measured
+}
+
+// Measures the window that starts at `edge`, and moves that to the window's end.
+fn measure_next(
+  edit edge: Edge,
+  own: Identity,
+  start: MonotonicTime,
+  window: Duration,
+  is_last: Bool,
+) -> Machine {
+  require window > 0s
+  claim if succeeds { result.used is not none and machine.keeps_to_cpusets(result) }
+
+  sleep(edge.due(window) - Clock.monotonic())
+  var after = Edge {
+    idle: read_idle(),
+    began: Clock.monotonic(),
+    threads: scan(own.id),
+    finished: Clock.monotonic(),
+  }
+
+  if after.threads.all((_, seen) => seen.reading.times.ran_ns == 0) {
     fail Error { message: "no thread shows any running time, so this kernel isn't counting it" }
   }
 
-  // A thread that never slept wanted the whole window, so there's no need to see its wait out.
-  unsure = runnable_in(after).filter(
-    id => not (before.get(id) is some(first)
-      and readings.never_slept(first.reading, after[id].reading))
-  )
-  shut_out = count_waits(edit after, unsure, window)
+  // A thread that never slept wanted the whole window, so only a later one needs its wait seen out.
+  var unsure = runnable_in(after.threads)
+  if is_last {
+    unsure.retain(
+      id => not (edge.threads.get(id) is some(first)
+        and readings.never_slept(first.reading, after.threads[id].reading))
+    )
+  }
+
+  shut_out = count_waits(edit after.threads, unsure, window)
+  opened = readings.tick_after(own.started, edge.began - start)
+  measured = machine_between(edge, after, opened, shut_out)
+  edge = after
+  measured
+}
+
+// When the window that starts here should end. It's drawn out if the scan took over half of it.
+fn Edge.due(self, window: Duration) -> MonotonicTime {
+  @idle.at + max(window, (@finished - @idle.at) * 2)
+}
+
+// The window began no earlier than the tick `opened`.
+fn machine_between(before: Edge, after: Edge, opened: Counter, shut_out: Set<Id>) -> Machine {
+  claim if succeeds { result.used is not none and machine.keeps_to_cpusets(result) }
 
   var threads = List<Thread>(), followed = 0
   var known_cpusets = Map<List<u8>, Cpus?>()
-  for id, seen in after {
+  for id, seen in after.threads {
     last = seen.reading
-    leader = after.get(seen.process_id) else continue  // The process ended during the scan.
+    leader = after.threads.get(seen.process_id) else continue  // The process ended during the scan.
     var usage: Usage? = none
-    if before.get(id) is some(earlier) { usage = readings.usage_between(earlier.reading, last) }
+    if before.threads.get(id) is some(earlier) {
+      usage = readings.usage_between(earlier.reading, last)
+    }
+
     if usage is not none {
       followed += 1
-    } else if last.identity.started >= own.started {
-      // It's no older than this program, so all that it has done was done in the window.
-      usage = readings.usage_of_new(last, own.started, last.at - start)
-    } else if not before.has(id) {
+    } else if last.identity.started >= opened {
+      // It's no older than the window, so all that it has done was done there.
+      usage = readings.usage_of_new(last, opened, last.at - before.began)
+    } else if not before.threads.has(id) {
       fail Error { message: "thread {id} was missed at the start, so please measure again" }
     }
 
@@ -68,9 +127,9 @@ pub fn measure(window: Duration) -> Machine {
   threads.sort_by(thread => thread.id)
   online = read_with("/sys/devices/system/cpu/online", parse_cpus)
   isolated = read_isolated()
-  used = online.set.list().map(cpu => used_on(cpu, idle_before, idle_after))
+  used = online.set.list().map(cpu => used_on(cpu, before.idle, after.idle))
   threads = threads.map(thread => reconciled(thread, online))
-  Machine { online, isolated, ended: before.size - followed, used, threads }
+  Machine { online, isolated, ended: before.threads.size - followed, used, threads }
 }
 
 // The cpuset that was found can lack processors that the thread had, as when it has just been

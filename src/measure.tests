@@ -406,7 +406,7 @@ test "a thread that Linux leaves out of a listing is still measured"
 
   Fs.list.answer_next(:ok(["100"]))  // The processes.
   Fs.list.answer_next(:ok(["100"]))  // That process's threads.
-  expect usages(measure(2s)) == [(100, 0, 0), (101, 0, 1000)]
+  expect usages(measure(2s, 1).windows[0]) == [(100, 0, 0), (101, 0, 1000)]
 }
 
 test "whenever an old thread comes into view, it's counted or there's no verdict" with scenarios {
@@ -534,4 +534,151 @@ test "output that can't be written is no verdict" with scenarios {
     process.close_output()
     expect process.wait_for_exit(1m) == 2 and process.stderr().contains("the output is incomplete")
   })
+}
+
+// Each window's recording starts a line of its own.
+fn windows_in(recording: Str) -> List<Machine> {
+  recording.split_text("]}\n").filter(part => part != "").map(part => machine.decode(part + "]}"))
+}
+
+// Makes a change in the middle of each window of 2 seconds.
+fn run_series(command: Str, count: Int, change: fn(Int)) -> CommandResult {
+  run_while(
+    "{command} --count {count}",
+    () => for number in 1..=count {
+      if number > 1 { scenarios.wait(2s) }
+      change(number)
+    },
+  )
+}
+
+test "records each window of a series, with what was done in that one alone" with scenarios {
+  sim.set_max_delay(0ms)
+  with_machine(() => {
+    put(FakeThread { id: 101 })
+    result = run_series("record", 3, number => {
+      put(FakeThread { id: 101, ran_ms: [5200, 6800, 6800][number - 1], waited_ms: 100 * number })
+      write_file("/proc/stat", stat_after([[180, 220, 420][number - 1], 200 * number, 0, 0]))
+    })
+
+    windows = windows_in(result.stdout)
+    expect result.exit_code == 0 and result.stdout == windows.map(w => machine.encode(w)).join("")
+    expect windows.map(window => usages(window)[1])
+      == [(101, 100, 50), (101, 800, 50), (101, 0, 50)]
+    expect windows.map(window => (window.used else [])[0]) == [100, 800, 0]
+  })
+}
+
+test "a thread that starts in a later window is timed from that window's start" with scenarios {
+  sim.set_max_delay(0ms)
+  with_machine(() => {
+    result = run_series("record", 3, number => if number == 2 {
+      put(FakeThread { id: 101, started: 749, ran_ms: 400 })
+      put(FakeThread { id: 102, started: 749, state: "R", ran_ms: 0 })
+    } else if number == 3 {
+      end("/proc/100/task/101")
+      end("/proc/100/task/102")
+    })
+
+    windows = windows_in(result.stdout)
+    expect usages(windows[1]) == [(100, 0, 0), (101, 200, 0), (102, 0, 750)]
+    expect windows.map(window => (window.threads.size, window.ended)) == [(1, 0), (3, 0), (1, 2)]
+  })
+}
+
+test "if a later window can't be measured, nothing is recorded" with scenarios {
+  sim.set_max_delay(0ms)
+  with_machine(() => {
+    var message = ""
+    result = run_series("record", 3, number => if number == 2 {
+      match each(0..4) {
+        0 => {
+          write_file("/proc/100/task/100/schedstat", "nonsense")
+          message = "/proc/100/task/100/schedstat"
+        }
+        1 => {
+          put(FakeThread { id: 101, started: 600 })  // It started in the first window.
+          message = "thread 101 was missed at the start"
+        }
+        2 => {
+          write_file("/sys/devices/system/cpu/online", "0-2\n")
+          message = "window 2: its online processors differ"
+        }
+        else => {
+          write_file("/sys/fs/cgroup/cpuset.cpus.isolated", "3\n")
+          message = "window 2: its isolated processors differ"
+        }
+      }
+    })
+
+    expect result.exit_code == 2 and result.stdout == "" and result.stderr.contains(message)
+  })
+}
+
+// Whichever file the tool is about to read between two windows, work done just then is in one of
+// them.
+test "no time goes unmeasured between windows" with scenarios {
+  sim.set_max_delay(0ms)
+  with_machine(() => {
+    put(FakeThread { id: 101 })
+    start = Clock.monotonic()
+    step = each(1..=250)
+    (result, worked_at) = sim.pause_at_file_operation(
+      step,
+      1m,
+      () => run_command("record --count 3"),
+      _ => {
+        put(FakeThread { id: 101, ran_ms: 5600 })
+        write_file("/proc/stat", stat_after([60, 0, 0, 0]))
+        Clock.monotonic() - start
+      },
+    )
+
+    if step == 250 { expect worked_at is none }  // So every step has been tried.
+    if worked_at is some(time) and 0s < time < 6s {
+      windows = windows_in(result.stdout)
+      expect windows.sum(window => usages(window)[1].1) == 300
+      expect windows.sum(window => 1000 - (window.used else [])[0]) == 300
+    }
+  })
+}
+
+test "each window's demand is the part of it in which the thread really was runnable" (seed: u64)
+    with scenarios {
+  sim.set_max_delay(0ms)
+  var rng = random.new(seed), thread = FakeThread { id: 101 }
+  life = random_life(edit rng) + random_life(edit rng)
+  with_machine(() => {
+    // The windows are 200 ticks each from 300 on, and fall a millisecond behind them.
+    for tick in 1..=300 { thread.begin_tick(life, tick) }
+    put(thread)
+    process = start_command("record --count 3")
+    scenarios.wait(9ms)
+    for tick in 301..=1100 {
+      earlier = copy thread
+      thread.begin_tick(life, tick)
+      if thread != earlier { put(thread) }
+      scenarios.wait(10ms)
+    }
+
+    expect process.wait_for_exit(1m) == 0
+    for at, window in windows_in(process.stdout()) {
+      demand = Int(window.threads[1].demand())
+      end = 500 + 200 * at
+      if life[end..=end + 200].all(tick => tick is :waiting) {
+        expect demand == 1000
+      } else {
+        // Each of its ends may be out by a hundredth of the window, and by one tick of running.
+        expect (demand - 5 * life[end - 200..end].count(tick => tick is not :asleep)).abs() <= 15
+      }
+    }
+  })
+}
+
+test "a scan counts toward the next window, which is drawn out if it would be mostly that" {
+  start = Clock.monotonic()
+  (scan_time, length) = each((0ms, 100ms), (50ms, 100ms), (51ms, 102ms), (300ms, 600ms))
+  idle = Idle { ticks: Map(), at: start }
+  edge = Edge { idle, began: start, threads: Map(), finished: start + scan_time }
+  expect edge.due(100ms) - start == length
 }

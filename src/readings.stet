@@ -6,7 +6,7 @@ import ./machine { Id }
 const no_setaffinity_flag = 0x0400_0000  // Linux's PF_NO_SETAFFINITY.
 const tick_micros = 10_000  // Start and idle times are counted in Linux's USER_HZ, which is 100.
 
-type Counter = Int where 0 <= it < 1 << 62
+pub type Counter = Int where 0 <= it < 1 << 62
 
 // From the file `stat`. An id can be used again, but not with the same `started`.
 pub data Identity { id: Id, name: Text, started: Counter, is_bound: Bool }
@@ -122,6 +122,13 @@ pub fn wait_before(reading: Reading, later: Reading) -> Counter {
   waited = later.times.waited_ns - reading.times.waited_ns
   if reading.identity.started != later.identity.started or ran < 0 or waited < 0 { return 0 }
   (ran + waited - 1000 * (later.at - reading.at).micros()).clamp(0, waited)
+}
+
+// The earliest that the tick can be, this long after a moment in the given one.
+pub fn tick_after(tick: Counter, time: Duration) -> Counter {
+  require time >= 0s
+
+  tick + time.micros() / tick_micros
 }
 
 // For a thread that started during a window, which itself began no earlier than the tick `opened`.

@@ -1,0 +1,46 @@
+// Windows that were measured one after another on the same processors.
+import ./machine { Machine }
+
+// Windows are known here by position, and to the user by that plus 1.
+pub type Series { pub readonly windows: List<Machine> }
+  claim @windows.size > 0
+  claim every window in @windows { has_same_processors(window, @windows[0]) }
+  claim every window in @windows { machine.keeps_to_cpusets(window) }
+
+pub data BadWindow { number: Int, reason: Text }
+
+pub BadWindow is Shown {
+  fn text(self) -> Text { "window {@number}: {@reason}" }
+}
+
+pub spec fn has_same_processors(window: Machine, other: Machine) -> Bool {
+  window.online == other.online and window.isolated == other.isolated
+}
+
+pub fn Series.of(take first: Machine) -> Series {
+  proved require machine.keeps_to_cpusets(first)
+  claim result.windows == [first]
+
+  Series { windows: [first] }
+}
+
+pub fn Series.add(edit self, take window: Machine) {
+  proved require machine.keeps_to_cpusets(window)
+  claim succeeds == has_same_processors(window, old @windows[0])
+  claim @windows == if succeeds { old @windows + [window] } else { old @windows }
+
+  number = @windows.size + 1
+  if window.online != @windows[0].online {
+    fail BadWindow { number, reason: "its online processors differ from the first window's" }
+  }
+
+  if window.isolated != @windows[0].isolated {
+    fail BadWindow { number, reason: "its isolated processors differ from the first window's" }
+  }
+
+  @windows.push(window)
+}
+
+pub fn encode(measured: Series) -> Text {
+  measured.windows.map(window => machine.encode(window)).join("")
+}
