@@ -1,5 +1,4 @@
 // Everything that the report says about a machine.
-import bitset { BitSet }
 import ./allocation { Crowd, Need, excess, is_confined }
 import ./doubts { Doubts }
 import ./holds
@@ -27,10 +26,10 @@ pub table Verdict | exit_code: u8 {
 
 // What the plan leaves unmet is the excess of a crowd that no suggestion could let out.
 pub spec fn is_beyond_relief(measured: Machine, marks: [Text], found: Diagnosis) -> Bool {
-  stuck = found.plan.stuck
+  stuck = found.plan.outcomes[0].stuck
   found.needs.size == found.busy.size
     and is_confined(found.needs, stuck)
-    and found.plan.after.shortfall == excess(found.needs, stuck)
+    and found.plan.outcomes[0].after.shortfall == excess(found.needs, stuck)
     and every thread in stuck.threads {
       every cpu: Size {
         if holds.may_open(measured, found.busy[thread], marks, cpu) { stuck.cpus.has(cpu) }
@@ -54,6 +53,12 @@ pub spec fn is_safe(measured: Machine, marks: [Text], command: taskset.Command) 
   }
 }
 
+pub spec fn may_grant(measured: Machine, marks: [Text], grant: relief.Grant) -> Bool {
+  every thread in measured.threads {
+    if thread.id == grant.id { holds.may_open(measured, thread, marks, grant.cpu) }
+  }
+}
+
 pub fn diagnose(measured: Machine, marks: [Text]) -> Diagnosis {
   claim result.busy == measured.threads.filter(thread => thread.ran + thread.waited > 0)
   claim result.needs == result.busy.map(thread => measured.need_of(thread))
@@ -67,33 +72,11 @@ pub fn diagnose(measured: Machine, marks: [Text]) -> Diagnosis {
   claim solver.is_worst_first(result.needs, result.overloads)
   claim result.overloads.sum(group => excess(result.needs, group)) == result.solution.shortfall
   claim result.fits() or not result.overloads.is_empty()
-  claim relief.is_checked(result.needs, result.plan)
-  claim relief.is_at_limit(
-    relief.widest(result.needs, openable_sets(measured, result.busy, marks)),
-    result.plan,
-  )
-
+  claim relief.is_checked([window_of(measured, result.busy, marks)], result.plan)
   claim is_beyond_relief(measured, marks, result)
 
-  // A fixed thread is never widened.
-  claim every grant in result.plan.grants {
-    grant.thread < result.busy.size
-      and every mark in marks { not holds.covers(mark, result.busy[grant.thread]) }
-  }
-
-  // No suggestion is one that Linux would refuse or ignore.
-  claim every grant in result.plan.grants {
-    not result.busy[grant.thread].is_bound
-      and holds.is_in_cpuset(result.busy[grant.thread], grant.cpu)
-      and measured.online.set.has(grant.cpu)
-      and not measured.isolated.set.has(grant.cpu)
-  }
-
-  // No suggestion is for a thread that Linux wouldn't move.
-  claim every grant in result.plan.grants {
-    not holds.is_isolated(measured, result.busy[grant.thread])
-  }
-
+  // A fixed thread is never widened, and no suggestion is one that Linux would refuse or ignore.
+  claim every grant in result.plan.grants { may_grant(measured, marks, grant) }
   claim taskset.carry_out(result.commands, result.busy, result.plan.grants)
   claim every command in result.commands { is_safe(measured, marks, command) }
   claim doubts.are_all_of(result.doubts, measured)
@@ -103,14 +86,18 @@ pub fn diagnose(measured: Machine, marks: [Text]) -> Diagnosis {
   needs = busy.map(thread => measured.need_of(thread))
   solution = solver.solve(needs)
   overloads = solver.overloads(needs, solution)
-  plan = relief.plan(needs, openable_sets(measured, busy, marks))
+  plan = relief.plan([window_of(measured, busy, marks)])
   commands = taskset.commands_for(busy, plan.grants)
   proof commands_are_safe(measured, marks, busy, plan.grants, commands)
   Diagnosis { busy, needs, solution, overloads, plan, commands, doubts: doubts.find(measured) }
 }
 
-pub fn openable_sets(measured: Machine, threads: [Thread], marks: [Text]) -> List<BitSet> {
-  threads.map(thread => holds.openable(measured, thread, marks))
+fn window_of(measured: Machine, busy: [Thread], marks: [Text]) -> relief.Window {
+  relief.Window(
+    busy.map(thread => thread.id),
+    busy.map(thread => measured.need_of(thread)),
+    busy.map(thread => holds.openable(measured, thread, marks)),
+  )
 }
 
 // The verdict is never "fits" while some thread would go short, and never "overloaded" while some
@@ -152,18 +139,16 @@ pub proof fn no_permissions_do_better(
   shares: [allocation.Share],
 ) {
   require is_beyond_relief(measured, marks, found)
-  require every grant in others {
-    grant.thread < found.busy.size
-      and holds.may_open(measured, found.busy[grant.thread], marks, grant.cpu)
-  }
+  require every grant in others { may_grant(measured, marks, grant) }
 
-  claim if relief.widened(found.needs, others) returns wider
+  claim if relief.widened(window_of(measured, found.busy, marks), others) returns wider
       and allocation.is_allocation(wider, shares) {
-    allocation.unmet(wider, shares) >= found.plan.after.shortfall
+    allocation.unmet(wider, shares) >= found.plan.outcomes[0].after.shortfall
   }
 
-  if relief.widened(found.needs, others) returns wider and allocation.is_allocation(wider, shares) {
-    allocation.no_allocation_beats_a_crowd(wider, found.plan.stuck, shares)
+  if relief.widened(window_of(measured, found.busy, marks), others) returns wider
+      and allocation.is_allocation(wider, shares) {
+    allocation.no_allocation_beats_a_crowd(wider, found.plan.outcomes[0].stuck, shares)
   }
 }
 
@@ -179,9 +164,7 @@ proof fn commands_are_safe(
     any listed in measured.threads { identical(listed, thread) }
   }
 
-  require every grant in grants {
-    grant.thread < busy.size and holds.may_open(measured, busy[grant.thread], marks, grant.cpu)
-  }
+  require every grant in grants { may_grant(measured, marks, grant) }
 
   claim every command in commands { is_safe(measured, marks, command) }
 }

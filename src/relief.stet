@@ -1,137 +1,227 @@
-// Finds added permissions that relieve an overload. Throughout, `openable[thread]` is the set of
-// processors that the thread could be given, which is empty if it mustn't be widened.
+// Finds one set of added permissions that relieves the overloads in all of some windows.
 import bitset { BitSet }
 import ./allocation { Crowd, Need, excess, is_confined }
+import ./machine { Id }
 import ./solver { Solution, is_solution, solve }
 
-// Lets one thread use one more processor.
-pub data Grant { thread: Size, cpu: Size }
+// Lets one thread use one more processor, in every window that has the thread.
+pub data Grant { id: Id, cpu: Size }
 
-// `after` is the allocation with all the grants, and `shortfalls_without[i]` is how much demand is
-// unmet with all of them but `grants[i]`. `stuck` accounts for what `after` leaves unmet, and would
+// One window's threads, by position. `openable[thread]` is the set of processors that the thread
+// could be given, which is empty if it mustn't be widened.
+pub type Window {
+  pub readonly ids: List<Id>,
+  pub readonly needs: List<Need>,
+  pub readonly openable: List<BitSet>,
+  positions: Map<Id, Size>,
+}
+  claim @needs.size == @ids.size and @openable.size == @ids.size
+  claim every thread, id in @ids { @positions.get(id) == thread }
+  claim every id, thread in @positions { thread < @ids.size and @ids[thread] == id }
+
+// A window's allocation with all the grants. `stuck` accounts for what that leaves unmet, and would
 // be just as crowded with every permission that could be added.
-pub data Plan { grants: List<Grant>, shortfalls_without: List<Int>, after: Solution, stuck: Crowd }
+pub data Outcome { after: Solution, stuck: Crowd }
 
-pub spec fn is_permitted(openable: [BitSet], grant: Grant) -> Bool {
-  grant.thread < openable.size and openable[grant.thread].has(grant.cpu)
+// The window whose shortfall rises most without some grant, and its whole shortfall then.
+pub data Loss { window: Size, shortfall: Int }
+
+// It has a loss for each grant, and an outcome for each window. Grants are by id and processor.
+pub data Plan { grants: List<Grant>, losses: List<Loss>, outcomes: List<Outcome> }
+
+pub fn Window.new(
+  take ids: List<Id>,
+  take needs: List<Need>,
+  take openable: List<BitSet>,
+) -> Window {
+  require needs.size == ids.size, openable.size == ids.size
+  proved require ids.all_distinct(id => id)
+  claim result.ids == ids and result.needs == needs and result.openable == openable
+
+  var positions = Map<Id, Size>()
+  for thread, id in ids { positions[id] = thread }
+  Window { ids, needs, openable, positions }
 }
 
-// The plan's numbers come from solving again, and it's worse without any one of its grants.
-pub spec fn is_checked(needs: [Need], plan: Plan) -> Bool {
-  is_solution(widened(needs, plan.grants), plan.after)
-    and plan.shortfalls_without.size == plan.grants.size
-    and every at, shortfall in plan.shortfalls_without {
-      shortfall == shortfall_without(needs, plan.grants, at) and shortfall > plan.after.shortfall
+pub spec fn is_permitted(window: Window, grant: Grant) -> Bool {
+  any thread, id in window.ids { id == grant.id and window.openable[thread].has(grant.cpu) }
+}
+
+// The plan's numbers come from solving again, and some window is worse without any one grant.
+pub spec fn is_checked(windows: [Window], plan: Plan) -> Bool {
+  plan.outcomes.size == windows.size
+    and plan.losses.size == plan.grants.size
+    and (every at, window in windows {
+      is_solution(widened(window, plan.grants), plan.outcomes[at].after)
+    })
+    and every skipped, loss in plan.losses {
+      is_loss(windows, plan.outcomes, plan.grants, skipped, loss)
     }
 }
 
-// What the plan leaves unmet is the excess of a crowd that no added permission would let out.
-pub spec fn is_at_limit(widest_needs: [Need], plan: Plan) -> Bool {
-  is_confined(widest_needs, plan.stuck) and plan.after.shortfall == excess(widest_needs, plan.stuck)
+// Without that grant the window is worse. No other loses more, and no earlier one as much.
+pub spec fn is_loss(
+  windows: [Window],
+  outcomes: [Outcome],
+  grants: [Grant],
+  skipped: Size,
+  loss: Loss,
+) -> Bool {
+  if outcomes.size != windows.size or loss.window >= windows.size { return false }
+  most = loss.shortfall - outcomes[loss.window].after.shortfall
+  loss.shortfall == shortfall_without(windows[loss.window], grants, skipped)
+    and most > 0
+    and every at, window in windows {
+      rise = shortfall_without(window, grants, skipped) - outcomes[at].after.shortfall
+      rise < most or (rise == most and at >= loss.window)
+    }
 }
 
-pub fn plan(needs: [Need], openable: [BitSet]) -> Plan {
-  require openable.size == needs.size
-  claim every grant in result.grants { is_permitted(openable, grant) }
-  claim is_checked(needs, result)
-  claim is_at_limit(widest(needs, openable), result)
+// What's left unmet is the excess of a crowd that no added permission would let out.
+pub spec fn is_at_limit(widest_needs: [Need], outcome: Outcome) -> Bool {
+  is_confined(widest_needs, outcome.stuck)
+    and outcome.after.shortfall == excess(widest_needs, outcome.stuck)
+}
 
-  best = solve(widest(needs, openable))
-  target = best.shortfall
-  var grants = propose(needs, openable, target)
-  var at = grants.size
-  while at > 0 {
-    at -= 1
-    if shortfall_without(needs, grants, at) == target { _ = grants.remove(at) }
+pub fn plan(windows: [Window]) -> Plan {
+  claim every grant in result.grants {
+    any window in windows { is_permitted(window, grant) }
   }
 
-  grants.sort_by(grant => (grant.thread, grant.cpu))
-  after = solve(widened(needs, grants))
-  if after.shortfall != target { panic("the plan doesn't give the relief that's possible") }
-  var shortfalls_without = List<Int>()
-  for skipped in 0..grants.size {
-    shortfall = shortfall_without(needs, grants, skipped)
-    if shortfall <= target { panic("the plan has a needless permission") }
-    shortfalls_without.push(shortfall)
+  claim is_checked(windows, result)
+  claim every at, window in windows { is_at_limit(widest(window), result.outcomes[at]) }
+
+  before = windows.map(window => solve(window.needs).shortfall)
+  best = windows.map(window => solve(widest(window)))
+
+  // What serves the window with the most to relieve is likely to serve others too.
+  var needy = List<Size>()
+  for at in 0..windows.size {
+    if before[at] > best[at].shortfall { needy.push(at) }
   }
 
-  Plan { grants, shortfalls_without, after, stuck: best.crowded }
+  needy.sort_by(at => best[at].shortfall - before[at])
+  var grants = List<Grant>()
+  for at in needy { grants = propose(windows[at], grants, best[at].shortfall) }
+  var doubted = grants.size
+  while doubted > 0 {
+    doubted -= 1
+    if needy.all(at => shortfall_without(windows[at], grants, doubted) == best[at].shortfall) {
+      _ = grants.remove(doubted)
+    }
+  }
+
+  grants.sort_by(grant => (grant.id, grant.cpu))
+  var outcomes = List<Outcome>()
+  for at, window in windows {
+    after = solve(widened(window, grants))
+    if after.shortfall != best[at].shortfall {
+      panic("the plan doesn't give the relief that's possible")
+    }
+
+    outcomes.push(Outcome { after, stuck: best[at].crowded })
+  }
+
+  losses = List.filled_by(grants.size, skipped => loss_without(windows, outcomes, grants, skipped))
+  Plan { grants, losses, outcomes }
+}
+
+fn loss_without(windows: [Window], outcomes: [Outcome], grants: [Grant], skipped: Size) -> Loss {
+  require outcomes.size == windows.size, skipped < grants.size
+  claim is_loss(windows, outcomes, grants, skipped, result)
+
+  var worst: Loss? = none, most = 0
+  for at, window in windows {
+    shortfall = shortfall_without(window, grants, skipped)
+    rise = shortfall - outcomes[at].after.shortfall
+    if rise > most {
+      worst = Loss { window: at, shortfall }
+      most = rise
+    }
+  }
+
+  worst else panic("the plan has a needless permission")
 }
 
 // No other permissions would do better: any allocation that stays within what could be opened
 // leaves at least as much unmet as the plan does.
-pub proof fn no_plan_is_better(widest_needs: [Need], found: Plan, shares: [allocation.Share]) {
+pub proof fn no_plan_is_better(widest_needs: [Need], found: Outcome, shares: [allocation.Share]) {
   require is_at_limit(widest_needs, found), allocation.is_allocation(widest_needs, shares)
   claim allocation.unmet(widest_needs, shares) >= found.after.shortfall
 
   allocation.no_allocation_beats_a_crowd(widest_needs, found.stuck, shares)
 }
 
-pub fn widened(needs: [Need], grants: [Grant]) -> List<Need> {
-  claim result.size == needs.size
+pub fn widened(window: Window, grants: [Grant]) -> List<Need> {
+  claim result.size == window.needs.size
   claim every thread, need in result {
-    need.demand == needs[thread].demand and every cpu: Size {
-      need.allowed.has(cpu) == (needs[thread].allowed.has(cpu) or grants.has(Grant { thread, cpu }))
+    need.demand == window.needs[thread].demand and every cpu: Size {
+      need.allowed.has(cpu)
+        == (window.needs[thread].allowed.has(cpu)
+          or grants.has(Grant { id: window.ids[thread], cpu }))
     }
   }
 
-  var wider = copy needs
-  for grant in grants { wider[grant.thread].allowed.add(grant.cpu) }
+  var wider = copy window.needs
+  for grant in grants {
+    if window.positions.get(grant.id) is some(thread) { wider[thread].allowed.add(grant.cpu) }
+  }
+
   wider
 }
 
 // The needs with every permission that could be added.
-pub fn widest(needs: [Need], openable: [BitSet]) -> List<Need> {
-  require openable.size == needs.size
-  claim result.size == needs.size
+pub fn widest(window: Window) -> List<Need> {
+  claim result.size == window.needs.size
   claim every thread, need in result {
-    need.demand == needs[thread].demand and every cpu: Size {
-      need.allowed.has(cpu) == (needs[thread].allowed.has(cpu) or openable[thread].has(cpu))
+    need.demand == window.needs[thread].demand and every cpu: Size {
+      need.allowed.has(cpu)
+        == (window.needs[thread].allowed.has(cpu) or window.openable[thread].has(cpu))
     }
   }
 
-  var wider = copy needs
-  for thread, cpus in openable { wider[thread].allowed.add_all(cpus) }
+  var wider = copy window.needs
+  for thread, cpus in window.openable { wider[thread].allowed.add_all(cpus) }
   wider
 }
 
-pub fn shortfall_without(needs: [Need], grants: [Grant], skipped: Size) -> Int {
-  claim result == solve(widened(needs, grants.without(skipped))).shortfall
+pub fn shortfall_without(window: Window, grants: [Grant], skipped: Size) -> Int {
+  claim result == solve(widened(window, grants.without(skipped))).shortfall
 
   var others = copy grants
   _ = others.remove(skipped)
-  solve(widened(needs, others)).shortfall
+  solve(widened(window, others)).shortfall
 }
 
-// Keeps letting a crowded thread out of the crowded processors, until the shortfall is down to
-// `target`. If the processor that it gets is full, the crowd grows to include the threads there,
-// and one of those may be able to make room. If no crowded thread can be let out, the crowd is
-// confined even in the widest allocation, so the target has been reached.
-fn propose(needs: [Need], openable: [BitSet], target: Int) -> List<Grant> {
-  claim every grant in result { is_permitted(openable, grant) }
+// Adds to the grants so far, letting a crowded thread out of the crowded processors until the
+// shortfall is down to `target`. If the processor that it gets is full, the crowd grows to include
+// the threads there, and one of those may be able to make room. If no crowded thread can be let
+// out, the crowd is confined even in the widest allocation, so the target has been reached.
+fn propose(window: Window, so_far: [Grant], target: Int) -> List<Grant> {
+  claim every grant in result { so_far.has(grant) or is_permitted(window, grant) }
 
-  var grants = List<Grant>()
+  var grants = copy so_far
   loop {
-    current = widened(needs, grants)
+    current = widened(window, grants)
     solution = solve(current)
     if solution.shortfall == target { return grants }
-    grants.push(best_way_out(current, openable, solution) else panic("relief is out of reach"))
+    grants.push(best_way_out(window, current, solution) else panic("relief is out of reach"))
   }
 }
 
 // Opens the emptiest processor to the thread that looks able to move the most demand there.
-fn best_way_out(needs: [Need], openable: [BitSet], solution: Solution) -> Grant? {
-  claim if result is some(grant) { is_permitted(openable, grant) }
+fn best_way_out(window: Window, needs: [Need], solution: Solution) -> Grant? {
+  claim if result is some(grant) { is_permitted(window, grant) }
 
   var exits = BitSet.new(), used = Map<Size, Int>()
-  for thread in solution.crowded.threads { exits.add_all(openable[thread]) }
+  for thread in solution.crowded.threads { exits.add_all(window.openable[thread]) }
   exits.remove_all(BitSet.of(solution.crowded.cpus))
   for share in solution.shares { used.get_or_insert(share.cpu, 0) += share.amount }
   cpu = try exits.list().min_by(exit => used.get(exit) else 0)
 
   gains = likely_gains(needs, solution)
-  candidates = solution.crowded.threads.filter(thread => openable[thread].has(cpu))
-  Grant { thread: try candidates.min_by(thread => -gains[thread]), cpu }
+  candidates = solution.crowded.threads.filter(thread => window.openable[thread].has(cpu))
+  Grant { id: window.ids[try candidates.min_by(thread => -gains[thread])], cpu }
 }
 
 // Estimates what moving each thread out would gain: its own unmet demand, and the part of its time

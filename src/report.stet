@@ -7,7 +7,7 @@ import ./cpus
 import ./diagnosis { Diagnosis }
 import ./doubts { Doubts }
 import ./holds
-import ./machine { Machine, Thread }
+import ./machine { Id, Machine, Thread }
 
 pub fn write(measured: Machine, found: Diagnosis, marks: [Text]) -> Text {
   claim if not found.fits() {
@@ -70,7 +70,9 @@ fn crowding(measured: Machine, found: Diagnosis) -> List<Text> {
 
 fn advice(measured: Machine, found: Diagnosis, marks: [Text]) -> List<Text> {
   claim if found.plan.grants.size > 0 { result.has(commands(found)) }
-  claim if found.plan.after.shortfall > 0 { result.has(beyond_relief(measured, found, marks)) }
+  claim if found.plan.outcomes[0].after.shortfall > 0 {
+    result.has(beyond_relief(measured, found, marks))
+  }
 
   var paragraphs = List<Text>()
   if not found.plan.grants.is_empty() {
@@ -78,7 +80,10 @@ fn advice(measured: Machine, found: Diagnosis, marks: [Text]) -> List<Text> {
     paragraphs.push(commands(found))
   }
 
-  if found.plan.after.shortfall > 0 { paragraphs.push(beyond_relief(measured, found, marks)) }
+  if found.plan.outcomes[0].after.shortfall > 0 {
+    paragraphs.push(beyond_relief(measured, found, marks))
+  }
+
   paragraphs
 }
 
@@ -191,12 +196,16 @@ fn room_elsewhere(measured: Machine, found: Diagnosis) -> Text {
 
 fn suggestions(found: Diagnosis) -> Text {
   var rows: List<List<Text>> = [["THREAD", "NAME", "ADD PROCESSOR", "SHORT WITHOUT IT"]]
-  for at, grant in found.plan.grants {
-    thread = found.busy[grant.thread]
-    rows.push(["{thread.id}", thread.name, "{grant.cpu}", "{found.plan.shortfalls_without[at]}"])
+  var own = Map<Id, List<Size>>()
+  for at, grant in found.plan.grants { own.get_or_insert(grant.id, []).push(at) }
+  for thread in found.busy {
+    for at in own.get(thread.id) else continue {
+      cpu = found.plan.grants[at].cpu
+      rows.push(["{thread.id}", thread.name, "{cpu}", "{found.plan.losses[at].shortfall}"])
+    }
   }
 
-  left = found.plan.after.shortfall
+  left = found.plan.outcomes[0].after.shortfall
   outcome = if left == 0 { "all the demand fits" } else { "it is still short by {left}" }
   "Suggested permissions. Solved again with all of these, {outcome}.\n"
     + indented(unicode.format_table(rows, [:right, :left, :right, :right]))
@@ -213,8 +222,8 @@ fn commands(found: Diagnosis) -> Text {
 }
 
 fn beyond_relief(measured: Machine, found: Diagnosis, marks: [Text]) -> Text {
-  stuck = found.plan.stuck
-  var text = "No added permission can meet the remaining {found.plan.after.shortfall}: "
+  stuck = found.plan.outcomes[0].stuck
+  var text = "No added permission can meet the remaining {found.plan.outcomes[0].after.shortfall}: "
     + "{threads(stuck.threads.size)} can't go beyond {processors(stuck.cpus)}.\n"
   for at in stuck.threads {
     thread = found.busy[at]

@@ -1,4 +1,4 @@
-// The commands that carry out a plan. Grants refer to `threads` by position.
+// The commands that carry out a plan.
 import ./cpus { Cpus }
 import ./machine { Id, Thread }
 import ./relief { Grant }
@@ -7,33 +7,30 @@ import ./relief { Grant }
 pub data Command { id: Id, allowed: Cpus }
 
 // The command gives the thread what it had and what it's granted, and nothing else.
-pub spec fn is_command_for(
-  command: Command,
-  threads: [Thread],
-  grants: [Grant],
-  thread: Size,
-) -> Bool {
-  thread < threads.size and command.id == threads[thread].id and every cpu: Size {
+pub spec fn is_command_for(command: Command, thread: Thread, grants: [Grant]) -> Bool {
+  command.id == thread.id and every cpu: Size {
     command.allowed.set.has(cpu)
-      == (threads[thread].allowed.set.has(cpu) or grants.has(Grant { thread, cpu }))
+      == (thread.allowed.set.has(cpu) or grants.has(Grant { id: thread.id, cpu }))
   }
 }
 
-// Every thread that's granted something has its command, and there are no others.
+pub spec fn is_widened(thread: Thread, grants: [Grant]) -> Bool {
+  any grant in grants { grant.id == thread.id }
+}
+
+// Every thread that's granted something has one command, in their order, and there are no others.
 pub spec fn carry_out(commands: [Command], threads: [Thread], grants: [Grant]) -> Bool {
-  (every grant in grants {
-    any command in commands { is_command_for(command, threads, grants, grant.thread) }
-  })
-    and every command in commands {
-      any grant in grants { is_command_for(command, threads, grants, grant.thread) }
-    }
+  widened = threads.filter(thread => is_widened(thread, grants))
+  commands.size == widened.size
+    and every at, command in commands { is_command_for(command, widened[at], grants) }
 }
 
 // taskset replaces a thread's whole set, so each thread gets one command, with all it had before.
 pub fn commands_for(threads: [Thread], grants: [Grant]) -> List<Command> {
   claim carry_out(result, threads, grants)
 
-  grants.group_by(grant => grant.thread).map((at, own) => widen(threads[at], own))
+  own = grants.group_by(grant => grant.id)
+  threads.filter(thread => own.has(thread.id)).map(thread => widen(thread, own[thread.id]))
 }
 
 fn widen(thread: Thread, grants: [Grant]) -> Command {

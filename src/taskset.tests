@@ -11,8 +11,8 @@ fn thread(id: Id, allowed: Text) -> Thread {
 }
 
 test "a thread's grants go in one command, since a second would undo the first" {
-  threads = [thread(7, "0"), thread(8, "0"), thread(9, "1,8191")]
-  grants = [Grant { thread: 2, cpu: 2 }, Grant { thread: 0, cpu: 3 }, Grant { thread: 2, cpu: 64 }]
+  threads = [thread(9, "1,8191"), thread(8, "0"), thread(7, "0")]
+  grants = [Grant { id: 9, cpu: 2 }, Grant { id: 7, cpu: 3 }, Grant { id: 9, cpu: 64 }]
   expect commands_for(threads, grants).map(command => command.text())
     == ["taskset -pc 1-2,64,8191 9", "taskset -pc 0,3 7"]
 }
