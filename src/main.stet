@@ -68,7 +68,7 @@ fn check(options: Check) -> u8 {
   claim if succeeds {
     any diagnosis.diagnose(seen, marks) returned answer {
       marks == options.fixed
-        and result == exit_code_for(seen, answer.solution.shortfall)
+        and result == exit_code_for(seen, answer.alone.solution.shortfall)
         and io.printed() == report.write(seen, answer, marks).bytes
     }
   }
@@ -94,7 +94,7 @@ fn check(options: Check) -> u8 {
 
   found = diagnosis.diagnose(measured, options.fixed)
   print(report.write(measured, found, options.fixed))
-  found.verdict().exit_code
+  found.alone.verdict().exit_code
 }
 
 fn record(options: Record) -> u8 {

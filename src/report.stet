@@ -3,6 +3,7 @@ import bitset { BitSet }
 import printf
 import unicode
 import ./allocation { Crowd, Need, whole }
+import ./assessment { Assessment }
 import ./cpus
 import ./diagnosis { Diagnosis }
 import ./doubts { Doubts }
@@ -10,21 +11,21 @@ import ./holds
 import ./machine { Id, Machine, Thread }
 
 pub fn write(measured: Machine, found: Diagnosis, marks: [Text]) -> Text {
-  claim if not found.fits() {
-    result.starts_with("{summary(measured, found)}\n{findings(measured, found, marks)}")
-  } else if found.doubts.is_empty() {
-    result.starts_with("{summary(measured, found)}\nFits")
+  claim if not found.alone.fits() {
+    result.starts_with("{summary(measured, found.alone)}\n{findings(measured, found, marks)}")
+  } else if found.alone.doubts.is_empty() {
+    result.starts_with("{summary(measured, found.alone)}\nFits")
   } else {
-    result.starts_with("{summary(measured, found)}\nNo verdict")
+    result.starts_with("{summary(measured, found.alone)}\nNo verdict")
   }
 
-  verdict = match found.verdict() {
+  verdict = match found.alone.verdict() {
     :fits => "Fits: every thread's demand can be met on the processors it may use.\n"
     :overloaded => findings(measured, found, marks)
-    :in_doubt => no_verdict(measured, found.doubts)
+    :in_doubt => no_verdict(measured, found.alone.doubts)
   }
 
-  var text = "{summary(measured, found)}\n{verdict}"
+  var text = "{summary(measured, found.alone)}\n{verdict}"
   if not measured.isolated.set.is_empty() { text.add("\n{isolation(measured)}") }
   text
 }
@@ -47,10 +48,10 @@ fn no_verdict(measured: Machine, found: Doubts) -> Text {
 }
 
 fn findings(measured: Machine, found: Diagnosis, marks: [Text]) -> Text {
-  claim every paragraph in crowding(measured, found) { result.contains(paragraph) }
+  claim every paragraph in crowding(measured, found.alone) { result.contains(paragraph) }
   claim every paragraph in advice(measured, found, marks) { result.contains(paragraph) }
 
-  paragraphs = crowding(measured, found) + advice(measured, found, marks)
+  paragraphs = crowding(measured, found.alone) + advice(measured, found, marks)
   proof joining_keeps_each(paragraphs.map(paragraph => paragraph.bytes))
   paragraphs.join("\n")
 }
@@ -61,7 +62,7 @@ proof fn joining_keeps_each(parts: [[u8]]) {
   if parts.size > 1 { joining_keeps_each(parts[..parts.size - 1]) }
 }
 
-fn crowding(measured: Machine, found: Diagnosis) -> List<Text> {
+fn crowding(measured: Machine, found: Assessment) -> List<Text> {
   claim result.size == found.overloads.size + 1 and result.has(room_elsewhere(measured, found))
   claim every at, group in found.overloads { result[at] == overload(found, group) }
 
@@ -106,7 +107,7 @@ fn totals(measured: Machine) -> Text {
   "Demand is {demand} of {whole * measured.online.set.list().size}"
 }
 
-fn summary(measured: Machine, found: Diagnosis) -> Text {
+fn summary(measured: Machine, found: Assessment) -> Text {
   claim result.contains(totals(measured))
   spec work = doubts.uncounted_work(measured)
   claim if work >= 100 {
@@ -130,7 +131,7 @@ fn summary(measured: Machine, found: Diagnosis) -> Text {
   text
 }
 
-fn overload(found: Diagnosis, group: Crowd) -> Text {
+fn overload(found: Assessment, group: Crowd) -> Text {
   claim result.contains(figures(found.needs, group))
 
   var rows: List<List<Text>> = [["THREAD", "NAME", "PROCESS", "RAN", "WAITED", "DEMAND", "ALLOWED"]]
@@ -166,7 +167,7 @@ fn figures(needs: [Need], group: Crowd) -> Text {
   "Demand {demand}, capacity {group.capacity()}, short by {demand - group.capacity()}.\n"
 }
 
-fn uncrowded(measured: Machine, found: Diagnosis) -> List<Size> {
+fn uncrowded(measured: Machine, found: Assessment) -> List<Size> {
   claim every at in 1..result.size { result[at - 1] < result[at] }
   claim every cpu: Size {
     result.has(cpu)
@@ -179,7 +180,7 @@ fn uncrowded(measured: Machine, found: Diagnosis) -> List<Size> {
   others.list()
 }
 
-fn room_elsewhere(measured: Machine, found: Diagnosis) -> Text {
+fn room_elsewhere(measured: Machine, found: Assessment) -> Text {
   spec outside = uncrowded(measured, found)
   spec unused = outside.sum(cpu => 1000 - allocation.used(found.solution.shares, cpu))
   claim if unused == 0 {
@@ -198,7 +199,7 @@ fn suggestions(found: Diagnosis) -> Text {
   var rows: List<List<Text>> = [["THREAD", "NAME", "ADD PROCESSOR", "SHORT WITHOUT IT"]]
   var own = Map<Id, List<Size>>()
   for at, grant in found.plan.grants { own.get_or_insert(grant.id, []).push(at) }
-  for thread in found.busy {
+  for thread in found.alone.busy {
     for at in own.get(thread.id) else continue {
       cpu = found.plan.grants[at].cpu
       rows.push(["{thread.id}", thread.name, "{cpu}", "{found.plan.losses[at].shortfall}"])
@@ -226,7 +227,7 @@ fn beyond_relief(measured: Machine, found: Diagnosis, marks: [Text]) -> Text {
   var text = "No added permission can meet the remaining {found.plan.outcomes[0].after.shortfall}: "
     + "{threads(stuck.threads.size)} can't go beyond {processors(stuck.cpus)}.\n"
   for at in stuck.threads {
-    thread = found.busy[at]
+    thread = found.alone.busy[at]
     if holds.hold_on(measured, thread, marks) is some(hold) {
       text.add("  {label(thread)} is {hold.reason}.\n")
     } else if thread.cpuset is some(cpuset) and not cpuset.set.has_all(measured.online.set) {
