@@ -1,110 +1,141 @@
-// Everything that the report says about a machine.
+// Everything that the report says about a series of one or more windows.
 import ./allocation { excess, is_confined }
-import ./assessment { Assessment }
-import ./holds
+import ./assessment { Assessment, Verdict }
+import ./holds { History }
 import ./machine { Machine, Thread }
-import ./relief { Plan }
+import ./relief { Grant, Plan }
+import ./series { Series }
 import ./taskset
 
-pub data Diagnosis { alone: Assessment, plan: Plan, commands: List<taskset.Command> }
+// `alone` and `planned` have an item for each window. `planned` is what the plan was made from.
+pub data Diagnosis {
+  alone: List<Assessment>,
+  history: History,
+  planned: List<relief.Window>,
+  plan: Plan,
+  commands: List<taskset.Command>,
+}
 
-// What the plan leaves unmet is the excess of a crowd that no suggestion could let out.
-pub spec fn is_beyond_relief(measured: Machine, marks: [Text], found: Diagnosis) -> Bool {
-  stuck = found.plan.outcomes[0].stuck
-  found.alone.needs.size == found.alone.busy.size
-    and is_confined(found.alone.needs, stuck)
-    and found.plan.outcomes[0].after.shortfall == excess(found.alone.needs, stuck)
-    and every thread in stuck.threads {
+// Each window was assessed, and the plan was made from just those threads and needs.
+pub spec fn covers_every_window(measured: Series, found: Diagnosis) -> Bool {
+  found.alone.size == measured.windows.size
+    and found.planned.size == measured.windows.size
+    and found.plan.outcomes.size == measured.windows.size
+    and every at, alone in found.alone {
+      assessment.is_of(alone, measured.windows[at])
+        and found.planned[at].ids == alone.busy.map(thread => thread.id)
+        and found.planned[at].needs == alone.needs
+    }
+}
+
+// What the plan leaves unmet in the window is the excess of a crowd that no suggestion could let
+// out.
+pub spec fn is_beyond_relief(measured: Series, marks: [Text], found: Diagnosis, at: Size) -> Bool {
+  alone = found.alone[at]
+  outcome = found.plan.outcomes[at]
+  is_confined(alone.needs, outcome.stuck)
+    and outcome.after.shortfall == excess(alone.needs, outcome.stuck)
+    and every thread in outcome.stuck.threads {
       every cpu: Size {
-        if holds.may_open(measured, found.alone.busy[thread], marks, cpu) { stuck.cpus.has(cpu) }
+        if holds.may_open(measured, marks, measured.windows[at], alone.busy[thread], cpu) {
+          outcome.stuck.cpus.has(cpu)
+        }
       }
     }
 }
 
-// Whichever thread has the command's id, it isn't fixed, loses no processor, and only gains ones
-// that the rules allow.
-pub spec fn is_safe(measured: Machine, marks: [Text], command: taskset.Command) -> Bool {
-  every thread in measured.threads {
-    if thread.id == command.id {
-      not holds.is_fixed(thread, marks) and every cpu: Size {
-        if thread.allowed.set.has(cpu) {
-          command.allowed.set.has(cpu)
-        } else {
-          not command.allowed.set.has(cpu) or holds.may_open(measured, thread, marks, cpu)
+// The thread is there at the end, and the rules allow the grant in every window that lists it.
+pub spec fn may_grant(measured: Series, marks: [Text], grant: Grant) -> Bool {
+  holds.is_listed(measured.last(), grant.id) and every window in measured.windows {
+    every thread in window.threads {
+      if thread.id == grant.id { holds.may_open(measured, marks, window, thread, grant.cpu) }
+    }
+  }
+}
+
+// Whichever thread has the command's id, in whichever window, no mark covers it, it loses no
+// processor, and it only gains ones that the rules allow.
+pub spec fn is_safe(measured: Series, marks: [Text], command: taskset.Command) -> Bool {
+  every window in measured.windows {
+    every thread in window.threads {
+      if thread.id == command.id {
+        (every mark in marks { not holds.is_covered(mark, thread) }) and every cpu: Size {
+          if thread.allowed.set.has(cpu) {
+            command.allowed.set.has(cpu)
+          } else {
+            not command.allowed.set.has(cpu) or holds.may_open(measured, marks, window, thread, cpu)
+          }
         }
       }
     }
   }
 }
 
-pub spec fn may_grant(measured: Machine, marks: [Text], grant: relief.Grant) -> Bool {
-  every thread in measured.threads {
-    if thread.id == grant.id { holds.may_open(measured, thread, marks, grant.cpu) }
-  }
-}
-
-pub fn diagnose(measured: Machine, marks: [Text]) -> Diagnosis {
-  claim assessment.is_of(result.alone, measured)
-  claim relief.is_checked([window_of(measured, result.alone.busy, marks)], result.plan)
-  claim is_beyond_relief(measured, marks, result)
+pub fn diagnose(measured: Series, marks: [Text]) -> Diagnosis {
+  claim covers_every_window(measured, result)
+  claim holds.is_history(result.history, measured, marks)
+  claim relief.is_checked(result.planned, result.plan)
+  claim every at in 0..measured.windows.size { is_beyond_relief(measured, marks, result, at) }
 
   // A fixed thread is never widened, and no suggestion is one that Linux would refuse or ignore.
   claim every grant in result.plan.grants { may_grant(measured, marks, grant) }
-  claim taskset.carry_out(result.commands, result.alone.busy, result.plan.grants)
+  claim taskset.carry_out(result.commands, measured.last().threads, result.plan.grants)
   claim every command in result.commands { is_safe(measured, marks, command) }
 
-  alone = assessment.assess(measured)
-  busy = alone.busy
-  plan = relief.plan([window_of(measured, busy, marks)])
-  commands = taskset.commands_for(busy, plan.grants)
-  proof commands_are_safe(measured, marks, busy, plan.grants, commands)
-  Diagnosis { alone, plan, commands }
+  history = holds.history_of(measured, marks)
+  alone = measured.windows.map(window => assessment.assess(window))
+  planned = List.filled_by(alone.size, at => to_plan(history, measured.windows[at], alone[at]))
+  plan = relief.plan(planned)
+  commands = taskset.commands_for(measured.last().threads, plan.grants)
+  Diagnosis { alone, history, planned, plan, commands }
 }
 
-fn window_of(measured: Machine, busy: [Thread], marks: [Text]) -> relief.Window {
-  relief.Window(
-    busy.map(thread => thread.id),
-    busy.map(thread => measured.need_of(thread)),
-    busy.map(thread => holds.openable(measured, thread, marks)),
-  )
+fn to_plan(history: History, window: Machine, alone: Assessment) -> relief.Window {
+  proved require assessment.is_of(alone, window)
+
+  openable = alone.busy.map(thread => holds.openable(history, window, thread))
+  relief.Window(alone.busy.map(thread => thread.id), alone.needs, openable)
 }
 
-// Take any other permissions that the rules allow, and any allocation that uses them. It leaves at
-// least as much demand unmet as the plan does.
+// Take any other permissions that the rules allow, and any allocation that uses them in some
+// window. It leaves at least as much demand unmet there as the plan does.
 pub proof fn no_permissions_do_better(
-  measured: Machine,
+  measured: Series,
   marks: [Text],
   found: Diagnosis,
-  others: [relief.Grant],
+  at: Size,
+  others: [Grant],
   shares: [allocation.Share],
 ) {
-  require is_beyond_relief(measured, marks, found)
+  require covers_every_window(measured, found), at < measured.windows.size
+  require is_beyond_relief(measured, marks, found, at)
   require every grant in others { may_grant(measured, marks, grant) }
-
-  claim if relief.widened(window_of(measured, found.alone.busy, marks), others) returns wider
+  claim if relief.widened(found.planned[at], others) returns wider
       and allocation.is_allocation(wider, shares) {
-    allocation.unmet(wider, shares) >= found.plan.outcomes[0].after.shortfall
+    allocation.unmet(wider, shares) >= found.plan.outcomes[at].after.shortfall
   }
 
-  if relief.widened(window_of(measured, found.alone.busy, marks), others) returns wider
+  if relief.widened(found.planned[at], others) returns wider
       and allocation.is_allocation(wider, shares) {
-    allocation.no_allocation_beats_a_crowd(wider, found.plan.outcomes[0].stuck, shares)
+    allocation.no_allocation_beats_a_crowd(wider, found.plan.outcomes[at].stuck, shares)
   }
 }
 
-proof fn commands_are_safe(
-  measured: Machine,
-  marks: [Text],
-  busy: [Thread],
-  grants: [relief.Grant],
-  commands: [taskset.Command],
-) {
-  require taskset.carry_out(commands, busy, grants)
-  require every thread in busy {
-    any listed in measured.threads { identical(listed, thread) }
+// The positions of the windows that would get this verdict alone.
+pub fn Diagnosis.windows_with(self, verdict: Verdict) -> List<Size> {
+  claim every at: Size {
+    result.has(at) == (at < @alone.size and @alone[at].verdict() == verdict)
   }
 
-  require every grant in grants { may_grant(measured, marks, grant) }
+  var found = List<Size>()
+  for at, alone in @alone {
+    if alone.verdict() == verdict { found.push(at) }
+  }
 
-  claim every command in commands { is_safe(measured, marks, command) }
+  found
+}
+
+pub fn Diagnosis.verdict(self) -> Verdict {
+  if @alone.any(alone => alone.verdict() is :overloaded) { return :overloaded }
+  if @alone.any(alone => alone.verdict() is :in_doubt) { :in_doubt } else { :fits }
 }

@@ -1,6 +1,8 @@
 // Which threads have to stay where they are, and where the others could go.
 import bitset { BitSet }
-import ./machine { Machine, Thread }
+import ./cpus { Cpus }
+import ./machine { Id, Machine, Thread }
+import ./series { Series }
 
 const kernel_name_bytes = 15  // Linux keeps this much of a thread's name.
 
@@ -68,10 +70,84 @@ pub table Hold | reason: Str {
   marked       | "marked as fixed"
   bound        | "bound by the kernel"
   isolated     | "on isolated processors, which Linux wouldn't move it from"
+  gone         | "gone by the last window"
+  changed      | "not the same in every window"
 }
 
-pub spec fn is_fixed(thread: Thread, marks: [Text]) -> Bool {
-  any mark in marks { is_covered(mark, thread) }
+// A mark that covers a thread in one window fixes it in all.
+pub spec fn is_fixed(measured: Series, marks: [Text], id: Int) -> Bool {
+  any window in measured.windows {
+    any thread in window.threads {
+      thread.id == id and any mark in marks { is_covered(mark, thread) }
+    }
+  }
+}
+
+pub spec fn is_listed(window: Machine, id: Int) -> Bool {
+  any thread in window.threads { thread.id == id }
+}
+
+pub spec fn is_gone(measured: Series, id: Int) -> Bool {
+  (any window in measured.windows { is_listed(window, id) }) and not is_listed(measured.last(), id)
+}
+
+pub spec fn is_same(thread: Thread, other: Thread) -> Bool {
+  thread.process_id == other.process_id
+    and thread.allowed == other.allowed
+    and thread.cpuset == other.cpuset
+    and thread.is_bound == other.is_bound
+}
+
+// The last window lists the thread, and some window shows it otherwise.
+pub spec fn has_changed(measured: Series, id: Int) -> Bool {
+  any window in measured.windows {
+    any thread in window.threads { thread.id == id and differs_from(measured.last(), thread) }
+  }
+}
+
+spec fn differs_from(last: Machine, thread: Thread) -> Bool {
+  any latest in last.threads { latest.id == thread.id and not is_same(thread, latest) }
+}
+
+// The ids of the threads that are held for a reason that one window alone may not show.
+pub data History { fixed: BitSet, gone: BitSet, changed: BitSet }
+
+pub spec fn is_history(history: History, measured: Series, marks: [Text]) -> Bool {
+  (every id: Id { history.fixed.has(id) == is_fixed(measured, marks, id) })
+    and (every id: Id { history.gone.has(id) == is_gone(measured, id) })
+    and every id: Id { history.changed.has(id) == has_changed(measured, id) }
+}
+
+pub fn history_of(measured: Series, marks: [Text]) -> History {
+  claim is_history(result, measured, marks)
+
+  var fixed = BitSet.new(), gone = BitSet.new(), changed = BitSet.new()
+  for window in measured.windows {
+    for thread in window.threads {
+      if marks.any(mark => covers(mark, thread)) { fixed.add(thread.id) }
+    }
+  }
+
+  if measured.windows.size == 1 { return History { fixed, gone, changed } }
+  last = measured.last()
+  var positions = Map<Id, Size>()
+  for at, thread in last.threads { positions[thread.id] = at }
+  for window in measured.windows {
+    for thread in window.threads {
+      if positions.get(thread.id) is some(at) {
+        if traits(thread) != traits(last.threads[at]) { changed.add(thread.id) }
+      } else {
+        gone.add(thread.id)
+      }
+    }
+  }
+
+  History { fixed, gone, changed }
+}
+
+// What has to stay the same, if one command is to suit the thread in every window.
+fn traits(thread: Thread) -> (Id, Cpus, Cpus?, Bool) {
+  (thread.process_id, thread.allowed, thread.cpuset, thread.is_bound)
 }
 
 // Every processor that the thread can run on is isolated. If it can run on none, it has some that
@@ -91,19 +167,24 @@ pub spec fn is_isolated(measured: Machine, thread: Thread) -> Bool {
   }
 }
 
-pub fn hold_on(measured: Machine, thread: Thread, marks: [Text]) -> Hold? {
+pub fn hold_on(history: History, window: Machine, thread: Thread) -> Hold? {
   // The reason that's given is true, and no thread is held without one.
+  spec is_free =
+    not history.fixed.has(thread.id) and not thread.is_bound and not is_isolated(window, thread)
   claim match result {
-    some(:marked) => is_fixed(thread, marks)
+    some(:marked) => history.fixed.has(thread.id)
     some(:bound) => thread.is_bound
-    some(:isolated) => is_isolated(measured, thread)
-    none =>
-      not is_fixed(thread, marks) and not thread.is_bound and not is_isolated(measured, thread)
+    some(:isolated) => is_isolated(window, thread)
+    some(:gone) => is_free and history.gone.has(thread.id)
+    some(:changed) => is_free and not history.gone.has(thread.id) and history.changed.has(thread.id)
+    none => is_free and not history.gone.has(thread.id) and not history.changed.has(thread.id)
   }
 
-  if marks.any(mark => covers(mark, thread)) { return :marked }
+  if history.fixed.has(thread.id) { return :marked }
   if thread.is_bound { return :bound }
-  if has_only_isolated(measured, thread) { return :isolated }
+  if has_only_isolated(window, thread) { return :isolated }
+  if history.gone.has(thread.id) { return :gone }
+  if history.changed.has(thread.id) { return :changed }
   none
 }
 
@@ -120,22 +201,41 @@ pub spec fn is_in_cpuset(thread: Thread, cpu: Int) -> Bool {
   if thread.cpuset is some(cpuset) { cpuset.set.has(cpu) } else { true }
 }
 
-// Whether a suggestion may give this processor to this thread.
-pub spec fn may_open(measured: Machine, thread: Thread, marks: [Text], cpu: Int) -> Bool {
-  not is_fixed(thread, marks)
-    and not thread.is_bound
-    and not is_isolated(measured, thread)
-    and measured.online.set.has(cpu)
-    and not measured.isolated.set.has(cpu)
+// Whether Linux would let the thread use this processor, and move it there.
+pub spec fn could_use(window: Machine, thread: Thread, cpu: Int) -> Bool {
+  not thread.is_bound
+    and not is_isolated(window, thread)
+    and window.online.set.has(cpu)
+    and not window.isolated.set.has(cpu)
     and is_in_cpuset(thread, cpu)
 }
 
-pub fn openable(measured: Machine, thread: Thread, marks: [Text]) -> BitSet {
-  claim every cpu: Size { result.has(cpu) == may_open(measured, thread, marks, cpu) }
+// Whether a suggestion may give this processor to this thread of one of the windows.
+pub spec fn may_open(
+  measured: Series,
+  marks: [Text],
+  window: Machine,
+  thread: Thread,
+  cpu: Int,
+) -> Bool {
+  not is_fixed(measured, marks, thread.id)
+    and not is_gone(measured, thread.id)
+    and not has_changed(measured, thread.id)
+    and could_use(window, thread, cpu)
+}
 
-  if hold_on(measured, thread, marks) is not none { return BitSet.new() }
-  var open = copy measured.online.set
-  open.remove_all(measured.isolated.set)
+pub fn openable(history: History, window: Machine, thread: Thread) -> BitSet {
+  claim every cpu: Size {
+    result.has(cpu)
+      == (not history.fixed.has(thread.id)
+        and not history.gone.has(thread.id)
+        and not history.changed.has(thread.id)
+        and could_use(window, thread, cpu))
+  }
+
+  if hold_on(history, window, thread) is not none { return BitSet.new() }
+  var open = copy window.online.set
+  open.remove_all(window.isolated.set)
   if thread.cpuset is some(cpuset) { open.retain_all(cpuset.set) }
   open
 }

@@ -1,4 +1,3 @@
-import ./cpus { Cpus }
 import ./readings
 
 fn thread(name: Str) -> Thread {
@@ -50,10 +49,55 @@ fn listed(text: Str) -> Cpus { cpus.parse(text) else panic("not a list of proces
 // The processors 0 to 2 are online, and 2 and 4 are isolated.
 fn hold_if_allowed(allowed: Text) -> Hold? {
   measured = Machine { online: listed("0-2"), isolated: listed("2,4"), threads: [] }
-  hold_on(measured, Thread { ..thread("can-rx"), allowed: listed(allowed) }, [])
+  history = history_of(Series.of(measured), [])
+  hold_on(history, measured, Thread { ..thread("can-rx"), allowed: listed(allowed) })
 }
 
 test "a thread is held if all the processors that it can use are isolated" {
   expect hold_if_allowed(each("2", "2-3", "2-4", "4")) == :isolated
   expect hold_if_allowed(each("0", "1-2", "1,4", "3", "3-4", "")) is none
+}
+
+// The hold on the thread in each window that lists it.
+fn holds_through(sightings: [Thread?], marks: [Text] = []) -> List<Hold?> {
+  windows = sightings.map(seen => Machine {
+    online: listed("0-2"),
+    isolated: listed("2"),
+    threads: if seen is some(one) { [one] } else { [] },
+  })
+
+  var measured = Series.of(windows[0])
+  for window in windows[1..] { measured.add(window) }
+  history = history_of(measured, marks)
+  windows.flat_map(window => window.threads.map(one => hold_on(history, window, one)))
+}
+
+test "a mark that covers a thread in one window fixes it in all" {
+  sightings: List<Thread?> = [thread("init"), thread("can-rx"), thread("idle")]
+  expect holds_through(sightings, [each("init", "can-*", "idle")]) == [:marked, :marked, :marked]
+}
+
+test "starting late, missing a window, and changing name or demand don't hold a thread" {
+  other = Thread { ..thread("worker"), process_name: "other", ran: 500, waited: 1 }
+  expect holds_through([none, thread("can-rx"), none, other]) == [none, none]
+}
+
+test "a thread is held if it isn't the same in every window, or is gone by the last" {
+  usual = thread("can-rx")
+  odd = each(
+    Thread { ..usual, process_id: 811 },
+    Thread { ..usual, allowed: listed("0,7") },
+    Thread { ..usual, cpuset: listed("0-2") },
+  )
+
+  expect holds_through([usual, odd, usual]) == [:changed, :changed, :changed]
+  expect holds_through([usual, odd, none]) == [:gone, :gone]
+}
+
+test "an older reason comes first, in the windows where it's true" {
+  usual = thread("can-rx")
+  expect holds_through([Thread { ..usual, is_bound: true }, usual]) == [:bound, :changed]
+  expect holds_through([Thread { ..usual, allowed: listed("2") }, usual, none])
+    == [:isolated, :gone]
+  expect holds_through([usual, none], ["811"]) == [:marked]
 }

@@ -1,10 +1,10 @@
 import cli
 import io
 import system
-import ./diagnosis
+import ./diagnosis { Diagnosis }
 import ./doubts
 import ./holds
-import ./machine { Machine }
+import ./machine
 import ./measure
 import ./report
 import ./series { Series }
@@ -14,7 +14,10 @@ claim never uses files except [files.read]
 claim never uses programs
 
 // Nothing is judged or recorded that allows a thread more than its cpuset.
-claim before diagnosis.diagnose(measured, _) { machine.keeps_to_cpusets(measured) }
+claim before diagnosis.diagnose(measured, _) {
+  every window in measured.windows { machine.keeps_to_cpusets(window) }
+}
+
 claim before machine.encode(measured) { machine.keeps_to_cpusets(measured) }
 
 // Checks whether threads' measured demand fits the processors that they may use. It exits with 0 if
@@ -45,9 +48,9 @@ Record is cli.Cli
 
 type Failure { message: Text }
 
-fn read_recording(file: cli.FileOrDash) -> Machine {
+fn read_recording(file: cli.FileOrDash) -> Series {
   recording = io.reader_or_stdin(file.path()).read_all() catch e { fail Failure { message: "{e}" } }
-  machine.decode(recording) catch e { fail Failure { message: "{file.text()}: {e}" } }
+  Series.of(machine.decode(recording)) catch e { fail Failure { message: "{file.text()}: {e}" } }
 }
 
 fn measure_for(window: Window, count: Count) -> Series {
@@ -58,9 +61,10 @@ fn print(output: Str) {
   io.write_stdout(output) catch e { fail Failure { message: "the output is incomplete: {e}" } }
 }
 
-// Doubt never hides an overload or makes one up, and never passes for a fit.
-spec fn exit_code_for(measured: Machine, shortfall: Int) -> Int {
-  if shortfall != 0 { 1 } else if doubts.is_in_doubt(measured) { 2 } else { 0 }
+// Doubt never hides an overload or makes one up, and a series only fits if every window does.
+spec fn exit_code_for(measured: Series, found: Diagnosis) -> Int {
+  if any alone in found.alone { alone.solution.shortfall != 0 } { return 1 }
+  if any window in measured.windows { doubts.is_in_doubt(window) } { 2 } else { 0 }
 }
 
 fn check(options: Check) -> u8 {
@@ -68,33 +72,37 @@ fn check(options: Check) -> u8 {
   claim if succeeds {
     any diagnosis.diagnose(seen, marks) returned answer {
       marks == options.fixed
-        and result == exit_code_for(seen, answer.alone.solution.shortfall)
-        and io.printed() == report.write(seen, answer, marks).bytes
+        and result == exit_code_for(seen, answer)
+        and io.printed() == report.write(seen, answer).bytes
     }
   }
 
   claim before diagnosis.diagnose(seen, marks) {
     every mark in marks {
-      any thread in seen.threads { holds.is_covered(mark, thread) }
+      any window in seen.windows {
+        any thread in window.threads { holds.is_covered(mark, thread) }
+      }
     }
   }
 
   measured = if options.from is some(file) {
     read_recording(file)
   } else {
-    measure_for(options.window else usual_window, 1).windows[0]
+    measure_for(options.window else usual_window, 1)
   }
 
   // A mistyped mark would leave the thread that it was meant for unprotected.
   for mark in options.fixed {
-    if not measured.threads.any(thread => holds.covers(mark, thread)) {
+    if not measured.windows.any(
+      window => window.threads.any(thread => holds.covers(mark, thread))
+    ) {
       fail Failure { message: "--fixed \"{mark}\" matches no thread" }
     }
   }
 
   found = diagnosis.diagnose(measured, options.fixed)
-  print(report.write(measured, found, options.fixed))
-  found.alone.verdict().exit_code
+  print(report.write(measured, found))
+  found.verdict().exit_code
 }
 
 fn record(options: Record) -> u8 {

@@ -9,24 +9,25 @@ import ./diagnosis { Diagnosis }
 import ./doubts { Doubts }
 import ./holds
 import ./machine { Id, Machine, Thread }
+import ./series { Series }
 
-pub fn write(measured: Machine, found: Diagnosis, marks: [Text]) -> Text {
-  claim if not found.alone.fits() {
-    result.starts_with("{summary(measured, found.alone)}\n{findings(measured, found, marks)}")
-  } else if found.alone.doubts.is_empty() {
-    result.starts_with("{summary(measured, found.alone)}\nFits")
+pub fn write(measured: Series, found: Diagnosis) -> Text {
+  claim if not found.alone[0].fits() {
+    result.starts_with("{summary(measured.last(), found.alone[0])}\n{findings(measured, found)}")
+  } else if found.alone[0].doubts.is_empty() {
+    result.starts_with("{summary(measured.last(), found.alone[0])}\nFits")
   } else {
-    result.starts_with("{summary(measured, found.alone)}\nNo verdict")
+    result.starts_with("{summary(measured.last(), found.alone[0])}\nNo verdict")
   }
 
-  verdict = match found.alone.verdict() {
+  verdict = match found.alone[0].verdict() {
     :fits => "Fits: every thread's demand can be met on the processors it may use.\n"
-    :overloaded => findings(measured, found, marks)
-    :in_doubt => no_verdict(measured, found.alone.doubts)
+    :overloaded => findings(measured, found)
+    :in_doubt => no_verdict(measured.last(), found.alone[0].doubts)
   }
 
-  var text = "{summary(measured, found.alone)}\n{verdict}"
-  if not measured.isolated.set.is_empty() { text.add("\n{isolation(measured)}") }
+  var text = "{summary(measured.last(), found.alone[0])}\n{verdict}"
+  if not measured.last().isolated.set.is_empty() { text.add("\n{isolation(measured.last())}") }
   text
 }
 
@@ -47,11 +48,11 @@ fn no_verdict(measured: Machine, found: Doubts) -> Text {
   text
 }
 
-fn findings(measured: Machine, found: Diagnosis, marks: [Text]) -> Text {
-  claim every paragraph in crowding(measured, found.alone) { result.contains(paragraph) }
-  claim every paragraph in advice(measured, found, marks) { result.contains(paragraph) }
+fn findings(measured: Series, found: Diagnosis) -> Text {
+  claim every paragraph in crowding(measured.last(), found.alone[0]) { result.contains(paragraph) }
+  claim every paragraph in advice(measured, found) { result.contains(paragraph) }
 
-  paragraphs = crowding(measured, found.alone) + advice(measured, found, marks)
+  paragraphs = crowding(measured.last(), found.alone[0]) + advice(measured, found)
   proof joining_keeps_each(paragraphs.map(paragraph => paragraph.bytes))
   paragraphs.join("\n")
 }
@@ -69,11 +70,9 @@ fn crowding(measured: Machine, found: Assessment) -> List<Text> {
   found.overloads.map(group => overload(found, group)) + [room_elsewhere(measured, found)]
 }
 
-fn advice(measured: Machine, found: Diagnosis, marks: [Text]) -> List<Text> {
+fn advice(measured: Series, found: Diagnosis) -> List<Text> {
   claim if found.plan.grants.size > 0 { result.has(commands(found)) }
-  claim if found.plan.outcomes[0].after.shortfall > 0 {
-    result.has(beyond_relief(measured, found, marks))
-  }
+  claim if found.plan.outcomes[0].after.shortfall > 0 { result.has(beyond_relief(measured, found)) }
 
   var paragraphs = List<Text>()
   if not found.plan.grants.is_empty() {
@@ -81,9 +80,7 @@ fn advice(measured: Machine, found: Diagnosis, marks: [Text]) -> List<Text> {
     paragraphs.push(commands(found))
   }
 
-  if found.plan.outcomes[0].after.shortfall > 0 {
-    paragraphs.push(beyond_relief(measured, found, marks))
-  }
+  if found.plan.outcomes[0].after.shortfall > 0 { paragraphs.push(beyond_relief(measured, found)) }
 
   paragraphs
 }
@@ -199,7 +196,7 @@ fn suggestions(found: Diagnosis) -> Text {
   var rows: List<List<Text>> = [["THREAD", "NAME", "ADD PROCESSOR", "SHORT WITHOUT IT"]]
   var own = Map<Id, List<Size>>()
   for at, grant in found.plan.grants { own.get_or_insert(grant.id, []).push(at) }
-  for thread in found.alone.busy {
+  for thread in found.alone[0].busy {
     for at in own.get(thread.id) else continue {
       cpu = found.plan.grants[at].cpu
       rows.push(["{thread.id}", thread.name, "{cpu}", "{found.plan.losses[at].shortfall}"])
@@ -222,15 +219,15 @@ fn commands(found: Diagnosis) -> Text {
   text
 }
 
-fn beyond_relief(measured: Machine, found: Diagnosis, marks: [Text]) -> Text {
+fn beyond_relief(measured: Series, found: Diagnosis) -> Text {
   stuck = found.plan.outcomes[0].stuck
   var text = "No added permission can meet the remaining {found.plan.outcomes[0].after.shortfall}: "
     + "{threads(stuck.threads.size)} can't go beyond {processors(stuck.cpus)}.\n"
   for at in stuck.threads {
-    thread = found.alone.busy[at]
-    if holds.hold_on(measured, thread, marks) is some(hold) {
+    thread = found.alone[0].busy[at]
+    if holds.hold_on(found.history, measured.last(), thread) is some(hold) {
       text.add("  {label(thread)} is {hold.reason}.\n")
-    } else if thread.cpuset is some(cpuset) and not cpuset.set.has_all(measured.online.set) {
+    } else if thread.cpuset is some(cpuset) and not cpuset.set.has_all(measured.last().online.set) {
       text.add("  {label(thread)} is kept to {processors(cpuset.set.list())} by its cpuset.\n")
     }
   }
