@@ -46,3 +46,45 @@ pub fn Series.last(self) -> read Machine { @windows[@windows.size - 1] }
 pub fn encode(measured: Series) -> Text {
   measured.windows.map(window => machine.encode(window)).join("")
 }
+
+// Reads one or more recordings, with or without white space between them.
+pub fn decode(recordings: [u8]) -> Series {
+  var (first, rest) = cut_first(recordings)
+  var measured = Series.of(machine.decode(first))
+  while not rest.is_empty() {
+    (next, after) = cut_first(rest)
+    number = measured.windows.size + 1
+    measured.add(machine.decode(next) catch e { fail BadWindow { number, reason: "{e}" } })
+    rest = after
+  }
+
+  measured
+}
+
+const white_space = ascii_set(" \t\r\n")
+
+// Cuts where the first bracket closes, after any white space there. It's for the JSON reader to
+// find any fault, so if the bracket never closes, the first part is everything.
+fn cut_first(input: [u8]) -> ([u8], [u8]) {
+  claim result.0 + result.1 == input
+
+  var depth = 0, is_quoted = false, is_escaped = false
+  for at, byte in input {
+    if is_quoted {
+      is_quoted = is_escaped or byte != '"'
+      is_escaped = not is_escaped and byte == '\\'
+    } else if byte == '"' {
+      is_quoted = true
+    } else if byte is '{' | '[' {
+      depth += 1
+    } else if byte is '}' | ']' {
+      depth -= 1
+      if depth == 0 {
+        end = input.skip(at + 1, white_space)
+        return (input[..end], input[end..])
+      }
+    }
+  }
+
+  (input, input[input.size..])
+}
