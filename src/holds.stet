@@ -128,7 +128,7 @@ pub fn history_of(measured: Series, marks: [Text]) -> History {
     }
   }
 
-  if measured.windows.size == 1 { return History { fixed, gone, changed } }
+  if measured.is_single() { return History { fixed, gone, changed } }
   last = measured.last()
   var positions = Map<Id, Size>()
   for at, thread in last.threads { positions[thread.id] = at }

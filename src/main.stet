@@ -33,7 +33,7 @@ const usual_window = 2s
 
 data Check {
   window: Window?,        // how long to measure for (default: 2s)
-  from: cli.FileOrDash?,  // read this recording in place of measuring
+  from: cli.FileOrDash?,  // read one or more recordings in place of measuring
   fixed: List<Text>,      // never widen the threads or processes with this id, name or prefix*
 } where window is none or from is none, "--window can't be used with --from"
 
@@ -50,7 +50,7 @@ type Failure { message: Text }
 
 fn read_recording(file: cli.FileOrDash) -> Series {
   recording = io.reader_or_stdin(file.path()).read_all() catch e { fail Failure { message: "{e}" } }
-  Series.of(machine.decode(recording)) catch e { fail Failure { message: "{file.text()}: {e}" } }
+  series.decode(recording) catch e { fail Failure { message: "{file.text()}: {e}" } }
 }
 
 fn measure_for(window: Window, count: Count) -> Series {

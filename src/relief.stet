@@ -143,6 +143,29 @@ fn loss_without(windows: [Window], outcomes: [Outcome], grants: [Grant], skipped
   worst else panic("the plan has a needless permission")
 }
 
+// The earliest of the windows that are left the shortest.
+pub fn Plan.worst_window(self) -> Size {
+  require @outcomes.size > 0
+  claim result < @outcomes.size
+  claim every at, outcome in @outcomes {
+    most = @outcomes[result].after.shortfall
+    outcome.after.shortfall < most or (outcome.after.shortfall == most and at >= result)
+  }
+
+  @outcomes.find_max_by(outcome => outcome.after.shortfall) else panic("there's no window")
+}
+
+pub fn Plan.most_left(self) -> Int { @outcomes[@worst_window()].after.shortfall }
+
+pub fn Plan.windows_left_short(self) -> List<Size> {
+  var found = List<Size>()
+  for at, outcome in @outcomes {
+    if outcome.after.shortfall > 0 { found.push(at) }
+  }
+
+  found
+}
+
 // No other permissions would do better: any allocation that stays within what could be opened
 // leaves at least as much unmet as the plan does.
 pub proof fn no_plan_is_better(widest_needs: [Need], found: Outcome, shares: [allocation.Share]) {

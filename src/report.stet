@@ -4,31 +4,57 @@ import printf
 import unicode
 import ./allocation { Crowd, Need, whole }
 import ./assessment { Assessment }
+import ./bursts
 import ./cpus
 import ./diagnosis { Diagnosis }
 import ./doubts { Doubts }
 import ./holds
 import ./machine { Id, Machine, Thread }
+import ./relief { Outcome }
 import ./series { Series }
 
 pub fn write(measured: Series, found: Diagnosis) -> Text {
-  claim if not found.alone[0].fits() {
-    result.starts_with("{summary(measured.last(), found.alone[0])}\n{findings(measured, found)}")
-  } else if found.alone[0].doubts.is_empty() {
-    result.starts_with("{summary(measured.last(), found.alone[0])}\nFits")
-  } else {
-    result.starts_with("{summary(measured.last(), found.alone[0])}\nNo verdict")
+  claim match found.verdict() {
+    :fits => result.starts_with("{opening(measured, found)}\nFits")
+    :overloaded => result.starts_with("{opening(measured, found)}\n{findings(measured, found)}")
+    :in_doubt => result.starts_with("{opening(measured, found)}\n{first_doubt(measured, found)}")
   }
 
-  verdict = match found.alone[0].verdict() {
+  verdict = match found.verdict() {
     :fits => "Fits: every thread's demand can be met on the processors it may use.\n"
     :overloaded => findings(measured, found)
-    :in_doubt => no_verdict(measured.last(), found.alone[0].doubts)
+    :in_doubt => first_doubt(measured, found)
   }
 
-  var text = "{summary(measured.last(), found.alone[0])}\n{verdict}"
+  var text = "{opening(measured, found)}\n{verdict}"
   if not measured.last().isolated.set.is_empty() { text.add("\n{isolation(measured.last())}") }
   text
+}
+
+fn opening(measured: Series, found: Diagnosis) -> Text {
+  if measured.is_single() { return summary(measured.last(), found.alone[0]) }
+  "{measured.windows.size} windows on {processors(measured.last().online.set.list())}: "
+    + "{found.windows_with(:overloaded).size} overloaded, "
+    + "{found.windows_with(:in_doubt).size} in doubt, "
+    + "{found.windows_with(:fits).size} fitting.\n"
+}
+
+// Says which window a paragraph is from, and which others of `windows` it stands for.
+fn heading(measured: Series, shown: Size, windows: [Size]) -> Text {
+  if measured.is_single() { return "" }
+  others = windows.filter(at => at != shown).map(at => Size(at + 1))
+  if others.is_empty() { return "Window {shown + 1}:\n" }
+  "Window {shown + 1} (also {cpus.format(others)}):\n"
+}
+
+fn first_doubt(measured: Series, found: Diagnosis) -> Text {
+  spec doubted = found.windows_with(:in_doubt)
+  claim doubted.first() is some(at)
+    and result.starts_with("{heading(measured, at, doubted)}No verdict")
+
+  windows = found.windows_with(:in_doubt)
+  first = windows[0]
+  heading(measured, first, windows) + no_verdict(measured.windows[first], found.alone[first].doubts)
 }
 
 fn no_verdict(measured: Machine, found: Doubts) -> Text {
@@ -49,10 +75,10 @@ fn no_verdict(measured: Machine, found: Doubts) -> Text {
 }
 
 fn findings(measured: Series, found: Diagnosis) -> Text {
-  claim every paragraph in crowding(measured.last(), found.alone[0]) { result.contains(paragraph) }
+  claim every paragraph in overloads(measured, found) { result.contains(paragraph) }
   claim every paragraph in advice(measured, found) { result.contains(paragraph) }
 
-  paragraphs = crowding(measured.last(), found.alone[0]) + advice(measured, found)
+  paragraphs = overloads(measured, found) + advice(measured, found)
   proof joining_keeps_each(paragraphs.map(paragraph => paragraph.bytes))
   paragraphs.join("\n")
 }
@@ -61,6 +87,14 @@ proof fn joining_keeps_each(parts: [[u8]]) {
   claim every part in parts { parts.join("\n").contains(part) }
 
   if parts.size > 1 { joining_keeps_each(parts[..parts.size - 1]) }
+}
+
+fn overloads(measured: Series, found: Diagnosis) -> List<Text> {
+  if measured.is_single() { return crowding(measured.last(), found.alone[0]) }
+  bursts.gather(found.alone).map(
+    burst => heading(measured, burst.window, burst.windows)
+      + overload(found.alone[burst.window], burst.group)
+  )
 }
 
 fn crowding(measured: Machine, found: Assessment) -> List<Text> {
@@ -72,16 +106,17 @@ fn crowding(measured: Machine, found: Assessment) -> List<Text> {
 
 fn advice(measured: Series, found: Diagnosis) -> List<Text> {
   claim if found.plan.grants.size > 0 { result.has(commands(found)) }
-  claim if found.plan.outcomes[0].after.shortfall > 0 { result.has(beyond_relief(measured, found)) }
+  claim if any outcome in found.plan.outcomes { outcome.after.shortfall > 0 } {
+    result.has(remainder(measured, found))
+  }
 
   var paragraphs = List<Text>()
   if not found.plan.grants.is_empty() {
-    paragraphs.push(suggestions(found))
+    paragraphs.push(suggestions(measured, found))
     paragraphs.push(commands(found))
   }
 
-  if found.plan.outcomes[0].after.shortfall > 0 { paragraphs.push(beyond_relief(measured, found)) }
-
+  if found.plan.most_left() > 0 { paragraphs.push(remainder(measured, found)) }
   paragraphs
 }
 
@@ -192,21 +227,29 @@ fn room_elsewhere(measured: Machine, found: Assessment) -> Text {
   "There is {spare} to spare on {processors(others)}.\n"
 }
 
-fn suggestions(found: Diagnosis) -> Text {
-  var rows: List<List<Text>> = [["THREAD", "NAME", "ADD PROCESSOR", "SHORT WITHOUT IT"]]
+fn suggestions(measured: Series, found: Diagnosis) -> Text {
+  var rows: List<List<Text>> = [
+    ["THREAD", "NAME", "ADD PROCESSOR", "SHORT WITHOUT IT", "IN WINDOW"],
+  ]
   var own = Map<Id, List<Size>>()
   for at, grant in found.plan.grants { own.get_or_insert(grant.id, []).push(at) }
-  for thread in found.alone[0].busy {
+  for thread in measured.last().threads {
     for at in own.get(thread.id) else continue {
-      cpu = found.plan.grants[at].cpu
-      rows.push(["{thread.id}", thread.name, "{cpu}", "{found.plan.losses[at].shortfall}"])
+      (cpu, loss) = (found.plan.grants[at].cpu, found.plan.losses[at])
+      rows.push(["{thread.id}", thread.name, "{cpu}", "{loss.shortfall}", "{loss.window + 1}"])
     }
   }
 
-  left = found.plan.outcomes[0].after.shortfall
+  var solved = "Solved again in every window"
+  if measured.is_single() {
+    solved = "Solved again"
+    for edit row in rows { _ = row.pop() }
+  }
+
+  left = found.plan.most_left()
   outcome = if left == 0 { "all the demand fits" } else { "it is still short by {left}" }
-  "Suggested permissions. Solved again with all of these, {outcome}.\n"
-    + indented(unicode.format_table(rows, [:right, :left, :right, :right]))
+  "Suggested permissions. {solved} with all of these, {outcome}.\n"
+    + indented(unicode.format_table(rows, [:right, :left, :right, :right, :right]))
 }
 
 fn commands(found: Diagnosis) -> Text {
@@ -219,15 +262,21 @@ fn commands(found: Diagnosis) -> Text {
   text
 }
 
-fn beyond_relief(measured: Series, found: Diagnosis) -> Text {
-  stuck = found.plan.outcomes[0].stuck
-  var text = "No added permission can meet the remaining {found.plan.outcomes[0].after.shortfall}: "
+fn remainder(measured: Series, found: Diagnosis) -> Text {
+  worst = found.plan.worst_window()
+  heading(measured, worst, found.plan.windows_left_short())
+    + beyond_relief(measured.windows[worst], found, worst)
+}
+
+fn beyond_relief(measured: Machine, found: Diagnosis, window: Size) -> Text {
+  Outcome { after, stuck } = found.plan.outcomes[window]
+  var text = "No added permission can meet the remaining {after.shortfall}: "
     + "{threads(stuck.threads.size)} can't go beyond {processors(stuck.cpus)}.\n"
   for at in stuck.threads {
-    thread = found.alone[0].busy[at]
-    if holds.hold_on(found.history, measured.last(), thread) is some(hold) {
+    thread = found.alone[window].busy[at]
+    if holds.hold_on(found.history, measured, thread) is some(hold) {
       text.add("  {label(thread)} is {hold.reason}.\n")
-    } else if thread.cpuset is some(cpuset) and not cpuset.set.has_all(measured.last().online.set) {
+    } else if thread.cpuset is some(cpuset) and not cpuset.set.has_all(measured.online.set) {
       text.add("  {label(thread)} is kept to {processors(cpuset.set.list())} by its cpuset.\n")
     }
   }

@@ -41,6 +41,8 @@ pub fn Series.add(edit self, take window: Machine) {
   @windows.push(window)
 }
 
+pub fn Series.is_single(self) -> Bool { @windows.size == 1 }
+
 pub fn Series.last(self) -> read Machine { @windows[@windows.size - 1] }
 
 pub fn encode(measured: Series) -> Text {
