@@ -32,10 +32,13 @@ type Count = Int where it > 0, "must be 1 or more"
 const usual_window = 2s
 
 data Check {
-  window: Window?,        // how long to measure for (default: 2s)
+  window: Window?,        // how long to measure each window for (default: 2s)
+  count: Count?,          // measure N windows, one straight after another (default: 1)
   from: cli.FileOrDash?,  // read one or more recordings in place of measuring
   fixed: List<Text>,      // never widen the threads or processes with this id, name or prefix*
-} where window is none or from is none, "--window can't be used with --from"
+}
+  where window is none or from is none, "--window can't be used with --from",
+    count is none or from is none, "--count can't be used with --from"
 
 data Record {
   window: Window = usual_window,  // how long to measure each window for
@@ -88,7 +91,7 @@ fn check(options: Check) -> u8 {
   measured = if options.from is some(file) {
     read_recording(file)
   } else {
-    measure_for(options.window else usual_window, 1)
+    measure_for(options.window else usual_window, options.count else 1)
   }
 
   // A mistyped mark would leave the thread that it was meant for unprotected.

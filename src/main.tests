@@ -144,9 +144,11 @@ test "a window has to be positive, and makes no sense for a recording" with scen
   })
 }
 
-test "a count has to be a positive whole number" with scenarios {
+test "a count has to be a positive whole number, and makes no sense for a recording"
+    with scenarios {
   with_tool(() => {
-    result = run_command("record --count {each("0", "-1", "1.5", "x")}")
+    bad = "{each("check", "record")} --count {each("0", "-1", "1.5", "x")}"
+    result = run_command(each(bad, "check --from rig --count 1", "check --count 2 --from rig"))
     expect result.exit_code == 2 and result.stdout == "" and result.stderr.contains("--count")
   })
 }

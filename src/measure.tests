@@ -586,11 +586,11 @@ test "a thread that starts in a later window is timed from that window's start" 
   })
 }
 
-test "if a later window can't be measured, nothing is recorded" with scenarios {
+test "if a later window can't be measured, nothing is printed" with scenarios {
   sim.set_max_delay(0ms)
   with_machine(() => {
     var message = ""
-    result = run_series("record", 3, number => if number == 2 {
+    result = run_series(each("check", "record"), 3, number => if number == 2 {
       match each(0..4) {
         0 => {
           write_file("/proc/100/task/100/schedstat", "nonsense")
@@ -681,4 +681,46 @@ test "a scan counts toward the next window, which is drawn out if it would be mo
   idle = Idle { ticks: Map(), at: start }
   edge = Edge { idle, began: start, threads: Map(), finished: start + scan_time }
   expect edge.due(100ms) - start == length
+}
+
+// A reader runs for 60% of the time, and a logger beside it works for one second in ten.
+fn work_with_a_burst(command: Str, window_seconds: Int) -> CommandResult {
+  put(FakeThread { id: 101, name: "reader" })
+  put(FakeThread { id: 102, name: "logger" })
+  write_file("/proc/stat", stat_after([0; 4]))
+  process = start_command("{command} --window {window_seconds}s --count {10 / window_seconds}")
+  scenarios.wait(500ms)
+  for second in 1..=10 {
+    bursts = if second >= 4 { 1 } else { 0 }
+    ran_ms = 5000 + 600 * second - 100 * bursts
+    put(FakeThread { id: 101, name: "reader", ran_ms, waited_ms: 400 * bursts })
+    put(FakeThread {
+      id: 102,
+      name: "logger",
+      ran_ms: 5000 + 500 * bursts,
+      waited_ms: 500 * bursts,
+    })
+
+    idle = 100 * second
+    write_file("/proc/stat", stat_after([40 * (second - bursts), idle, idle, idle]))
+    scenarios.wait(1s)
+  }
+
+  exit_code = process.wait_for_exit(1m) else panic("it didn't end")
+  CommandResult { exit_code, stdout: process.stdout(), stderr: process.stderr() }
+}
+
+test "a series catches the burst that one average hides, and so does its recording" with scenarios {
+  sim.set_max_delay(0ms)
+  with_machine(() => {
+    expect work_with_a_burst("check", 10).exit_code == 0
+    live = work_with_a_burst("check --fixed reader", 1)
+    expect live.exit_code == 1 and live.stdout.ends_with(":\n  taskset -pc 0-1 102\n")
+    expect live.stdout.starts_with(
+      "10 windows on processors 0-3: 1 overloaded, 0 in doubt, 9 fitting.\n\nWindow 4:\nOverloaded"
+    )
+
+    recording = work_with_a_burst("record", 1).stdout
+    expect run_command("check --fixed reader --from -", input: recording) == live
+  })
 }
