@@ -27,6 +27,7 @@ data Worker {
   allowed: Int,
   cpuset: Int,
   is_bound: Bool,
+  process_id: Int = 100,
 }
 
 // `used` has a number for each of the five processors, whether or not it's online.
@@ -103,7 +104,8 @@ fn capacity(mask: Int) -> Int { 1000 * model.set_of(mask).count() }
 fn Rig.recording(self) -> Text {
   entries = @workers.map(
     worker => "\{'id':{worker.id},'name':'{worker.role.thread_name}',"
-      + "'process_id':100,'process_name':'{worker.role.process_name}','is_bound':{worker.is_bound},"
+      + "'process_id':{worker.process_id},'process_name':'{worker.role.process_name}',"
+      + "'is_bound':{worker.is_bound},"
       + "'ran':{worker.ran},'waited':{worker.demand - worker.ran},"
       + "'allowed':'{listed(worker.allowed)}','cpuset':'{listed(worker.cpuset)}'}"
   )
@@ -125,10 +127,13 @@ fn Rig.position(self, id: Str) -> Size {
   @workers.find_where(worker => "{worker.id}" == id) else panic("no thread has that id")
 }
 
-fn Rig.openable(self, worker: Worker) -> Int {
+fn Rig.is_held(self, worker: Worker) -> Bool {
   own = if (worker.allowed & @online) == 0 { worker.allowed } else { worker.allowed & @online }
-  is_held = worker.is_bound or @marks.any(mark => worker.has_mark(mark)) or (own & ~@isolated) == 0
-  if is_held { 0 } else { @online & ~@isolated & worker.cpuset }
+  worker.is_bound or @marks.any(mark => worker.has_mark(mark)) or (own & ~@isolated) == 0
+}
+
+fn Rig.openable(self, worker: Worker) -> Int {
+  if @is_held(worker) { 0 } else { @online & ~@isolated & worker.cpuset }
 }
 
 fn Rig.widest(self) -> Rig {
@@ -248,8 +253,14 @@ fn expect_uncounted(rig: Rig, report: Str) {
   expect report.contains("\nAnother") == (rig.uncounted() >= 100)
 }
 
-fn expect_verdict(rig: Rig, result: CommandResult) {
-  var expected = List<(Text, Int)>()  // Each line up to its processors, and those.
+// Each "No verdict" line up to its processors, and those.
+fn doubts_in(report: Str) -> List<(Text, Int)> {
+  lines = report.lines().filter(line => line.starts_with("No verdict"))
+  lines.map(line => (copy line.cut_text(" processor").0, mask_in(line.trim_suffix("."))))
+}
+
+fn doubts_of(rig: Rig) -> List<(Text, Int)> {
+  var expected = List<(Text, Int)>()
   if rig.cpus_in_doubt() != 0 {
     expected.push(("No verdict: uncounted work may be crowding", rig.cpus_in_doubt()))
   }
@@ -264,12 +275,18 @@ fn expect_verdict(rig: Rig, result: CommandResult) {
     }
   }
 
-  exit_code = if rig.shortfall() > 0 { 1 } else if expected.is_empty() { 0 } else { 2 }
+  expected
+}
+
+fn Rig.exit_code(self) -> u8 {
+  if @shortfall() > 0 { 1 } else if doubts_of(self).is_empty() { 0 } else { 2 }
+}
+
+fn expect_verdict(rig: Rig, result: CommandResult) {
+  exit_code = rig.exit_code()
   expect result.stderr == "" and result.exit_code == exit_code
   expect result.stdout.contains("\nFits") == (exit_code == 0)
-  lines = result.stdout.lines().filter(line => line.starts_with("No verdict"))
-  printed = lines.map(line => (copy line.cut_text(" processor").0, mask_in(line.trim_suffix("."))))
-  expect printed == if exit_code == 2 { expected } else { [] }
+  expect doubts_in(result.stdout) == if exit_code == 2 { doubts_of(rig) } else { [] }
 }
 
 test "the exit code, the figures and the commands agree with the model" (seed: u64) with scenarios {
@@ -307,4 +324,195 @@ test "a recording is refused just if it allows what a cpuset wouldn't" (seed: u6
       expect_verdict(rig, result)
     }
   })
+}
+
+// Another window of the same machine. Most threads only change their demand, and some not even
+// that.
+fn varied(rig: Rig, edit rng: random.Rng) -> Rig {
+  var other = rig
+  other.workers.retain(_ => rng.below(10) > 0)
+  for edit worker in other.workers {
+    if rng.below(3) > 0 {
+      worker.demand = model.Busyness.all[rng.below(model.Busyness.all.size)].demand
+      worker.ran = [worker.demand / 3, worker.demand][rng.below(2)]
+    }
+
+    match rng.below(50) {
+      0 => worker.allowed |= worker.cpuset & (1 << rng.below(5))
+      1 => worker.cpuset = worker.allowed | rng.below(32)
+      2 => worker.is_bound = not worker.is_bound
+      3 => worker.process_id = 101
+      4..=7 => worker.role = Role.all[rng.below(Role.all.size)]
+      else => {}
+    }
+  }
+
+  rng.shuffle(edit other.workers)
+  other.used = if rng.below(4) == 0 { random_use(other, edit rng) } else { none }
+  other
+}
+
+// Returns the windows and the marks. Each window's own `marks` are the ids that those cover in any.
+fn random_series(edit rng: random.Rng) -> (List<Rig>, List<Text>) {
+  base = random_rig(edit rng)
+  var rigs = List<Rig>()
+  for _ in 0..2 + rng.below(4) { rigs.push(varied(base, edit rng)) }
+  everyone = rigs.flat_map(rig => rig.workers)
+  marks = base.marks.filter(mark => everyone.any(worker => worker.has_mark(mark)))
+  fixed = everyone.filter(worker => marks.any(mark => worker.has_mark(mark)))
+  for edit rig in rigs { rig.marks = fixed.map(worker => "{worker.id}") }
+  (rigs, marks)
+}
+
+fn sightings(rigs: [Rig], id: Int) -> List<Worker> {
+  rigs.flat_map(rig => rig.workers.filter(worker => worker.id == id))
+}
+
+// Why the series as a whole holds the thread back, if it does.
+fn unsteadiness(rigs: [Rig], id: Int) -> Text? {
+  if sightings(rigs.last_items(1), id).is_empty() { return "is gone by the last window." }
+  forms = sightings(rigs, id).map(one => (one.process_id, one.allowed, one.cpuset, one.is_bound))
+  if Set.of(forms).size > 1 { "is not the same in every window." } else { none }
+}
+
+fn widest_in(rigs: [Rig], rig: Rig) -> Rig {
+  var wider = rig
+  for edit worker in wider.workers {
+    if unsteadiness(rigs, worker.id) is none { worker.allowed |= rig.openable(worker) }
+  }
+
+  wider
+}
+
+// Each permission is a thread's id and a mask.
+fn Rig.given(self, permissions: [(Int, Int)]) -> Rig {
+  var wider = self
+  for edit worker in wider.workers {
+    for (id, mask) in permissions {
+      if id == worker.id { worker.allowed |= mask }
+    }
+  }
+
+  wider
+}
+
+// The heading for the earliest window with the highest score, among those that score at all.
+fn expect_heading(paragraph: Str, scores: [Int]) -> Size {
+  shown = scores.find(scores.max() else 0) else panic("no window")
+  var others = 0
+  for at, score in scores {
+    if score > 0 and at != shown { others |= 1 << (at + 1) }
+  }
+
+  line = paragraph.lines()[0]
+  if others == 0 {
+    expect line == "Window {shown + 1}:"
+  } else {
+    expect mask_in(between(line, "Window {shown + 1} (also ", "):")) == others
+  }
+
+  shown
+}
+
+fn headed(report: Str, opening: Str) -> List<Text> {
+  paragraphs(report, "Window").filter(paragraph => paragraph.lines()[1].starts_with(opening))
+}
+
+fn Rig.short_by(self, group: Crowd) -> Int {
+  group.threads.sum(at => Int(@workers[at].demand)) - 1000 * group.cpus.size
+}
+
+fn expect_bursts(rigs: [Rig], report: Str) {
+  groups = rigs.map(rig => model.groups(rig.needs()))
+  var unshown = Set.of(groups.flat_map(own => own.map(group => group.cpus)))
+  var order = List<(Int, Int, Int)>()
+  for paragraph in headed(report, "Overloaded") {
+    confined = model.set_of(mask_in(between(paragraph, "confined to ", "."))).list()
+    expect unshown.swap_remove(confined)
+    alike = groups.map(own => own.filter(group => group.cpus == confined))
+    scores =
+      List.filled_by(rigs.size, at => alike[at].map(one => rigs[at].short_by(one)).max() else 0)
+    shown = expect_heading(paragraph, scores)
+    rows = rows_in(paragraph.cut('\n').1 else "")
+    members = rows.map(row => rigs[shown].position(row[0])).sorted()
+    group = Crowd { threads: members, cpus: confined }
+    expect alike[shown].has(group) and rigs[shown].short_by(group) == scores[shown]
+    expect paragraph.contains(", short by {scores[shown]}.\n")
+    order.push((-scores[shown], shown, confined.first() else -1))
+  }
+
+  expect unshown.is_empty() and order.is_sorted() and not report.contains("to spare")
+}
+
+fn expect_one_plan(rigs: [Rig], report: Str) {
+  last = rigs[rigs.size - 1]
+  rows = paragraphs(report, "Suggested").flat_map(paragraph => rows_in(paragraph))
+  permissions = rows.map(row => (number(row[0]), mask_in(row[row.size - 3])))
+  left = rigs.map(rig => widest_in(rigs, rig).shortfall())
+  expect rigs.map(rig => rig.given(permissions).shortfall()) == left
+  expect permissions.map(((id, mask)) => (last.position("{id}"), mask)).is_sorted()
+  expect after_commands(last, report) == last.given(permissions)
+  expect report.count("\n  taskset") == Set.of(permissions.map(((id, _)) => id)).size
+  for skipped, (id, mask) in permissions {
+    for rig in rigs {
+      expect widest_in(rigs, rig).given([(id, mask)]) == widest_in(rigs, rig)
+    }
+
+    others = permissions.filter(other => other != (id, mask))
+    rises = List.filled_by(rigs.size, at => rigs[at].given(others).shortfall() - left[at])
+    most = rises.max() else 0
+    at = rises.find(most) else panic("no window")
+    expect most > 0 and rows[skipped].last_items(2) == ["{left[at] + most}", "{at + 1}"]
+
+    worst = left.max() else 0
+    outcome = if worst == 0 { "all the demand fits" } else { "it is still short by {worst}" }
+    expect report.contains("Solved again in every window with all of these, {outcome}.\n")
+  }
+
+  remainders = headed(report, "No added permission")
+  expect remainders.size == if left.sum() > 0 { 1 } else { 0 }
+  for paragraph in remainders {
+    at = expect_heading(paragraph, left)
+    stuck = model.worst_crowd(widest_in(rigs, rigs[at]).needs())
+    expect paragraph.contains("the remaining {left[at]}: {stuck.threads.size} thread")
+    for member in stuck.threads {
+      worker = rigs[at].workers[member]
+      if unsteadiness(rigs, worker.id) is some(reason) {
+        expect paragraph.contains("({worker.id}) {reason}") == not rigs[at].is_held(worker)
+      }
+    }
+  }
+}
+
+test "the report on a series agrees with the model" (seed: u64) with scenarios {
+  var rng = random.new(seed)
+  scenarios.run(
+    main.main,
+    autostart: false,
+    () => for _ in 0..5 {
+      (rigs, marks) = random_series(edit rng)
+      options = marks.map(mark => " --fixed {mark}").join("")
+      input = rigs.map(rig => rig.recording()).join("")
+      result = run_command("check --from -{options}", input: input)
+      codes = rigs.map(rig => rig.exit_code())
+      [fitting, overloaded, doubted] =
+        [0, 1, 2].map(code => codes.count(one => one == code)) else panic("there are three")
+      exit_code = if overloaded > 0 { 1 } else if doubted > 0 { 2 } else { 0 }
+      expect result.stderr == "" and result.exit_code == exit_code
+      expect result.stdout.starts_with("{rigs.size} windows on processors ")
+      expect result.stdout.contains(
+        ": {overloaded} overloaded, {doubted} in doubt, {fitting} fitting.\n\n"
+      )
+      expect result.stdout.contains("\nFits") == (exit_code == 0)
+      if exit_code == 2 {
+        at = expect_heading(headed(result.stdout, "No verdict")[0], codes.map(code => Int(code)))
+        expect doubts_in(result.stdout) == doubts_of(rigs[at])
+      } else {
+        expect doubts_in(result.stdout).is_empty()
+      }
+
+      expect_bursts(rigs, result.stdout)
+      expect_one_plan(rigs, result.stdout)
+    },
+  )
 }
