@@ -51,6 +51,8 @@ pub fn encode(measured: Series) -> Text {
 
 // Reads one or more recordings, with or without white space between them.
 pub fn decode(recordings: [u8]) -> Series {
+  // Cutting would add a third to the time that a single recording takes.
+  if (some(machine.decode(recordings)) catch _ { none }) is some(only) { return Series.of(only) }
   var (first, rest) = cut_first(recordings)
   var measured = Series.of(machine.decode(first))
   while not rest.is_empty() {
