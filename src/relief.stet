@@ -72,9 +72,24 @@ pub spec fn is_loss(
   loss.shortfall == shortfall_without(windows[loss.window], grants, skipped)
     and most > 0
     and every at, window in windows {
-      rise = shortfall_without(window, grants, skipped) - outcomes[at].after.shortfall
-      rise < most or (rise == most and at >= loss.window)
+      rise = if at < loss.window { most - 1 } else { most }
+      is_short_at_most(window, grants.without(skipped), outcomes[at].after.shortfall + rise)
     }
+}
+
+// A shortfall is the excess of a confined crowd, so with these grants it's no more than `limit`.
+pub spec fn is_short_at_most(window: Window, grants: [Grant], limit: Int) -> Bool {
+  every crowd: Crowd {
+    if stays_confined(window, grants, crowd) { excess(window.needs, crowd) <= limit }
+  }
+}
+
+spec fn stays_confined(window: Window, grants: [Grant], crowd: Crowd) -> Bool {
+  is_confined(window.needs, crowd) and every thread in crowd.threads {
+    every grant in grants {
+      if grant.id == window.ids[thread] { crowd.cpus.has(grant.cpu) }
+    }
+  }
 }
 
 // What's left unmet is the excess of a crowd that no added permission would let out.
@@ -91,7 +106,7 @@ pub fn plan(windows: [Window]) -> Plan {
   claim is_checked(windows, result)
   claim every at, window in windows { is_at_limit(widest(window), result.outcomes[at]) }
 
-  before = windows.map(window => solve(window.needs).shortfall)
+  before = windows.map(window => bare_shortfall(window))
   best = windows.map(window => solve(widest(window)))
 
   // What serves the window with the most to relieve is likely to serve others too.
@@ -122,25 +137,57 @@ pub fn plan(windows: [Window]) -> Plan {
     outcomes.push(Outcome { after, stuck: best[at].crowded })
   }
 
-  losses = List.filled_by(grants.size, skipped => loss_without(windows, outcomes, grants, skipped))
+  losses = List.filled_by(grants.size, at => loss_without(windows, before, outcomes, grants, at))
   Plan { grants, losses, outcomes }
 }
 
-fn loss_without(windows: [Window], outcomes: [Outcome], grants: [Grant], skipped: Size) -> Loss {
-  require outcomes.size == windows.size, skipped < grants.size
+fn bare_shortfall(window: Window) -> Int {
+  claim is_short_at_most(window, [], result)
+
+  solve(window.needs).shortfall
+}
+
+// `before` has each window's shortfall with no grants at all.
+fn loss_without(
+  windows: [Window],
+  before: [Int],
+  outcomes: [Outcome],
+  grants: [Grant],
+  skipped: Size,
+) -> Loss {
+  require before.size == windows.size, outcomes.size == windows.size, skipped < grants.size
+  proved require every at, window in windows {
+    is_short_at_most(window, [], before[at])
+      and is_solution(widened(window, grants), outcomes[at].after)
+  }
+
   claim is_loss(windows, outcomes, grants, skipped, result)
 
   var worst: Loss? = none, most = 0
   for at, window in windows {
+    // A window can't lose more than it gained from the whole plan, or than it uses of this grant.
+    // That spares most of the solving in a long series.
+    after = outcomes[at].after
+    if before[at] - after.shortfall <= most { continue }
+    if time_on(window, after, grants[skipped]) <= most { continue }
     shortfall = shortfall_without(window, grants, skipped)
-    rise = shortfall - outcomes[at].after.shortfall
-    if rise > most {
+    if shortfall - after.shortfall > most {
       worst = Loss { window: at, shortfall }
-      most = rise
+      most = shortfall - after.shortfall
     }
   }
 
   worst else panic("the plan has a needless permission")
+}
+
+// How much time the solution gives the grant's thread on the grant's processor.
+fn time_on(window: Window, solution: Solution, grant: Grant) -> Int {
+  thread = window.positions.get(grant.id) else return 0
+  solution.shares.sum(share => if share.thread == thread and share.cpu == grant.cpu {
+    Int(share.amount)
+  } else {
+    0
+  })
 }
 
 // The earliest of the windows that are left the shortest.
