@@ -65,8 +65,7 @@ pub proof fn no_allocation_beats_a_crowd(needs: [Need], crowd: Crowd, shares: [S
   require is_confined(needs, crowd), is_allocation(needs, shares)
   claim unmet(needs, shares) >= excess(needs, crowd)
 
-  crowd_receives_at_most_its_capacity(needs, crowd, shares)
-  crowd_lacks_at_most_all_that_is_unmet(needs, crowd, shares)
+  excess_is_unmet_or_elsewhere(needs, crowd, shares)
 }
 
 // When nothing is unmet in total, no single thread goes short.

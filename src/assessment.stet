@@ -20,8 +20,8 @@ pub table Verdict | exit_code: u8 {
 }
 
 pub spec fn is_of(found: Assessment, measured: Machine) -> Bool {
-  found.busy == measured.threads.filter(thread => thread.ran + thread.waited > 0)
-    and found.needs == found.busy.map(thread => measured.need_of(thread))
+  identical(found.busy, measured.threads.filter(thread => thread.ran + thread.waited > 0))
+    and identical(found.needs, found.busy.map(thread => measured.need_of(thread)))
     and is_solution(found.needs, found.solution)
     and are_overloads(found.needs, found.overloads, found.solution.shortfall)
     and doubts.are_all_of(found.doubts, measured)

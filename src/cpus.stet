@@ -9,6 +9,16 @@ pub data Cpus { set: BitSet }
 
 pub fn Cpus.empty() -> Cpus { Cpus { set: BitSet.new() } }
 
+pub spec fn are_same(one: Cpus, other: Cpus) -> Bool {
+  every cpu: Size { one.set.has(cpu) == other.set.has(cpu) }
+}
+
+pub fn Cpus.matches(self, other: Cpus) -> Bool {
+  claim result == are_same(self, other)
+
+  @set.has_all(other.set) and other.set.has_all(@set)
+}
+
 pub Cpus is Shown {
   fn text(self) -> Text { format(@set.list()) }
 }

@@ -1,4 +1,6 @@
 // Everything that the report says about a series of one or more windows.
+part proofs/diagnosis
+
 import ./allocation { excess, is_confined }
 import ./assessment { Assessment, Verdict }
 import ./holds { History }
@@ -24,7 +26,7 @@ pub spec fn covers_every_window(measured: Series, found: Diagnosis) -> Bool {
     and every at, alone in found.alone {
       assessment.is_of(alone, measured.windows[at])
         and found.planned[at].ids == alone.busy.map(thread => thread.id)
-        and found.planned[at].needs == alone.needs
+        and identical(found.planned[at].needs, alone.needs)
     }
 }
 
@@ -87,11 +89,23 @@ pub fn diagnose(measured: Series, marks: [Text]) -> Diagnosis {
   planned = List.filled_by(alone.size, at => to_plan(history, measured.windows[at], alone[at]))
   plan = relief.plan(planned)
   commands = taskset.commands_for(measured.last().threads, plan.grants)
-  Diagnosis { alone, history, planned, plan, commands }
+  found = Diagnosis { alone, history, planned, plan, commands }
+  prove is_all_planned(measured, marks, found)
+  prove every at in 0..found.alone.size { is_beyond_relief(measured, marks, found, at) } by {
+    limit_is_beyond_relief(measured, marks, found, at, relief.widest(found.planned[at]))
+  }
+
+  prove every grant in found.plan.grants { may_grant(measured, marks, grant) } by {
+    permitted_is_allowed(measured, marks, found, grant)
+  }
+
+  proof commands_are_safe(measured, marks, found.plan.grants, found.commands)
+  found
 }
 
 fn to_plan(history: History, window: Machine, alone: Assessment) -> relief.Window {
   proved require assessment.is_of(alone, window)
+  claim is_planned_from(result, history, window, alone)
 
   openable = alone.busy.map(thread => holds.openable(history, window, thread))
   relief.Window(alone.busy.map(thread => thread.id), alone.needs, openable)
@@ -117,6 +131,13 @@ pub proof fn no_permissions_do_better(
 
   if relief.widened(found.planned[at], others) returns wider
       and allocation.is_allocation(wider, shares) {
+    relief.same_excess(found.alone[at].needs, wider, found.plan.outcomes[at].stuck)
+    prove every thread, id in found.planned[at].ids {
+      id == found.alone[at].busy[thread].id
+        and is_in(measured.windows[at], found.alone[at].busy[thread])
+    }
+
+    prove is_confined(wider, found.plan.outcomes[at].stuck)
     allocation.no_allocation_beats_a_crowd(wider, found.plan.outcomes[at].stuck, shares)
   }
 }

@@ -1,6 +1,6 @@
 // Which threads have to stay where they are, and where the others could go.
 import bitset { BitSet }
-import ./cpus { Cpus }
+import ./cpus
 import ./machine { Id, Machine, Thread }
 import ./series { Series }
 
@@ -93,9 +93,14 @@ pub spec fn is_gone(measured: Series, id: Int) -> Bool {
 
 pub spec fn is_same(thread: Thread, other: Thread) -> Bool {
   thread.process_id == other.process_id
-    and thread.allowed == other.allowed
-    and thread.cpuset == other.cpuset
     and thread.is_bound == other.is_bound
+    and cpus.are_same(thread.allowed, other.allowed)
+    and (thread.cpuset is none) == (other.cpuset is none)
+    and if thread.cpuset is some(one) and other.cpuset is some(two) {
+      cpus.are_same(one, two)
+    } else {
+      true
+    }
 }
 
 // The last window lists the thread, and some window shows it otherwise.
@@ -112,6 +117,10 @@ spec fn differs_from(last: Machine, thread: Thread) -> Bool {
 // The ids of the threads that are held for a reason that one window alone may not show.
 pub data History { fixed: BitSet, gone: BitSet, changed: BitSet }
 
+pub spec fn History.holds(self, id: Id) -> Bool {
+  @fixed.has(id) or @gone.has(id) or @changed.has(id)
+}
+
 pub spec fn is_history(history: History, measured: Series, marks: [Text]) -> Bool {
   (every id: Id { history.fixed.has(id) == is_fixed(measured, marks, id) })
     and (every id: Id { history.gone.has(id) == is_gone(measured, id) })
@@ -121,33 +130,57 @@ pub spec fn is_history(history: History, measured: Series, marks: [Text]) -> Boo
 pub fn history_of(measured: Series, marks: [Text]) -> History {
   claim is_history(result, measured, marks)
 
-  var fixed = BitSet.new(), gone = BitSet.new(), changed = BitSet.new()
-  for window in measured.windows {
-    for thread in window.threads {
-      if marks.any(mark => covers(mark, thread)) { fixed.add(thread.id) }
-    }
+  fixed = ids_where(measured, thread => marks.any(mark => covers(mark, thread)))
+  if measured.is_single() {
+    return History { fixed, gone: BitSet.new(), changed: BitSet.new() }
   }
 
-  if measured.is_single() { return History { fixed, gone, changed } }
   last = measured.last()
-  var positions = Map<Id, Size>()
-  for at, thread in last.threads { positions[thread.id] = at }
-  for window in measured.windows {
-    for thread in window.threads {
-      if positions.get(thread.id) is some(at) {
-        if traits(thread) != traits(last.threads[at]) { changed.add(thread.id) }
-      } else {
-        gone.add(thread.id)
-      }
-    }
-  }
+  positions = positions_in(last)
+  gone = ids_where(measured, thread => not positions.has(thread.id))
+  changed = ids_where(
+    measured,
+    thread => positions.get(thread.id) is some(at) and not matches(thread, last.threads[at]),
+  )
 
   History { fixed, gone, changed }
 }
 
+// The ids of the threads that pass the test in some window.
+fn ids_where(measured: Series, passes: fn(Thread) -> Bool) -> BitSet {
+  claim every id: Id {
+    result.has(id) == any window in measured.windows {
+      any thread in window.threads { thread.id == id and passes(thread) }
+    }
+  }
+
+  var ids = BitSet.new()
+  for window in measured.windows {
+    for thread in window.threads {
+      if passes(thread) { ids.add(thread.id) }
+    }
+  }
+
+  ids
+}
+
+fn positions_in(window: Machine) -> Map<Id, Size> {
+  claim every at, thread in window.threads { result.get(thread.id) == at }
+  claim every id, at in result { at < window.threads.size and window.threads[at].id == id }
+
+  var positions = Map<Id, Size>()
+  for at, thread in window.threads { positions[thread.id] = at }
+  positions
+}
+
 // What has to stay the same, if one command is to suit the thread in every window.
-fn traits(thread: Thread) -> (Id, Cpus, Cpus?, Bool) {
-  (thread.process_id, thread.allowed, thread.cpuset, thread.is_bound)
+fn matches(thread: Thread, other: Thread) -> Bool {
+  claim result == is_same(thread, other)
+
+  if thread.process_id != other.process_id or thread.is_bound != other.is_bound { return false }
+  if not thread.allowed.matches(other.allowed) { return false }
+  cpuset = thread.cpuset else return other.cpuset is none
+  other.cpuset is some(other_cpuset) and cpuset.matches(other_cpuset)
 }
 
 // Every processor that the thread can run on is isolated. If it can run on none, it has some that
@@ -226,11 +259,7 @@ pub spec fn may_open(
 
 pub fn openable(history: History, window: Machine, thread: Thread) -> BitSet {
   claim every cpu: Size {
-    result.has(cpu)
-      == (not history.fixed.has(thread.id)
-        and not history.gone.has(thread.id)
-        and not history.changed.has(thread.id)
-        and could_use(window, thread, cpu))
+    result.has(cpu) == (not history.holds(thread.id) and could_use(window, thread, cpu))
   }
 
   if hold_on(history, window, thread) is not none { return BitSet.new() }

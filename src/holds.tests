@@ -8,7 +8,7 @@ fn thread(name: Str) -> Thread {
     process_name: "sensord",
     ran: 0,
     waited: 0,
-    allowed: Cpus { set: BitSet.of([0]) },
+    allowed: cpus.Cpus { set: BitSet.of([0]) },
   }
 }
 
@@ -44,7 +44,7 @@ test "wherever Linux cuts a name, that name and each start of it cover the threa
   }
 }
 
-fn listed(text: Str) -> Cpus { cpus.parse(text) else panic("not a list of processors") }
+fn listed(text: Str) -> cpus.Cpus { cpus.parse(text) else panic("not a list of processors") }
 
 // The processors 0 to 2 are online, and 2 and 4 are isolated.
 fn hold_if_allowed(allowed: Text) -> Hold? {

@@ -1,4 +1,6 @@
 // Finds one set of added permissions that relieves the overloads in all of some windows.
+part proofs/relief
+
 import bitset { BitSet }
 import ./allocation { Crowd, Need, excess, is_confined }
 import ./machine { Id }
@@ -36,7 +38,9 @@ pub fn Window.new(
 ) -> Window {
   require needs.size == ids.size, openable.size == ids.size
   proved require ids.all_distinct(id => id)
-  claim result.ids == ids and result.needs == needs and result.openable == openable
+  claim result.ids == ids
+    and identical(result.needs, needs)
+    and identical(result.openable, openable)
 
   var positions = Map<Id, Size>()
   for thread, id in ids { positions[id] = thread }
@@ -129,7 +133,10 @@ pub fn plan(windows: [Window]) -> Plan {
   grants.sort_by(grant => (grant.id, grant.cpu))
   var outcomes = List<Outcome>()
   for at, window in windows {
-    after = solve(widened(window, grants))
+    invariant outcomes.size == at
+      and every done, outcome in outcomes { uses_are_limits(windows[done], grants, outcome.after) }
+
+    after = solve_with(window, grants)
     if after.shortfall != best[at].shortfall {
       panic("the plan doesn't give the relief that's possible")
     }
@@ -144,7 +151,21 @@ pub fn plan(windows: [Window]) -> Plan {
 fn bare_shortfall(window: Window) -> Int {
   claim is_short_at_most(window, [], result)
 
-  solve(window.needs).shortfall
+  solution = solve(window.needs)
+  proof solution_is_a_limit(window, [], window.needs, solution)
+  solution.shortfall
+}
+
+fn solve_with(window: Window, grants: [Grant]) -> Solution {
+  claim is_solution(widened(window, grants), result) and uses_are_limits(window, grants, result)
+
+  needs = widened(window, grants)
+  solution = solve(needs)
+  prove every skipped in 0..grants.size { use_is_a_limit(window, grants, skipped, solution) } by {
+    loss_is_within_use(window, grants, skipped, needs, solution)
+  }
+
+  solution
 }
 
 // `before` has each window's shortfall with no grants at all.
@@ -157,31 +178,62 @@ fn loss_without(
 ) -> Loss {
   require before.size == windows.size, outcomes.size == windows.size, skipped < grants.size
   proved require every at, window in windows {
-    is_short_at_most(window, [], before[at])
-      and is_solution(widened(window, grants), outcomes[at].after)
+    is_short_at_most(window, [], before[at]) and uses_are_limits(window, grants, outcomes[at].after)
   }
 
   claim is_loss(windows, outcomes, grants, skipped, result)
 
-  var worst: Loss? = none, most = 0
+  var worst = 0, most = 0
   for at, window in windows {
-    // A window can't lose more than it gained from the whole plan, or than it uses of this grant.
-    // That spares most of the solving in a long series.
-    after = outcomes[at].after
-    if before[at] - after.shortfall <= most { continue }
-    if time_on(window, after, grants[skipped]) <= most { continue }
-    shortfall = shortfall_without(window, grants, skipped)
-    if shortfall - after.shortfall > most {
-      worst = Loss { window: at, shortfall }
-      most = shortfall - after.shortfall
+    invariant most >= 0 and worst <= at
+    invariant if most > 0 {
+      worst < at
+        and outcomes[worst].after.shortfall + most
+          == shortfall_without(windows[worst], grants, skipped)
+    }
+
+    invariant every done in 0..at {
+      limit = outcomes[done].after.shortfall + (if done < worst { most - 1 } else { most })
+      is_short_at_most(windows[done], grants.without(skipped), limit)
+    }
+
+    if rise_above(most, window, before[at], outcomes[at].after, grants, skipped) is some(rise) {
+      (worst, most) = (at, rise)
     }
   }
 
-  worst else panic("the plan has a needless permission")
+  if most == 0 { panic("the plan has a needless permission") }
+  Loss { window: worst, shortfall: outcomes[worst].after.shortfall + most }
+}
+
+// How much the window's shortfall rises without that grant, or none if that's no more than `least`.
+fn rise_above(
+  least: Int,
+  window: Window,
+  before: Int,
+  after: Solution,
+  grants: [Grant],
+  skipped: Size,
+) -> Int? {
+  require skipped < grants.size
+  proved require is_short_at_most(window, [], before) and uses_are_limits(window, grants, after)
+  claim is_short_at_most(window, grants.without(skipped), after.shortfall + (result else least))
+  claim if result is some(rise) {
+    rise > least and after.shortfall + rise == shortfall_without(window, grants, skipped)
+  }
+
+  // A window can't lose more than it gained from the whole plan, or than it uses of this grant.
+  // That spares most of the solving in a long series.
+  if before - after.shortfall <= least { return none }
+  if time_on(window, after, grants[skipped]) <= least { return none }
+  rise = shortfall_without(window, grants, skipped) - after.shortfall
+  if rise > least { rise } else { none }
 }
 
 // How much time the solution gives the grant's thread on the grant's processor.
 fn time_on(window: Window, solution: Solution, grant: Grant) -> Int {
+  claim result == use_of(window, solution.shares, grant)
+
   thread = window.positions.get(grant.id) else return 0
   solution.shares.sum(share => if share.thread == thread and share.cpu == grant.cpu {
     Int(share.amount)
@@ -222,15 +274,18 @@ pub proof fn no_plan_is_better(widest_needs: [Need], found: Outcome, shares: [al
   allocation.no_allocation_beats_a_crowd(widest_needs, found.stuck, shares)
 }
 
-pub fn widened(window: Window, grants: [Grant]) -> List<Need> {
-  claim result.size == window.needs.size
-  claim every thread, need in result {
+pub spec fn is_widened(window: Window, grants: [Grant], wider: [Need]) -> Bool {
+  wider.size == window.needs.size and every thread, need in wider {
     need.demand == window.needs[thread].demand and every cpu: Size {
       need.allowed.has(cpu)
         == (window.needs[thread].allowed.has(cpu)
           or grants.has(Grant { id: window.ids[thread], cpu }))
     }
   }
+}
+
+pub fn widened(window: Window, grants: [Grant]) -> List<Need> {
+  claim is_widened(window, grants, result)
 
   var wider = copy window.needs
   for grant in grants {
@@ -240,15 +295,18 @@ pub fn widened(window: Window, grants: [Grant]) -> List<Need> {
   wider
 }
 
-// The needs with every permission that could be added.
-pub fn widest(window: Window) -> List<Need> {
-  claim result.size == window.needs.size
-  claim every thread, need in result {
+pub spec fn is_widest(window: Window, wider: [Need]) -> Bool {
+  wider.size == window.needs.size and every thread, need in wider {
     need.demand == window.needs[thread].demand and every cpu: Size {
       need.allowed.has(cpu)
         == (window.needs[thread].allowed.has(cpu) or window.openable[thread].has(cpu))
     }
   }
+}
+
+// The needs with every permission that could be added.
+pub fn widest(window: Window) -> List<Need> {
+  claim is_widest(window, result)
 
   var wider = copy window.needs
   for thread, cpus in window.openable { wider[thread].allowed.add_all(cpus) }
@@ -257,10 +315,14 @@ pub fn widest(window: Window) -> List<Need> {
 
 pub fn shortfall_without(window: Window, grants: [Grant], skipped: Size) -> Int {
   claim result == solve(widened(window, grants.without(skipped))).shortfall
+  claim is_short_at_most(window, grants.without(skipped), result)
 
   var others = copy grants
   _ = others.remove(skipped)
-  solve(widened(window, others)).shortfall
+  needs = widened(window, others)
+  solution = solve(needs)
+  proof solution_is_a_limit(window, others, needs, solution)
+  solution.shortfall
 }
 
 // Adds to the grants so far, letting a crowded thread out of the crowded processors until the

@@ -90,6 +90,16 @@ proof fn joining_keeps_each(parts: [[u8]]) {
 }
 
 fn overloads(measured: Series, found: Diagnosis) -> List<Text> {
+  claim if measured.is_single() {
+    result == crowding(measured.last(), found.alone[0])
+  } else {
+    every burst in bursts.gather(found.alone) {
+      any paragraph in result {
+        paragraph.ends_with(overload(found.alone[burst.window], burst.group))
+      }
+    }
+  }
+
   if measured.is_single() { return crowding(measured.last(), found.alone[0]) }
   bursts.gather(found.alone).map(
     burst => heading(measured, burst.window, burst.windows)

@@ -1,4 +1,5 @@
 // Windows that were measured one after another on the same processors.
+import ./cpus
 import ./machine { Machine }
 
 // Windows are known here by position, and to the user by that plus 1.
@@ -14,7 +15,7 @@ pub BadWindow is Shown {
 }
 
 pub spec fn has_same_processors(window: Machine, other: Machine) -> Bool {
-  window.online == other.online and window.isolated == other.isolated
+  cpus.are_same(window.online, other.online) and cpus.are_same(window.isolated, other.isolated)
 }
 
 pub fn Series.of(take first: Machine) -> Series {
@@ -30,11 +31,11 @@ pub fn Series.add(edit self, take window: Machine) {
   claim @windows == if succeeds { old @windows + [window] } else { old @windows }
 
   number = @windows.size + 1
-  if window.online != @windows[0].online {
+  if not window.online.matches(@windows[0].online) {
     fail BadWindow { number, reason: "its online processors differ from the first window's" }
   }
 
-  if window.isolated != @windows[0].isolated {
+  if not window.isolated.matches(@windows[0].isolated) {
     fail BadWindow { number, reason: "its isolated processors differ from the first window's" }
   }
 

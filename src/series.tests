@@ -1,9 +1,8 @@
-import ./cpus { Cpus }
 import ./machine { Thread }
 import ./model
 
 fn window_with(names: [Text]) -> Machine {
-  first = Cpus { set: model.set_of(1) }
+  first = cpus.Cpus { set: model.set_of(1) }
   threads = List.filled_by(names.size, at => Thread {
     id: at + 1,
     name: names[at],

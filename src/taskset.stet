@@ -1,4 +1,5 @@
 // The commands that carry out a plan.
+import bitset { BitSet }
 import ./cpus { Cpus }
 import ./machine { Id, Thread }
 import ./relief { Grant }
@@ -29,19 +30,27 @@ pub spec fn carry_out(commands: [Command], threads: [Thread], grants: [Grant]) -
 pub fn commands_for(threads: [Thread], grants: [Grant]) -> List<Command> {
   claim carry_out(result, threads, grants)
 
-  own = grants.group_by(grant => grant.id)
+  own = cpus_by_id(grants)
   threads.filter(thread => own.has(thread.id)).map(thread => widen(thread, own[thread.id]))
 }
 
-fn widen(thread: Thread, grants: [Grant]) -> Command {
-  claim result.id == thread.id
-  claim every cpu: Size {
-    result.allowed.set.has(cpu)
-      == (thread.allowed.set.has(cpu) or any grant in grants { grant.cpu == cpu })
+fn cpus_by_id(grants: [Grant]) -> Map<Id, BitSet> {
+  claim every id: Id {
+    result.has(id) == any grant in grants { grant.id == id }
   }
 
+  claim every id, added in result {
+    every cpu: Size { added.has(cpu) == grants.has(Grant { id, cpu }) }
+  }
+
+  var own = Map<Id, BitSet>()
+  for grant in grants { own.get_or_insert(grant.id, BitSet.new()).add(grant.cpu) }
+  own
+}
+
+fn widen(thread: Thread, added: BitSet) -> Command {
   var allowed = copy thread.allowed
-  for grant in grants { allowed.set.add(grant.cpu) }
+  allowed.set.add_all(added)
   Command { id: thread.id, allowed }
 }
 

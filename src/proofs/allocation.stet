@@ -6,6 +6,29 @@ spec fn is_ascending(threads: [Size]) -> Bool {
   }
 }
 
+pub spec fn is_among(needs: [Need], crowd: Crowd) -> Bool {
+  is_ascending(crowd.threads) and every thread in crowd.threads { thread < needs.size }
+}
+
+// The time that these threads get on other processors than these.
+pub spec fn got_elsewhere(threads: [Size], cpus: [Size], shares: [Share]) -> Int {
+  shares.sum(share => if threads.has(share.thread) and not cpus.has(share.cpu) {
+    share.amount
+  } else {
+    0
+  })
+}
+
+// A crowd that isn't confined only escapes its excess by the time that it gets elsewhere.
+pub proof fn excess_is_unmet_or_elsewhere(needs: [Need], crowd: Crowd, shares: [Share]) {
+  require is_among(needs, crowd), is_allocation(needs, shares)
+  claim excess(needs, crowd)
+    <= unmet(needs, shares) + got_elsewhere(crowd.threads, crowd.cpus, shares)
+
+  crowd_receives_at_most_its_capacity(needs, crowd, shares)
+  crowd_lacks_at_most_all_that_is_unmet(needs, crowd, shares)
+}
+
 // A share counts toward just one of the threads, if any.
 proof fn counted_once(threads: [Size], share: Share) {
   require is_ascending(threads)
@@ -17,11 +40,8 @@ proof fn counted_once(threads: [Size], share: Share) {
 
 proof fn received_within_used(threads: [Size], cpus: [Size], shares: [Share]) {
   require is_ascending(threads)
-  require every share in shares {
-    if threads.has(share.thread) { cpus.has(share.cpu) }
-  }
-
-  claim threads.sum(thread => received(shares, thread)) <= cpus.sum(cpu => used(shares, cpu))
+  claim threads.sum(thread => received(shares, thread))
+    <= cpus.sum(cpu => used(shares, cpu)) + got_elsewhere(threads, cpus, shares)
 
   if shares.size > 0 {
     rest = shares[..shares.size - 1]
@@ -35,8 +55,9 @@ proof fn received_within_used(threads: [Size], cpus: [Size], shares: [Share]) {
 }
 
 proof fn crowd_receives_at_most_its_capacity(needs: [Need], crowd: Crowd, shares: [Share]) {
-  require is_confined(needs, crowd), is_allocation(needs, shares)
-  claim crowd.threads.sum(thread => received(shares, thread)) <= 1000 * crowd.cpus.size
+  require is_among(needs, crowd), is_allocation(needs, shares)
+  claim crowd.threads.sum(thread => received(shares, thread))
+    <= 1000 * crowd.cpus.size + got_elsewhere(crowd.threads, crowd.cpus, shares)
 
   received_within_used(crowd.threads, crowd.cpus, shares)
 }
@@ -82,7 +103,7 @@ proof fn some_lack_at_most_all(needs: [Need], shares: [Share], threads: [Size], 
 }
 
 proof fn crowd_lacks_at_most_all_that_is_unmet(needs: [Need], crowd: Crowd, shares: [Share]) {
-  require is_confined(needs, crowd), is_allocation(needs, shares)
+  require is_among(needs, crowd), is_allocation(needs, shares)
   claim crowd.threads.sum(thread => demand_of(needs, thread))
       - crowd.threads.sum(thread => received(shares, thread))
     <= unmet(needs, shares)
