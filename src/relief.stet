@@ -192,6 +192,7 @@ fn loss_without(
           == shortfall_without(windows[worst], grants, skipped)
     }
 
+    // No window so far has lost more, and none before the worst as much.
     invariant every done in 0..at {
       limit = outcomes[done].after.shortfall + (if done < worst { most - 1 } else { most })
       is_short_at_most(windows[done], grants.without(skipped), limit)

@@ -18,7 +18,6 @@ proof fn solution_is_a_limit(window: Window, grants: [Grant], wider: [Need], sol
   } by {
     if stays_confined(window, grants, crowd) {
       allocation.no_allocation_beats_a_crowd(wider, crowd, solution.shares)
-      same_excess(window.needs, wider, crowd)
     }
   }
 }
@@ -53,7 +52,6 @@ proof fn loss_is_within_use(
     if stays_confined(window, grants.without(skipped), crowd) {
       allocation.excess_is_unmet_or_elsewhere(wider, crowd, solution.shares)
       only_one_way_out(window, grants, skipped, wider, crowd, solution.shares)
-      same_excess(window.needs, wider, crowd)
     }
   }
 }
