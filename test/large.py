@@ -2,7 +2,8 @@
 """Checks large recordings, and confirms from the report's own text that what it says is true."""
 import random
 
-from recordings import check, confirm_relief, overlapping, runs, scattered, thread
+from recordings import check, check_series, confirm_relief, confirm_series_relief
+from recordings import overlapping, runs, scattered, series, thread
 
 # 20,000 threads in overlapping sets on half of 256 processors, with some of them fixed.
 rng = random.Random(1)
@@ -34,3 +35,13 @@ result = check(threads, 8192, isolated="0-8191", used=[1000] * 8192)
 first, *others = [line for line in result.stdout.splitlines() if line.startswith("No verdict")]
 assert result.returncode == 2 and first.endswith("crowding processors 0-8191."), result.stderr
 assert [int(line.split()[3]) for line in others] == sorted(threads)
+
+# 600 windows of 500 threads, with a burst in every tenth.
+assert confirm_series_relief(series(lambda at: 20 if at % 10 else 40, runs(4, among=8)), 16) > 50
+
+# A long series, in which each window has a thread of its own that crowds the one that lasts.
+windows = [{1: thread(1, 600, "0"), id: thread(id, 600, "0")} for id in range(2, 100_002)]
+result = check_series(windows, 2, "--fixed", "1")
+assert result.returncode == 1 and result.stdout.count("taskset") == 1, result.stderr
+assert "Window 1 (also 2-100000):\nOverloaded" in result.stdout
+assert "Window 1 (also 2-99999):\nNo added permission" in result.stdout

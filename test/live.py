@@ -35,6 +35,15 @@ while True:
     if os.fork() == 0: os._exit(0)
     os.wait()
 """
+BURSTS = """
+import signal, time
+signal.alarm(60)
+print(flush=True)
+while True:
+    end = time.monotonic() + 0.3
+    while time.monotonic() < end: pass
+    time.sleep(1.2)
+"""
 SHORT_JOBS = """
 import os, signal, sys, time
 signal.alarm(60)
@@ -68,8 +77,11 @@ def record_all():
 
 
 def record(ids):
+    return only(ids, record_all())
+
+
+def only(ids, recording):
     """Keeps only these threads, so that other work on this machine can't change the verdict."""
-    recording = record_all()
     del recording["used"]  # It has that other work in it too.
     recording["threads"] = [thread for thread in recording["threads"] if thread["id"] in ids]
     return recording
@@ -103,6 +115,19 @@ try:
     result = check(record([fixed, free]))
     assert result.returncode == 0 and "Fits" in result.stdout, result
 
+    # A logger that works in bursts overloads some windows of a series, and leaves others alone.
+    logger = start(BURSTS)
+    os.sched_setaffinity(logger, cpus[:1])
+    result = run("record", "--window", "200ms", "--count", "15")
+    assert result.returncode == 0, result
+    windows = [json.loads(text + "]}") for text in result.stdout.split("]}\n")[:-1]]
+    series = "".join(json.dumps(only([fixed, logger], window)) for window in windows)
+    result = run("check", "--from", "-", "--fixed", str(fixed), stdin=series)
+    counts = re.match(r"15 windows .*: (\d+) overloaded, 0 in doubt, (\d+) fitting", result.stdout)
+    assert result.returncode == 1 and int(counts[1]) > 0 and int(counts[2]) > 0, result
+    assert result.stdout.count("Overloaded") == 1, result
+    assert re.findall(r"taskset -pc \S+ (\d+)", result.stdout) == [str(logger)], result
+
     # Linux cuts this name in the middle of its ü. A mark that missed it would give the exit code 2.
     cut_short = json.dumps(record([start(SPIN, "drehzahlsensorü-rx")]))
     for mark in "drehzahlsensorü-rx", "drehzahlsensorü*", "dreh*":
@@ -122,6 +147,8 @@ try:
     for _ in range(100):
         result = run("record", "--window", "1ms")
         assert result.returncode == 0, result.stderr
+    result = run("record", "--window", "1ms", "--count", "100")
+    assert result.returncode == 0 and result.stdout.count('"online"') == 100, result.stderr
 finally:
     for helper in helpers:
         helper.kill()

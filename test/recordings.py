@@ -7,8 +7,12 @@ import subprocess
 
 
 def check(threads, cpu_count, *options, seconds=50, **fields):
-    fields.update(online=f"0-{cpu_count - 1}", threads=list(threads.values()))
-    recording = json.dumps(fields)
+    return check_series([threads], cpu_count, *options, seconds=seconds, **fields)
+
+
+def check_series(windows, cpu_count, *options, seconds=50, **fields):
+    fields.update(online=f"0-{cpu_count - 1}")
+    recording = "".join(json.dumps({**fields, "threads": list(one.values())}) for one in windows)
     command = [os.environ["PROGRAM"], "check", "--from", "-", *options]
     return subprocess.run(command, input=recording, capture_output=True, text=True, timeout=seconds)
 
@@ -45,6 +49,31 @@ def confirm_relief(threads, cpu_count, *options, seconds=50):
         widened["allowed"] = cpus
     assert check(threads, cpu_count).returncode == 0
     return added
+
+
+def confirm_series_relief(windows, cpu_count, seconds=50):
+    """Every window has to fit once the commands are run. Returns how many permissions they add."""
+    result = check_series(windows, cpu_count, seconds=seconds)
+    assert result.returncode == 1 and "all the demand fits" in result.stdout, result.stderr
+    added = 0
+    for cpus, id in re.findall(r"taskset -pc (\S+) (\d+)", result.stdout):
+        before = expand(windows[-1][int(id)]["allowed"])
+        assert expand(cpus) > before
+        added += len(expand(cpus) - before)
+        for threads in windows:
+            threads[int(id)]["allowed"] = cpus
+    assert check_series(windows, cpu_count).returncode == 0
+    return added
+
+
+def series(most_demand, choose_set):
+    """600 windows of the same 500 threads. `most_demand` is given each window's position."""
+    rng = random.Random(1)
+    sets = {id: choose_set(rng) for id in range(1, 501)}
+    return [
+        {id: thread(id, rng.randint(0, most_demand(at)), allowed) for id, allowed in sets.items()}
+        for at in range(600)
+    ]
 
 
 def overlapping(count, most_demand, choose_set):
