@@ -32,6 +32,8 @@ pub fn write(measured: Series, found: Diagnosis) -> Text {
 }
 
 fn opening(measured: Series, found: Diagnosis) -> Text {
+  claim if measured.is_single() { result == summary(measured.last(), found.alone[0]) }
+
   if measured.is_single() { return summary(measured.last(), found.alone[0]) }
   "{measured.windows.size} windows on {processors(measured.last().online.set.list())}: "
     + "{found.windows_with(:overloaded).size} overloaded, "
@@ -273,6 +275,9 @@ fn commands(found: Diagnosis) -> Text {
 }
 
 fn remainder(measured: Series, found: Diagnosis) -> Text {
+  spec shown = found.plan.worst_window()
+  claim result.ends_with(beyond_relief(measured.windows[shown], found, shown))
+
   worst = found.plan.worst_window()
   heading(measured, worst, found.plan.windows_left_short())
     + beyond_relief(measured.windows[worst], found, worst)
