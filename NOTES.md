@@ -67,6 +67,8 @@
 ## Other rules for a series
 - `--count` with `--from` is refused, even if it's 1. If any window can't be measured, nothing goes to
   standard output, and the exit code is 2.
+- A window after the first includes the tool's reading of the threads at its start, which is uncounted
+  work. It lasts `--window` in all, or twice as long as that reading if that's more.
 - A series is refused at its first window that's bad, or whose online or isolated processors differ
   from the first's. That goes for a measured series too. The message names the window, as in
   "window 2", unless it's the first, and counts bytes from that window's start.

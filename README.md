@@ -13,6 +13,7 @@ if you name one.
     out/too-many check                            # measure this machine for 2 seconds, and report
     out/too-many record --window 10s > rig.json   # keep a measurement, to edit or to check elsewhere
     out/too-many check --from rig.json
+    out/too-many check --window 500ms --count 20  # judge each half second of ten
 
 `--fixed` marks threads that must never be widened. It takes the id or the name of a thread or a
 process, or the start of a name, as in `'can-*'`, and can be repeated. The exit code is 0 if the
@@ -43,6 +44,61 @@ allows a thread more than its `cpuset` is refused, so to try a wider set, widen 
 A thread's demand is the time that it ran or waited to run, in thousandths of a processor. If one is
 still waiting when the window ends, the tool watches it until it runs, for up to another window.
 
+## Hunting a burst
+
+One average hides bursts. A reader that needs 60% of a processor, beside a logger that works for one
+second in five, gets "Fits" over 10 seconds and still loses readings. `--count N` measures N windows,
+each starting where the last ended, and judges every one.
+
+1. Choose a window no longer than the burst, and enough of them to see it come round a few times.
+2. Record the series and check it, or pass `--window` and `--count` straight to `check`.
+3. Run the commands, and measure again in the same way.
+
+Here the logger was at work at the start, after 5 seconds, and again at the end:
+
+    $ out/too-many record --window 500ms --count 20 > run.json
+    $ out/too-many check --from run.json --fixed reader
+    20 windows on processors 0-3: 6 overloaded, 0 in doubt, 14 fitting.
+
+    Window 1 (also 2,10-12,20):
+    Overloaded: 2 threads confined to processor 1. Demand 1968, capacity 1000, short by 968.
+      THREAD  NAME    PROCESS        RAN  WAITED  DEMAND  ALLOWED
+        5861  logger  logger (5861)  510     490    1000  1
+        5422  reader  reader (5422)  481     487     968  1
+
+    Suggested permissions. Solved again in every window with all of these, all the demand fits.
+      THREAD  NAME    ADD PROCESSOR  SHORT WITHOUT IT  IN WINDOW
+        5861  logger              2               968          1
+
+    To add them, run these, and then measure again:
+      taskset -pc 1-2 5861
+
+The exit code is 1 if any window is overloaded, or else 2 if any is in doubt, and 0 only if all fit.
+A group is shown once, from the window where it's worst, and the heading lists the others in which
+a group is confined to just those processors. One plan serves all the windows. IN WINDOW is the one
+that would lose most without that suggestion.
+
+Threads are matched by id, and a mark that covers one in any window fixes it in all. A thread isn't
+widened if it's gone by the last window, or if its process, its processors, its cpuset or its being
+bound varies. If the burst comes from a job that starts afresh each time, change what starts it.
+
+`--from` also reads recordings that you've joined, as with `cat mon.json tue.json`, so long as they
+have the same online and isolated processors. Put the newest last, since the commands are for the
+threads in the last window.
+
+**How short a window is still useful?** About 100 ms, and prefer 200 ms or more where the burst is
+that long. A shorter burst only shows if it overloads the whole window that it falls in.
+
+- Linux counts idle time in steps of 10 ms, and a running thread's time in steps of 1 to 10 ms. In
+  100 ms each can be out by up to 100, and one window in doubt is enough for "No verdict". On four
+  processors with one 60% reader, windows of 50 ms and more all fitted, while a fifth of those of
+  20 ms were in doubt, and half of those of 10 ms.
+- Every thread is read between one window and the next, which took 25 ms for 550 threads. That's
+  uncounted work, of 250 in a window of 100 ms, so it can put a nearly full processor in doubt. It
+  can also keep a thread waiting, so use `taskset` to start the tool on a processor with room.
+- A window is drawn out to twice the time of that reading if it's shorter, and may also be a little
+  longer while a thread is shut out. No time is skipped, but the series then takes longer.
+
 ## When it says "No verdict"
 
 If the demand fits but there are signs that work is being dropped anyway, "No verdict" lines take
@@ -68,7 +124,8 @@ host will show. Move that work away from the threads that matter, and measure ag
 - It doesn't know where an unpinned thread ran. A processor that such a thread fills can be blamed
   for uncounted work that was done elsewhere.
 - It misses uncounted work that leaves a processor under 900, even if that comes in bursts.
-- The tool's own watching of threads that wait is uncounted work, of up to about 100.
+- The tool's own watching of threads that wait is uncounted work, of up to about 100. In a series, so
+  is its reading of all the threads between windows.
 - A recording without `used` has no uncounted work. If you take threads out of one, their time
   becomes uncounted.
 
@@ -91,8 +148,8 @@ allow it only processors that aren't isolated. Then measure again.
 
 - Waiting makes a crowded thread look hungrier than it is, so fewer permissions than it suggests may
   be enough. Measure again after a change.
-- "Fits" means that an allocation exists on average over the window. Linux may not find it, and a
-  short burst can still miss a deadline.
+- "Fits" means that an allocation exists on average over each window. Linux may not find it, and a
+  burst that's shorter than a window can still miss a deadline.
 - It doesn't count processes that are hidden from it (in another container, or by `hidepid`), threads
   that end during the window, or processor time that's lost to interrupts or a hypervisor. These
   show only as uncounted work, and are no part of the demand.
@@ -122,36 +179,53 @@ slow/timings.py measures these, in which the sets cover half of the processors, 
 These aren't limits. With runs of 1 to 64, a plan of nearly 4,000 suggestions took 11 minutes. To
 get the verdict and the groups at once, with no plan, pass `--fixed '*'`.
 
+To judge **600 windows of 500 threads** takes half a second and 200 MB if they all fit. A plan takes
+longer the more suggestions it has, and the more windows are overloaded:
+
+| Windows overloaded | Processors | Each thread may use | Suggestions | Seconds |
+|-:|-:|-|-:|-:|
+| 60 | 16 | a run of 1 to 4 | 115 | 1.5 |
+| 600 | 16 | a run of 1 to 4 | 128 | 5 |
+| 600 | 64 | any 1 to 4 | 212 | 25 |
+
 ## What's proved, and what's tested
 
-Proved, for any measurement:
+Proved, for any measurement of one window or several:
 - **Marks.** A `--fixed` mark covers just the threads whose id, name, start of a name or process it
   gives, also where Linux has cut the name to 15 bytes. That a name is read from /proc as the proof
   supposes, and a prefix of a name that was cut inside a character, are only tested.
-- **Who is widened.** A thread is held back exactly when it's fixed, bound by the kernel, or has
-  only isolated processors to use. No suggestion is for such a thread, or for a processor that's
-  offline, isolated or outside the thread's cpuset.
-- **The commands.** Each widened thread gets a `taskset` command, whose list names just the
+- **Who is widened.** A thread is held back exactly when it's fixed in any window, is bound by the
+  kernel, has only isolated processors to use, is gone by the last window, or isn't the same in every
+  window. No suggestion is for such a thread, or for a processor that's offline, isolated or outside
+  the thread's cpuset.
+- **The commands.** Each widened thread gets one `taskset` command, whose list names just the
   processors that it had and those that the plan adds. None has the id of a fixed thread. That
   taskset reads a list as the proof does, and that a thread's name can't pass for a command
   elsewhere in the report, are only tested.
-- **The groups.** A group lists only processors that one of its threads may use, each once. Groups
-  share no processor, and come worst first. That they're split as far as they can be is only tested.
-  If a group's demand exceeds the processors open to it, then no allocation at all can meet it.
+- **The groups.** A group lists only processors that one of its threads may use, each once. A
+  window's groups share no processor, and come worst first. That they're split as far as they can be
+  is only tested. If a group's demand exceeds the processors open to it, then no allocation at all
+  can meet it. In a series, the worst group on each overloaded set of processors is shown, from the
+  earliest window if there's a tie. Their order and headings, and that none is repeated, are only
+  tested.
 - **The figures.** The printed demand and capacity, of the machine and of each group, are the sums
   for those threads and processors, and "short by" is their difference. The spare time is what the
   allocation leaves unused on the online processors that are in no group.
 - **Doubt.** The processors and threads that are found in doubt are exactly those that the rules
   above give, and the printed figure for uncounted work is right. If the demand fits, the verdict
-  opens with "No verdict" if anything is in doubt, and with "Fits" otherwise. That each doubt is
-  then named, and in order, is only tested. Two readings of a processor's idle time give the share
-  of the time between them that wasn't idle. Taking them, and making `used` of them, are only tested.
+  opens with "No verdict" if anything is in doubt, below a heading in a series, and with "Fits"
+  otherwise. That each doubt is then named, in order, and from the earliest window, is only tested.
+  Two readings of a processor's idle time give the share of the time between them that wasn't idle.
+  Taking them, and making `used` of them, are only tested.
 - **Cpusets.** No machine is judged or recorded in which a thread that isn't bound is allowed an
   online processor outside its cpuset. That no other recording is refused for this, and that
   `check --from` judges what `record` wrote as `check` would have, are only tested.
+- **A series.** All the windows that are judged or recorded together have the same online and
+  isolated processors, and a measurement has as many as it was asked for. That no time between them
+  goes unmeasured, and that every one of some joined recordings is read, are only tested.
 - **The exit code.** Once `check` has printed its whole report, it exits with 1 if some demand is
-  unmet, and otherwise with 2 if anything is in doubt and 0 if nothing is. If it fails, as it does
-  for a mark that covers nothing, it exits with 2.
+  unmet in any window, and otherwise with 2 if anything in any is in doubt and 0 if nothing is. If it
+  fails, as it does for a mark that covers nothing, it exits with 2.
 - **Starved threads.** If two readings of a thread show it runnable, with no sleep between them,
   they count as a whole processor's demand, however little it ran. A new thread that has never slept
   counts for at least the part of the window after its start. Of a wait that was going on at a
@@ -161,18 +235,19 @@ Proved, for any measurement:
 
 Checked on every run. It's proved that these hold of any answer that the program reaches, because it
 stops with a panic (exit code 101) if a check fails. That it always reaches one is only tested.
-- "Fits" rests on an allocation that gives every thread its demand on its own processors, with none
-  over full.
+- "Fits" rests on an allocation for each window that gives every thread its demand on its own
+  processors, with none over full.
 - Every overload comes with a group of threads, and each group's whole-number demand exceeds all the
-  processors open to it. What the groups are short by adds up to all that's unmet.
-- The allocation is solved again with all the suggestions, and without each one, which is worse.
-- No other permissions, among all that "Who is widened" allows, would leave less demand unmet. The
-  plan needn't be the shortest.
+  processors open to it. What a window's groups are short by adds up to all that's unmet there.
+- Every window is solved again with all the suggestions. Without any one of them some window is worse,
+  and the earliest of those that lose most is found by solving it again.
+- No other permissions, among all that "Who is widened" allows, would leave less demand unmet in any
+  window. The plan needn't be the shortest.
 
 Only tested: reading the command line, /proc, /sys and recordings, and handing what was read to the
 diagnosis; which of several good plans is chosen; and the rest of the report, which is its tables,
-the counts and processor lists in its sentences, and what it says is left after the plan. The tests
-compare the solver, the plans, and the printed report and exit code with a brute-force model, run the
-program against a simulated /proc, crowd a real processor and then relieve it with the suggested
-command, and fill one with short jobs. Cpusets and isolated processors are tested on simulated files
-and recordings alone.
+the counts and lists in its sentences and headings, and what it says is left after the plan. The tests
+compare the solver, the plans, and the printed report and exit code with a brute-force model, for one
+window and for several. They run the program against a simulated /proc, crowd a real processor and
+then relieve it with the suggested command, fill one with short jobs, and catch a real logger's
+bursts. Cpusets and isolated processors are tested on simulated files and recordings alone.
