@@ -1,10 +1,10 @@
 # Notes
 
 ## Open questions about the spec
-- **Is a cpuset an "older reason" that holds a thread back?** It's taken not to be, since a cpuset
-  only limits where a thread may be widened to. So a thread that's gone, or isn't the same in every
-  window, is said to be so even if it has a narrow cpuset. The older reasons are being fixed, bound
-  or on isolated processors. This changes one line of the report, and never the plan.
+- **Should a window that isn't picked still hold a thread back?** It does, since `--pick` only changes
+  what's judged, and rules 3 and 8 are about the whole recording. So a thread that a startup script
+  pinned during the first windows is "not the same in every window", even if those aren't picked. To
+  have it widened, they still have to be cut from the file.
 
 ## Rules that must always hold
 1. When I'm told of an overload, I'm shown threads whose whole-number demand really exceeds all the
@@ -13,18 +13,20 @@
    it may use, with no processor over full.
 3. A thread that I marked as fixed is never widened, even if the mark covers it in just one window.
    Nor is one that's gone by the last window, or isn't the same in every window that lists it.
-4. Every suggestion was checked by solving the allocation again in every window, and without it some
-   window is worse.
-5. No other permitted suggestions would leave any window less short than the plan does. If it leaves
-   some short, I'm told the most that's left.
+   Here every window of the recording counts, picked or not.
+4. Every suggestion was checked by solving the allocation again in every picked window, and without it
+   some picked window is worse. Without `--pick`, every window is picked.
+5. No other permitted suggestions would leave any picked window less short than the plan does. If it
+   leaves some short, I'm told the most that's left.
 6. A thread that is starved of processor time isn't mistaken for an idle one.
 7. Looking changes nothing on the machine. The program never applies its suggestions.
 8. If I run the printed commands, they add just the plan's processors, and take none away.
 9. I get "Fits" and the exit code 0 only when the demand fits and no processor or thread is in doubt.
-   A series gets them only if every window would alone.
+   A series gets them only if every picked window would alone.
 10. Doubt never hides an overload, or makes one up.
 11. Whatever `record` writes, `check --from` accepts, and judges as `check` would have.
 12. No time between the windows of a series goes unmeasured, for threads or for processors.
+13. A window that I didn't pick never changes the counts, the groups or the verdict.
 
 ## Other rules
 - All waiting is demand, even if threads only wait because they wake together or have a quota.
@@ -85,3 +87,18 @@
   Suggestions go in the last window's order, with its names.
 - "No added permission" is given once, for the window that's left shortest, with its names. It calls
   a thread bound or isolated only if it is so in that window.
+- Being fixed, bound or on isolated processors is said before "gone" or "not the same", and those are
+  said before a cpuset.
+
+## Other rules for `--pick`
+- Its list is written like processors, in any order and with repeats, but its numbers can be as high as
+  the recording is long. It's refused without `--from`, or if it's empty or malformed, or has a 0 or a
+  number beyond the last window. The message names `--pick`, and the exit code is 2.
+- The whole recording is read, and a bad window is refused even if it isn't picked. That's said before
+  a number that's too high, and after any other fault in the list.
+- Picking every window gives the report that no `--pick` would, even for a single recording. Picking
+  fewer gives that of a series, even for one. It opens as in "3 of 5 windows (2,4-5)", and its plan is
+  "Solved again in every picked window".
+- Windows keep their numbers from the recording, and a heading lists only picked ones.
+- "The last window" is the recording's, picked or not, so the suggestions' names and order and the
+  commands come from it. A `--fixed` mark may match only in windows that aren't picked.
