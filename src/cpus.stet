@@ -3,8 +3,6 @@ import bitset { BitSet }
 
 const max_cpus = 8192  // The most that Linux can be built for.
 
-type Number = Int where 0 <= it < max_cpus
-
 pub data Cpus { set: BitSet }
 
 pub fn Cpus.empty() -> Cpus { Cpus { set: BitSet.new() } }
@@ -33,18 +31,30 @@ pub Cpus is FromText {
 pub fn parse(text: Str) -> Cpus? {
   var set = BitSet.new()
   if text.is_empty() { return Cpus { set } }
-  for range in text.split(',') {
-    (from, to) = range.cut('-')
-    first = try parse_number(from)
-    last = try parse_number(to else from)
-    if last < first { return none }
-    _ = set.add_range(first, last + 1)
+  for part in text.split(',') {
+    range = try parse_range(part)
+    if range.last >= max_cpus { return none }
+    _ = set.add_range(range.first, range.last + 1)
   }
 
   Cpus { set }
 }
 
-fn parse_number(text: Str) -> Number? { Number.of(try text.parse_digits(10)) }
+// Reads "8" or "10-11".
+pub fn parse_range(part: Str) -> Range? {
+  claim if result is some(range) {
+    range.first <= range.last and every number: Size {
+      range_names(part, number) == (range.first <= number <= range.last)
+    }
+  }
+
+  (from, to) = part.cut('-')
+  first = try parse_number(from)
+  last = try parse_number(to else from)
+  if last < first { none } else { Range { first, last } }
+}
+
+fn parse_number(text: Str) -> Size? { Size.of(try text.parse_digits(10)) }
 
 // Whether taskset would read this text as naming the processor.
 pub spec fn names(text: [u8], cpu: Int) -> Bool {
@@ -67,7 +77,7 @@ pub fn format(numbers: [Size]) -> Text {
   parts.join(",")
 }
 
-data Range { first: Size, last: Size }
+pub data Range { first: Size, last: Size }
 
 // Joins each run of consecutive numbers into a range.
 fn ranges_of(numbers: [Size]) -> List<Range> {
@@ -89,7 +99,7 @@ fn ranges_of(numbers: [Size]) -> List<Range> {
   ranges
 }
 
-fn Range.text(self) -> Text {
+pub fn Range.text(self) -> Text {
   claim not result.has(',')
   claim every cpu: Size { range_names(result, cpu) == (@first <= cpu <= @last) }
 
