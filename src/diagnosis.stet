@@ -5,12 +5,16 @@ import ./allocation { excess, is_confined }
 import ./assessment { Assessment, Verdict }
 import ./holds { History }
 import ./machine { Machine, Thread }
+import ./picks
 import ./relief { Grant, Plan }
 import ./series { Series }
 import ./taskset
 
-// `alone` and `planned` have an item for each window. `planned` is what the plan was made from.
+// `picked` has the positions in the series of the windows that were judged. `alone`, `planned` and
+// the plan know each of those by its place in `picked`. `planned` is what the plan was made from.
+// `history` and `commands` go by the whole series, so that the commands are safe to run after it.
 pub data Diagnosis {
+  picked: List<Size>,
   alone: List<Assessment>,
   history: History,
   planned: List<relief.Window>,
@@ -18,13 +22,14 @@ pub data Diagnosis {
   commands: List<taskset.Command>,
 }
 
-// Each window was assessed, and the plan was made from just those threads and needs.
-pub spec fn covers_every_window(measured: Series, found: Diagnosis) -> Bool {
-  found.alone.size == measured.windows.size
-    and found.planned.size == measured.windows.size
-    and found.plan.outcomes.size == measured.windows.size
+// Each picked window was assessed, and the plan was made from just those threads and needs.
+pub spec fn covers_picked_windows(measured: Series, found: Diagnosis) -> Bool {
+  picks.are_positions(found.picked, measured.windows.size)
+    and found.alone.size == found.picked.size
+    and found.planned.size == found.picked.size
+    and found.plan.outcomes.size == found.picked.size
     and every at, alone in found.alone {
-      assessment.is_of(alone, measured.windows[at])
+      assessment.is_of(alone, found.window(measured, at))
         and found.planned[at].ids == alone.busy.map(thread => thread.id)
         and identical(found.planned[at].needs, alone.needs)
     }
@@ -39,7 +44,7 @@ pub spec fn is_beyond_relief(measured: Series, marks: [Text], found: Diagnosis, 
     and outcome.after.shortfall == excess(alone.needs, outcome.stuck)
     and every thread in outcome.stuck.threads {
       every cpu: Size {
-        if holds.may_open(measured, marks, measured.windows[at], alone.busy[thread], cpu) {
+        if holds.may_open(measured, marks, found.window(measured, at), alone.busy[thread], cpu) {
           outcome.stuck.cpus.has(cpu)
         }
       }
@@ -73,11 +78,12 @@ pub spec fn is_safe(measured: Series, marks: [Text], command: taskset.Command) -
   }
 }
 
-pub fn diagnose(measured: Series, marks: [Text]) -> Diagnosis {
-  claim covers_every_window(measured, result)
+pub fn diagnose(measured: Series, picked: [Size], marks: [Text]) -> Diagnosis {
+  proved require picks.are_positions(picked, measured.windows.size)
+  claim result.picked == picked and covers_picked_windows(measured, result)
   claim holds.is_history(result.history, measured, marks)
   claim relief.is_checked(result.planned, result.plan)
-  claim every at in 0..measured.windows.size { is_beyond_relief(measured, marks, result, at) }
+  claim every at in 0..picked.size { is_beyond_relief(measured, marks, result, at) }
 
   // A fixed thread is never widened, and no suggestion is one that Linux would refuse or ignore.
   claim every grant in result.plan.grants { may_grant(measured, marks, grant) }
@@ -85,11 +91,12 @@ pub fn diagnose(measured: Series, marks: [Text]) -> Diagnosis {
   claim every command in result.commands { is_safe(measured, marks, command) }
 
   history = holds.history_of(measured, marks)
-  alone = measured.windows.map(window => assessment.assess(window))
-  planned = List.filled_by(alone.size, at => to_plan(history, measured.windows[at], alone[at]))
+  alone = picked.map(at => assessment.assess(measured.windows[at]))
+  planned =
+    List.filled_by(alone.size, at => to_plan(history, measured.windows[picked[at]], alone[at]))
   plan = relief.plan(planned)
   commands = taskset.commands_for(measured.last().threads, plan.grants)
-  found = Diagnosis { alone, history, planned, plan, commands }
+  found = Diagnosis { picked, alone, history, planned, plan, commands }
   prove is_all_planned(measured, marks, found)
   prove every at in 0..found.alone.size { is_beyond_relief(measured, marks, found, at) } by {
     limit_is_beyond_relief(measured, marks, found, at, relief.widest(found.planned[at]))
@@ -112,7 +119,7 @@ fn to_plan(history: History, window: Machine, alone: Assessment) -> relief.Windo
 }
 
 // Take any other permissions that the rules allow, and any allocation that uses them in some
-// window. It leaves at least as much demand unmet there as the plan does.
+// picked window. It leaves at least as much demand unmet there as the plan does.
 pub proof fn no_permissions_do_better(
   measured: Series,
   marks: [Text],
@@ -121,7 +128,7 @@ pub proof fn no_permissions_do_better(
   others: [Grant],
   shares: [allocation.Share],
 ) {
-  require covers_every_window(measured, found), at < measured.windows.size
+  require covers_picked_windows(measured, found), at < found.picked.size
   require is_beyond_relief(measured, marks, found, at)
   require every grant in others { may_grant(measured, marks, grant) }
   claim if relief.widened(found.planned[at], others) returns wider
@@ -134,7 +141,7 @@ pub proof fn no_permissions_do_better(
     relief.same_excess(found.alone[at].needs, wider, found.plan.outcomes[at].stuck)
     prove every thread, id in found.planned[at].ids {
       id == found.alone[at].busy[thread].id
-        and is_in(measured.windows[at], found.alone[at].busy[thread])
+        and is_in(found.window(measured, at), found.alone[at].busy[thread])
     }
 
     prove is_confined(wider, found.plan.outcomes[at].stuck)
@@ -142,7 +149,14 @@ pub proof fn no_permissions_do_better(
   }
 }
 
-// The positions of the windows that would get this verdict alone.
+pub fn Diagnosis.window(self, measured: Series, at: Size) -> read Machine {
+  measured.windows[@picked[at]]
+}
+
+// What the user calls that picked window.
+pub fn Diagnosis.number(self, at: Size) -> Size { @picked[at] + 1 }
+
+// The places of the picked windows that would get this verdict alone.
 pub fn Diagnosis.windows_with(self, verdict: Verdict) -> List<Size> {
   claim every at: Size {
     result.has(at) == (at < @alone.size and @alone[at].verdict() == verdict)

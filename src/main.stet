@@ -6,6 +6,7 @@ import ./doubts
 import ./holds
 import ./machine
 import ./measure
+import ./picks { Pick }
 import ./report
 import ./series { Series }
 
@@ -14,7 +15,7 @@ claim never uses files except [files.read]
 claim never uses programs
 
 // Nothing is judged or recorded that allows a thread more than its cpuset.
-claim before diagnosis.diagnose(measured, _) {
+claim before diagnosis.diagnose(measured, _, _) {
   every window in measured.windows { machine.keeps_to_cpusets(window) }
 }
 
@@ -35,10 +36,12 @@ data Check {
   window: Window?,        // how long to measure each window for (default: 2s)
   count: Count?,          // measure N windows, one straight after another (default: 1)
   from: cli.FileOrDash?,  // read one or more recordings in place of measuring
+  pick: Pick?,            // judge only these windows of the recording, such as 2,5-7
   fixed: List<Text>,      // never widen the threads or processes with this id, name or prefix*
 }
   where window is none or from is none, "--window can't be used with --from",
-    count is none or from is none, "--count can't be used with --from"
+    count is none or from is none, "--count can't be used with --from",
+    pick is none or from is not none, "--pick can only be used with --from"
 
 data Record {
   window: Window = usual_window,  // how long to measure each window for
@@ -46,7 +49,11 @@ data Record {
 }
 
 Command is cli.Cli
-Check is cli.Cli { from as "--from FILE", fixed as "--fixed THREAD" }
+
+Check is cli.Cli {
+  from as "--from FILE", pick as "--pick LIST", fixed as "--fixed THREAD"
+}
+
 Record is cli.Cli
 
 type Failure { message: Text }
@@ -60,27 +67,48 @@ fn measure_for(window: Window, count: Count) -> Series {
   measure.measure(window, count) catch e { fail Failure { message: e.message } }
 }
 
+// These are the positions of the windows that `pick` names, or of them all if there's no pick.
+spec fn is_picked_by(picked: [Size], pick: Pick?, measured: Series) -> Bool {
+  every at: Size {
+    picked.has(at) == if pick is some(list) { list.has(at + 1) } else { at < measured.windows.size }
+  }
+}
+
+fn pick_windows(pick: Pick?, measured: Series) -> List<Size> {
+  claim if succeeds {
+    picks.are_positions(result, measured.windows.size) and is_picked_by(result, pick, measured)
+  }
+
+  count = measured.windows.size
+  list = pick else return List.filled_by(count, at => Size(at))
+  list.positions(count)
+    else fail Failure { message: "--pick goes beyond the last window, which is window {count}" }
+}
+
 fn print(output: Str) {
   io.write_stdout(output) catch e { fail Failure { message: "the output is incomplete: {e}" } }
 }
 
-// Doubt never hides an overload or makes one up, and a series only fits if every window does.
+// Doubt never hides an overload or makes one up, and a series only fits if every picked window
+// does.
 spec fn exit_code_for(measured: Series, found: Diagnosis) -> Int {
   if any alone in found.alone { alone.solution.shortfall != 0 } { return 1 }
-  if any window in measured.windows { doubts.is_in_doubt(window) } { 2 } else { 0 }
+  if any at in found.picked { doubts.is_in_doubt(measured.windows[at]) } { 2 } else { 0 }
 }
 
 fn check(options: Check) -> u8 {
-  // The exit code and all that's printed come from one diagnosis, which was given every mark.
+  // The exit code and all that's printed come from one diagnosis, which was given every mark and
+  // just the picked windows to judge.
   claim if succeeds {
-    any diagnosis.diagnose(seen, marks) returned answer {
+    any diagnosis.diagnose(seen, picked, marks) returned answer {
       marks == options.fixed
+        and is_picked_by(picked, options.pick, seen)
         and result == exit_code_for(seen, answer)
         and io.printed() == report.write(seen, answer).bytes
     }
   }
 
-  claim before diagnosis.diagnose(seen, marks) {
+  claim before diagnosis.diagnose(seen, _, marks) {
     every mark in marks {
       any window in seen.windows {
         any thread in window.threads { holds.is_covered(mark, thread) }
@@ -94,6 +122,8 @@ fn check(options: Check) -> u8 {
     measure_for(options.window else usual_window, options.count else 1)
   }
 
+  picked = pick_windows(options.pick, measured)
+
   // A mistyped mark would leave the thread that it was meant for unprotected.
   for mark in options.fixed {
     if not measured.windows.any(
@@ -103,7 +133,7 @@ fn check(options: Check) -> u8 {
     }
   }
 
-  found = diagnosis.diagnose(measured, options.fixed)
+  found = diagnosis.diagnose(measured, picked, options.fixed)
   print(report.write(measured, found))
   found.verdict().exit_code
 }

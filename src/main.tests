@@ -153,6 +153,20 @@ test "a count has to be a positive whole number, and makes no sense for a record
   })
 }
 
+test "a pick needs a recording, and a list of its windows" with scenarios {
+  with_tool(() => {
+    bad = "check --from rig --pick{each("", "=", " 0", " 0-1", " 1,", " x", " -1", " 2", " 1-99999999999999999999")}"
+    result = run_command(each(bad, "check --pick 1", "check --count 2 --pick 1", "record --pick 1"))
+    expect result.exit_code == 2 and result.stdout == "" and result.stderr.contains("--pick")
+  })
+}
+
+test "picking the only window changes nothing" with scenarios {
+  with_tool(() => {
+    expect run_command("check --from rig --pick 1") == run_command("check --from rig")
+  })
+}
+
 table Damage     | from: Str   | to: Str     | message: Str {
   repeated_id    | `"id":812`  | `"id":811`  | "a thread is listed twice"
   over_whole     | `"ran":610` | `"ran":711` | "add up to more than 1000"

@@ -35,28 +35,39 @@ fn opening(measured: Series, found: Diagnosis) -> Text {
   claim if measured.is_single() { result == summary(measured.last(), found.alone[0]) }
 
   if measured.is_single() { return summary(measured.last(), found.alone[0]) }
-  "{measured.windows.size} windows on {processors(measured.last().online.set.list())}: "
+  "{judged(measured, found)} on {processors(measured.last().online.set.list())}: "
     + "{found.windows_with(:overloaded).size} overloaded, "
     + "{found.windows_with(:in_doubt).size} in doubt, "
     + "{found.windows_with(:fits).size} fitting.\n"
 }
 
-// Says which window a paragraph is from, and which others of `windows` it stands for.
-fn heading(measured: Series, shown: Size, windows: [Size]) -> Text {
+fn is_all_picked(measured: Series, found: Diagnosis) -> Bool {
+  found.picked.size == measured.windows.size
+}
+
+fn judged(measured: Series, found: Diagnosis) -> Text {
+  if is_all_picked(measured, found) { return "{measured.windows.size} windows" }
+  numbers = List.filled_by(found.picked.size, at => found.number(at))
+  "{numbers.size} of {measured.windows.size} windows ({cpus.format(numbers)})"
+}
+
+// Says which picked window a paragraph is from, and which others of `windows` it stands for.
+fn heading(measured: Series, found: Diagnosis, shown: Size, windows: [Size]) -> Text {
   if measured.is_single() { return "" }
-  others = windows.filter(at => at != shown).map(at => Size(at + 1))
-  if others.is_empty() { return "Window {shown + 1}:\n" }
-  "Window {shown + 1} (also {cpus.format(others)}):\n"
+  others = windows.filter(at => at != shown).map(at => found.number(at))
+  if others.is_empty() { return "Window {found.number(shown)}:\n" }
+  "Window {found.number(shown)} (also {cpus.format(others)}):\n"
 }
 
 fn first_doubt(measured: Series, found: Diagnosis) -> Text {
   spec doubted = found.windows_with(:in_doubt)
   claim doubted.first() is some(at)
-    and result.starts_with("{heading(measured, at, doubted)}No verdict")
+    and result.starts_with("{heading(measured, found, at, doubted)}No verdict")
 
   windows = found.windows_with(:in_doubt)
   first = windows[0]
-  heading(measured, first, windows) + no_verdict(measured.windows[first], found.alone[first].doubts)
+  heading(measured, found, first, windows)
+    + no_verdict(found.window(measured, first), found.alone[first].doubts)
 }
 
 fn no_verdict(measured: Machine, found: Doubts) -> Text {
@@ -104,7 +115,7 @@ fn overloads(measured: Series, found: Diagnosis) -> List<Text> {
 
   if measured.is_single() { return crowding(measured.last(), found.alone[0]) }
   bursts.gather(found.alone).map(
-    burst => heading(measured, burst.window, burst.windows)
+    burst => heading(measured, found, burst.window, burst.windows)
       + overload(found.alone[burst.window], burst.group)
   )
 }
@@ -248,11 +259,18 @@ fn suggestions(measured: Series, found: Diagnosis) -> Text {
   for thread in measured.last().threads {
     for at in own.get(thread.id) else continue {
       (cpu, loss) = (found.plan.grants[at].cpu, found.plan.losses[at])
-      rows.push(["{thread.id}", thread.name, "{cpu}", "{loss.shortfall}", "{loss.window + 1}"])
+      rows.push([
+        "{thread.id}",
+        thread.name,
+        "{cpu}",
+        "{loss.shortfall}",
+        "{found.number(loss.window)}",
+      ])
     }
   }
 
   var solved = "Solved again in every window"
+  if not is_all_picked(measured, found) { solved = "Solved again in every picked window" }
   if measured.is_single() {
     solved = "Solved again"
     for edit row in rows { _ = row.pop() }
@@ -276,11 +294,11 @@ fn commands(found: Diagnosis) -> Text {
 
 fn remainder(measured: Series, found: Diagnosis) -> Text {
   spec shown = found.plan.worst_window()
-  claim result.ends_with(beyond_relief(measured.windows[shown], found, shown))
+  claim result.ends_with(beyond_relief(found.window(measured, shown), found, shown))
 
   worst = found.plan.worst_window()
-  heading(measured, worst, found.plan.windows_left_short())
-    + beyond_relief(measured.windows[worst], found, worst)
+  heading(measured, found, worst, found.plan.windows_left_short())
+    + beyond_relief(found.window(measured, worst), found, worst)
 }
 
 fn beyond_relief(measured: Machine, found: Diagnosis, window: Size) -> Text {

@@ -17,10 +17,10 @@ spec fn is_planned_from(
 }
 
 spec fn is_all_planned(measured: Series, marks: [Text], found: Diagnosis) -> Bool {
-  covers_every_window(measured, found)
+  covers_picked_windows(measured, found)
     and holds.is_history(found.history, measured, marks)
     and every at, planned in found.planned {
-      is_planned_from(planned, found.history, measured.windows[at], found.alone[at])
+      is_planned_from(planned, found.history, found.window(measured, at), found.alone[at])
     }
 }
 
@@ -35,7 +35,7 @@ proof fn limit_is_beyond_relief(
   at: Size,
   widest: [allocation.Need],
 ) {
-  require is_all_planned(measured, marks, found), at < measured.windows.size
+  require is_all_planned(measured, marks, found), at < found.picked.size
   require relief.is_widest(found.planned[at], widest),
     relief.is_at_limit(widest, found.plan.outcomes[at])
   claim is_beyond_relief(measured, marks, found, at)
@@ -56,7 +56,7 @@ proof fn permitted_is_allowed(measured: Series, marks: [Text], found: Diagnosis,
     }
   } by {
     if thread.id == grant.id and planned.openable[position].has(grant.cpu) {
-      one_window_speaks_for_all(measured, marks, at, thread, grant)
+      one_window_speaks_for_all(measured, marks, found.picked[at], thread, grant)
     }
   }
 }
