@@ -460,3 +460,62 @@ test "a bad window is refused even if it isn't picked" with scenarios {
   stderr = "too-many: -: window 2: its online processors differ from the first window's\n"
   expect_check(windows, "--pick {each("1,3", "1", "4")}", CommandResult { exit_code: 2, stderr })
 }
+
+test "a window that isn't picked still keeps a thread from being widened" with scenarios {
+  windows: List<Text> = [
+    window("'online':'0-2'", [thread(811, "can-init", 100, 0, "0")]),
+    window("'online':'0-2'", [
+      thread(811, "can-rx", 300, 600, "0"),
+      thread(940, "gzip", 300, 500, "0"),
+      thread(1100, "camera", 300, 400, "0"),
+    ]),
+    window("'online':'0-2'", [
+      thread(811, "can-rx", 600, 0, "0"),
+      thread(1100, "camera", 300, 0, "0,2"),
+    ]),
+  ]
+
+  stdout = """
+    1 of 3 windows (2) on processors 0-2: 1 overloaded, 0 in doubt, 0 fitting.
+
+    Window 2:
+    Overloaded: 3 threads confined to processor 0. Demand 2400, capacity 1000, short by 1400.
+      THREAD  NAME    PROCESS        RAN  WAITED  DEMAND  ALLOWED
+         811  can-rx  can-rx (811)   300     600     900  0
+         940  gzip    gzip (940)     300     500     800  0
+        1100  camera  camera (1100)  300     400     700  0
+
+    Window 2:
+    No added permission can meet the remaining 1400: 3 threads can't go beyond processor 0.
+      Thread can-rx (811) is marked as fixed.
+      Thread gzip (940) is gone by the last window.
+      Thread camera (1100) is not the same in every window.
+
+    """
+  expect_check(windows, "--pick 2 --fixed can-init", CommandResult { exit_code: 1, stdout })
+}
+
+test "a suggestion has its name from the recording's last window, picked or not" with scenarios {
+  renamed = Stage.quiet.window().replace("logger", "archiver")
+  stdout = """
+    1 of 2 windows (1) on processors 0-2: 1 overloaded, 0 in doubt, 0 fitting.
+
+    Window 1:
+    Overloaded: 2 threads confined to processor 0. Demand 1400, capacity 1000, short by 400.
+      THREAD  NAME    PROCESS       RAN  WAITED  DEMAND  ALLOWED
+         811  can-rx  can-rx (811)  500     300     800  0
+         920  logger  logger (920)  450     150     600  0
+
+    Suggested permissions. Solved again in every picked window with all of these, all the demand fits.
+      THREAD  NAME      ADD PROCESSOR  SHORT WITHOUT IT  IN WINDOW
+         920  archiver              2               400          1
+
+    To add them, run these, and then measure again:
+      taskset -pc 0,2 920
+
+    """
+  expect_check([Stage.large_burst.window(), renamed], "--pick 1 --fixed can-rx", CommandResult {
+    exit_code: 1,
+    stdout,
+  })
+}

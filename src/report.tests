@@ -444,7 +444,7 @@ fn expect_bursts(rigs: [Rig], report: Str) {
   expect unshown.is_empty() and order.is_sorted() and not report.contains("to spare")
 }
 
-fn expect_one_plan(rigs: [Rig], report: Str) {
+fn expect_one_plan(rigs: [Rig], solved_in: Str, report: Str) {
   last = rigs[rigs.size - 1]
   rows = paragraphs(report, "Suggested").flat_map(paragraph => rows_in(paragraph))
   permissions = rows.map(row => (number(row[0]), mask_in(row[row.size - 3])))
@@ -466,7 +466,7 @@ fn expect_one_plan(rigs: [Rig], report: Str) {
 
     worst = left.max() else 0
     outcome = if worst == 0 { "all the demand fits" } else { "it is still short by {worst}" }
-    expect report.contains("Solved again in every window with all of these, {outcome}.\n")
+    expect report.contains("Solved again in {solved_in} with all of these, {outcome}.\n")
   }
 
   remainders = headed(report, "No added permission")
@@ -484,6 +484,62 @@ fn expect_one_plan(rigs: [Rig], report: Str) {
   }
 }
 
+// Bit n of `picked` is for window n. A window that isn't picked is as if nothing ran in it, except
+// that it isn't counted. It still shows which threads there were, and how they were set up.
+fn expect_series(recorded: [Rig], picked: Int, result: CommandResult) {
+  numbers = model.set_of(picked).list()
+  var rigs = copy recorded
+  for at, edit rig in rigs {
+    if numbers.has(at + 1) { continue }
+    rig.used = none
+    for edit worker in rig.workers { worker = Worker { ..worker, demand: 0, ran: 0 } }
+  }
+
+  codes = rigs.map(rig => rig.exit_code())
+  [fitting, overloaded, doubted] = [0, 1, 2].map(
+    code => numbers.count(one => codes[one - 1] == code)
+  ) else panic("there are three")
+  exit_code = if overloaded > 0 { 1 } else if doubted > 0 { 2 } else { 0 }
+  expect result.stderr == "" and result.exit_code == exit_code
+  is_whole = numbers.size == rigs.size
+  if is_whole {
+    expect result.stdout.starts_with("{rigs.size} windows on processors ")
+  } else {
+    expect result.stdout.starts_with("{numbers.size} of {rigs.size} windows (")
+    expect mask_in(between(result.stdout, "(", ") on processors ")) == picked
+  }
+
+  expect result.stdout.contains(
+    ": {overloaded} overloaded, {doubted} in doubt, {fitting} fitting.\n\n"
+  )
+  expect result.stdout.contains("\nFits") == (exit_code == 0)
+  if exit_code == 2 {
+    at = expect_heading(headed(result.stdout, "No verdict")[0], codes.map(code => Int(code)))
+    expect doubts_in(result.stdout) == doubts_of(rigs[at])
+  } else {
+    expect doubts_in(result.stdout).is_empty()
+  }
+
+  expect_bursts(rigs, result.stdout)
+  expect_one_plan(
+    rigs,
+    if is_whole { "every window" } else { "every picked window" },
+    result.stdout,
+  )
+}
+
+fn check_series(rigs: [Rig], marks: [Text], picked: Int? = none) -> CommandResult {
+  var options = marks.map(mark => " --fixed {mark}").join("")
+  if picked is some(mask) { options.add(" --pick {listed(mask)}") }
+  run_command("check --from -{options}", input: rigs.map(rig => rig.recording()).join(""))
+}
+
+fn every_window(rigs: [Rig]) -> Int { (2 << rigs.size) - 2 }
+
+fn random_pick(rigs: [Rig], edit rng: random.Rng) -> Int {
+  2 * (1 + rng.below((1 << rigs.size) - 1))
+}
+
 test "the report on a series agrees with the model" (seed: u64) with scenarios {
   var rng = random.new(seed)
   scenarios.run(
@@ -491,28 +547,47 @@ test "the report on a series agrees with the model" (seed: u64) with scenarios {
     autostart: false,
     () => for _ in 0..5 {
       (rigs, marks) = random_series(edit rng)
-      options = marks.map(mark => " --fixed {mark}").join("")
-      input = rigs.map(rig => rig.recording()).join("")
-      result = run_command("check --from -{options}", input: input)
-      codes = rigs.map(rig => rig.exit_code())
-      [fitting, overloaded, doubted] =
-        [0, 1, 2].map(code => codes.count(one => one == code)) else panic("there are three")
-      exit_code = if overloaded > 0 { 1 } else if doubted > 0 { 2 } else { 0 }
-      expect result.stderr == "" and result.exit_code == exit_code
-      expect result.stdout.starts_with("{rigs.size} windows on processors ")
-      expect result.stdout.contains(
-        ": {overloaded} overloaded, {doubted} in doubt, {fitting} fitting.\n\n"
-      )
-      expect result.stdout.contains("\nFits") == (exit_code == 0)
-      if exit_code == 2 {
-        at = expect_heading(headed(result.stdout, "No verdict")[0], codes.map(code => Int(code)))
-        expect doubts_in(result.stdout) == doubts_of(rigs[at])
-      } else {
-        expect doubts_in(result.stdout).is_empty()
-      }
-
-      expect_bursts(rigs, result.stdout)
-      expect_one_plan(rigs, result.stdout)
+      expect_series(rigs, every_window(rigs), check_series(rigs, marks))
     },
   )
+}
+
+test "the report on picked windows agrees with the model" (seed: u64) with scenarios {
+  var rng = random.new(seed)
+  scenarios.run(
+    main.main,
+    autostart: false,
+    () => for _ in 0..5 {
+      (rigs, marks) = random_series(edit rng)
+      picked = random_pick(rigs, edit rng)
+      expect_series(rigs, picked, check_series(rigs, marks, picked))
+    },
+  )
+}
+
+// The exit code, and all that's printed except the plan and what it leaves.
+fn judgement(result: CommandResult) -> (Int, List<Text>) {
+  parts = result.stdout.split_text("\n\n").filter(
+    part => not part.starts_with("Suggested")
+      and not part.starts_with("To add them")
+      and not part.contains("\nNo added permission")
+  )
+  (result.exit_code, parts.map(part => copy part.trim()))
+}
+
+test "whatever the other windows hold, the counts, groups and verdict are the same" (seed: u64)
+    with scenarios {
+  var rng = random.new(seed)
+  (rigs, _) = random_series(edit rng)
+  picked = random_pick(rigs, edit rng)
+  var others = copy rigs
+  for at, edit rig in others {
+    if model.set_of(picked).has(at + 1) { continue }
+    rig = Rig { ..random_rig(edit rng), online: rig.online, isolated: rig.isolated }
+  }
+
+  scenarios.run(main.main, autostart: false, () => {
+    expect judgement(check_series(others, [], picked)) == judgement(check_series(rigs, [], picked))
+    expect check_series(rigs, [], every_window(rigs)) == check_series(rigs, [])
+  })
 }
