@@ -75,6 +75,9 @@ spec fn is_picked_by(picked: [Size], pick: Pick?, measured: Series) -> Bool {
 }
 
 fn pick_windows(pick: Pick?, measured: Series) -> List<Size> {
+  claim fails
+    == (pick is some(list)
+      and any number: Size { number > measured.windows.size and list.has(number) })
   claim if succeeds {
     picks.are_positions(result, measured.windows.size) and is_picked_by(result, pick, measured)
   }

@@ -51,10 +51,16 @@ pub fn Pick.positions(self, count: Size) -> List<Size>? {
   }
 
   var picked = BitSet.new()
-  for range in @ranges {
+  for done, range in @ranges {
+    invariant every earlier in @ranges[..done] { earlier.last <= count }
+    invariant every at: Size {
+      picked.has(at) == any earlier in @ranges[..done] { earlier.first <= at + 1 <= earlier.last }
+    }
+
     if range.last > count { return none }
     _ = picked.add_range(range.first - 1, range.last)
   }
 
+  prove picked.has(@ranges[0].first - 1)
   picked.list()
 }
