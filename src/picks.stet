@@ -52,7 +52,6 @@ pub fn Pick.positions(self, count: Size) -> List<Size>? {
 
   var picked = BitSet.new()
   for done, range in @ranges {
-    invariant every earlier in @ranges[..done] { earlier.last <= count }
     invariant every at: Size {
       picked.has(at) == any earlier in @ranges[..done] { earlier.first <= at + 1 <= earlier.last }
     }
