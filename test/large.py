@@ -45,3 +45,9 @@ result = check_series(windows, 2, "--fixed", "1")
 assert result.returncode == 1 and result.stdout.count("taskset") == 1, result.stderr
 assert "Window 1 (also 2-100000):\nOverloaded" in result.stdout
 assert "Window 1 (also 2-99999):\nNo added permission" in result.stdout
+
+# Picked windows keep their numbers, which go far beyond any processor's.
+result = check_series(windows, 2, "--fixed", "1", "--pick", "9000-99999,8192")
+assert result.stdout.startswith("91001 of 100000 windows (8192,9000-99999) on "), result.stderr
+assert result.returncode == 1 and "Window 8192 (also 9000-99999):\nOverloaded" in result.stdout
+assert "is gone by the last window" in result.stdout and "taskset" not in result.stdout
