@@ -94,6 +94,7 @@
 - Its list is written like processors, in any order and with repeats, but its numbers can be as high as
   the recording is long. It's refused without `--from`, or if it's empty or malformed, or has a 0 or a
   number beyond the last window. The message names `--pick`, and the exit code is 2.
+- If it's given twice, the later list counts.
 - The whole recording is read, and a bad window is refused even if it isn't picked. That's said before
   a number that's too high, and after any other fault in the list.
 - Picking every window gives the report that no `--pick` would, even for a single recording. Picking

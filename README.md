@@ -86,6 +86,19 @@ bound varies. If the burst comes from a job that starts afresh each time, change
 have the same online and isolated processors. Put the newest last, since the commands are for the
 threads in the last window.
 
+To leave out windows that you don't care about, such as those in which the rig was starting up, list
+the others with `--pick`. The list is written like processors, as in `3-20` or `2,5-7`, and it needs
+`--from`.
+
+    $ out/too-many check --from run.json --fixed reader --pick 3-19
+    17 of 20 windows (3-19) on processors 0-3: 3 overloaded, 0 in doubt, 14 fitting.
+    ...
+
+The counts, the groups, doubt, what the plan relieves and the exit code then come from those windows
+alone, so "Fits" says nothing of the rest. Windows keep their numbers. The commands still have to be
+safe to run after the whole recording, so a thread isn't widened if it's marked in any window, varies
+in any, or is gone by the last, whether or not you picked that window.
+
 **How short a window is still useful?** About 100 ms, and prefer 200 ms or more where the burst is
 that long. A shorter burst only shows if it overloads the whole window that it falls in.
 
@@ -190,14 +203,14 @@ longer the more suggestions it has, and the more windows are overloaded:
 
 ## What's proved, and what's tested
 
-Proved, for any measurement of one window or several:
+Proved, for any measurement of one window or several. Without `--pick`, every window is picked.
 - **Marks.** A `--fixed` mark covers just the threads whose id, name, start of a name or process it
   gives, also where Linux has cut the name to 15 bytes. That a name is read from /proc as the proof
   supposes, and a prefix of a name that was cut inside a character, are only tested.
 - **Who is widened.** A thread is held back exactly when it's fixed in any window, is bound by the
   kernel, has only isolated processors to use, is gone by the last window, or isn't the same in every
-  window. No suggestion is for such a thread, or for a processor that's offline, isolated or outside
-  the thread's cpuset.
+  window. Windows that aren't picked count here too. No suggestion is for such a thread, or for a
+  processor that's offline, isolated or outside the thread's cpuset.
 - **The commands.** Each widened thread gets one `taskset` command, whose list names just the
   processors that it had and those that the plan adds. None has the id of a fixed thread. That
   taskset reads a list as the proof does, and that a thread's name can't pass for a command
@@ -206,8 +219,8 @@ Proved, for any measurement of one window or several:
   window's groups share no processor, and come worst first. That they're split as far as they can be
   is only tested. If a group's demand exceeds the processors open to it, then no allocation at all
   can meet it. In a series, the worst group on each overloaded set of processors is shown, from the
-  earliest window if there's a tie. Their order and headings, and that none is repeated, are only
-  tested.
+  earliest picked window if there's a tie. Their order and headings, and that none is repeated, are
+  only tested.
 - **The figures.** The printed demand and capacity, of the machine and of each group, are the sums
   for those threads and processors, and "short by" is their difference. The spare time is what the
   allocation leaves unused on the online processors that are in no group.
@@ -223,9 +236,13 @@ Proved, for any measurement of one window or several:
 - **A series.** All the windows that are judged or recorded together have the same online and
   isolated processors, and a measurement has as many as it was asked for. That no time between them
   goes unmeasured, and that every one of some joined recordings is read, are only tested.
+- **Picking.** The windows that are judged are just those that the list names, in order and each once.
+  The groups, the doubts and the verdict are theirs alone. A list with a 0 or a number beyond the last
+  window is never accepted. That every other well-formed list is, and the window numbers in the report,
+  are only tested.
 - **The exit code.** Once `check` has printed its whole report, it exits with 1 if some demand is
-  unmet in any window, and otherwise with 2 if anything in any is in doubt and 0 if nothing is. If it
-  fails, as it does for a mark that covers nothing, it exits with 2.
+  unmet in any picked window, and otherwise with 2 if anything in one of those is in doubt and 0 if
+  nothing is. If it fails, as it does for a mark that covers nothing, it exits with 2.
 - **Starved threads.** If two readings of a thread show it runnable, with no sleep between them,
   they count as a whole processor's demand, however little it ran. A new thread that has never slept
   counts for at least the part of the window after its start. Of a wait that was going on at a
@@ -235,19 +252,19 @@ Proved, for any measurement of one window or several:
 
 Checked on every run. It's proved that these hold of any answer that the program reaches, because it
 stops with a panic (exit code 101) if a check fails. That it always reaches one is only tested.
-- "Fits" rests on an allocation for each window that gives every thread its demand on its own
+- "Fits" rests on an allocation for each picked window that gives every thread its demand on its own
   processors, with none over full.
 - Every overload comes with a group of threads, and each group's whole-number demand exceeds all the
   processors open to it. What a window's groups are short by adds up to all that's unmet there.
-- Every window is solved again with all the suggestions. Without any one of them some window is worse,
-  and the earliest of those that lose most is found by solving it again.
+- Every picked window is solved again with all the suggestions. Without any one of them some picked
+  window is worse, and the earliest of those that lose most is found by solving it again.
 - No other permissions, among all that "Who is widened" allows, would leave less demand unmet in any
-  window. The plan needn't be the shortest.
+  picked window. The plan needn't be the shortest.
 
 Only tested: reading the command line, /proc, /sys and recordings, and handing what was read to the
 diagnosis; which of several good plans is chosen; and the rest of the report, which is its tables,
 the counts and lists in its sentences and headings, and what it says is left after the plan. The tests
 compare the solver, the plans, and the printed report and exit code with a brute-force model, for one
-window and for several. They run the program against a simulated /proc, crowd a real processor and
-then relieve it with the suggested command, fill one with short jobs, and catch a real logger's
-bursts. Cpusets and isolated processors are tested on simulated files and recordings alone.
+window, for several and for a pick of them. They run the program against a simulated /proc, crowd a
+real processor and then relieve it with the suggested command, fill one with short jobs, and catch a
+real logger's bursts. Cpusets and isolated processors are tested on simulated files and recordings alone.
