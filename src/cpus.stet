@@ -3,6 +3,8 @@ import bitset { BitSet }
 
 const max_cpus = 8192  // The most that Linux can be built for.
 
+type Number = Int where 0 <= it < max_cpus
+
 pub data Cpus { set: BitSet }
 
 pub fn Cpus.empty() -> Cpus { Cpus { set: BitSet.new() } }
@@ -33,8 +35,8 @@ pub fn parse(text: Str) -> Cpus? {
   if text.is_empty() { return Cpus { set } }
   for part in text.split(',') {
     range = try parse_range(part)
-    if range.last >= max_cpus { return none }
-    _ = set.add_range(range.first, range.last + 1)
+    last = try Number.of(range.last)
+    _ = set.add_range(range.first, last + 1)
   }
 
   Cpus { set }
@@ -49,12 +51,12 @@ pub fn parse_range(part: Str) -> Range? {
   }
 
   (from, to) = part.cut('-')
-  first = try parse_number(from)
-  last = try parse_number(to else from)
+  first = try parse_size(from)
+  last = try parse_size(to else from)
   if last < first { none } else { Range { first, last } }
 }
 
-fn parse_number(text: Str) -> Size? { Size.of(try text.parse_digits(10)) }
+fn parse_size(text: Str) -> Size? { Size.of(try text.parse_digits(10)) }
 
 // Whether taskset would read this text as naming the processor.
 pub spec fn names(text: [u8], cpu: Int) -> Bool {
