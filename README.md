@@ -122,9 +122,10 @@ The rules are simple, and can guess wrong either way.
 
 The tool also measures how much of the window each online processor wasn't idle, which a recording
 keeps as `used`. Waiting for a disk is idle. *Uncounted work* is the sum of `used` less the time that
-all the listed threads ran, and any report mentions it once it's 100 or more. A processor is then in
-doubt if its `used` is 900 or more, and at least 100 more than was run by the threads that have no
-other online processor.
+all the listed threads ran. Once that's 100 or more, a processor is in doubt if its `used` is 900 or
+more, and at least 100 more than was run by the threads that have no other online processor. The
+report on a single window gives any uncounted work of 100 or more, and how many threads ended. That on
+a series gives neither, even with just one window picked.
 
 **What to do:** find out what else runs there. Look for short jobs from scripts, for interrupts in
 /proc/interrupts, and for processes that are hidden from the tool, which running it as root on the
@@ -203,68 +204,74 @@ longer the more suggestions it has, and the more windows are overloaded:
 
 ## What's proved, and what's tested
 
-Proved, for any measurement of one window or several. Without `--pick`, every window is picked.
-- **Marks.** A `--fixed` mark covers just the threads whose id, name, start of a name or process it
-  gives, also where Linux has cut the name to 15 bytes. That a name is read from /proc as the proof
-  supposes, and a prefix of a name that was cut inside a character, are only tested.
+The proofs take a measurement as given. **That it's true to the machine is only tested,** and so is
+reading the command line and recordings. REVIEWS.md lists the known bugs there.
+
+Proved, for one window or several. Without `--pick`, every window is picked.
+- **Marks.** A `--fixed` mark covers just the threads that it gives by id, by name, by the start of a
+  name or by process, even where Linux has cut the name to 15 bytes. The start of a name that was cut
+  inside a character is only tested.
 - **Who is widened.** A thread is held back exactly when it's fixed in any window, is bound by the
   kernel, has only isolated processors to use, is gone by the last window, or isn't the same in every
   window. Windows that aren't picked count here too. No suggestion is for such a thread, or for a
   processor that's offline, isolated or outside the thread's cpuset.
-- **The commands.** Each widened thread gets one `taskset` command, whose list names just the
-  processors that it had and those that the plan adds. None has the id of a fixed thread. That
-  taskset reads a list as the proof does, and that a thread's name can't pass for a command
-  elsewhere in the report, are only tested.
-- **The groups.** A group lists only processors that one of its threads may use, each once. A
-  window's groups share no processor, and come worst first. That they're split as far as they can be
-  is only tested. If a group's demand exceeds the processors open to it, then no allocation at all
-  can meet it. In a series, the worst group on each overloaded set of processors is shown, from the
-  earliest picked window if there's a tie. Their order and headings, and that none is repeated, are
+- **The commands.** Each widened thread gets one `taskset` command, which names just the processors
+  that it had and those that the plan adds. No command has the id of a fixed thread.
+- **The groups.** A group lists only processors that one of its threads may use. A window's groups
+  share no processor, and are ranked worst first. If a group's demand exceeds the processors open to
+  it, no allocation can meet it. For each overloaded set of processors, a series shows the worst
+  group, or the earliest if there's a tie.
+- **The figures.** A group's printed demand and capacity are the sums for its threads and processors,
+  and "short by" is their difference. The report on a single window also has the right totals for the
+  machine, and the right uncounted work. Its spare time is what the allocation leaves unused on the
+  online processors that are in no group.
+- **Doubt.** A processor or a thread is in doubt exactly when the rules above say so. If the demand
+  fits, you're told "No verdict" when anything is in doubt, and "Fits" otherwise.
+- **Cpusets.** A recording is never accepted or written in which a thread that isn't bound is allowed
+  an online processor outside its cpuset. If Linux itself shows such a thread, its cpuset is taken to
+  include that processor.
+- **A series.** Windows that are judged or recorded together have the same online and isolated
+  processors. A measurement has as many windows as you asked for.
+- **Picking.** Just the listed windows are judged, in order and each once. The groups, the doubts and
+  the verdict are theirs alone. A list with a 0 or a number beyond the last window is never accepted.
+- **The exit code.** After a whole report, `check` exits with 1 if some demand is unmet in a picked
+  window, or else with 2 if one is in doubt, or else with 0. If it fails, as it does for a mark that
+  covers nothing, it exits with 2.
+- **Threads that never sleep.** A thread that's runnable at two readings, and didn't sleep between
+  them, counts as a whole processor, however little it ran. A new thread that has never slept counts
+  for at least its life so far, less 10 ms. The demand of a thread that does sleep, starved or not, is
   only tested.
-- **The figures.** The printed demand and capacity, of the machine and of each group, are the sums
-  for those threads and processors, and "short by" is their difference. The spare time is what the
-  allocation leaves unused on the online processors that are in no group.
-- **Doubt.** The processors and threads that are found in doubt are exactly those that the rules
-  above give, and the printed figure for uncounted work is right. If the demand fits, the verdict
-  opens with "No verdict" if anything is in doubt, below a heading in a series, and with "Fits"
-  otherwise. That each doubt is then named, in order, and from the earliest window, is only tested.
-  Two readings of a processor's idle time give the share of the time between them that wasn't idle.
-  Taking them, and making `used` of them, are only tested.
-- **Cpusets.** No machine is judged or recorded in which a thread that isn't bound is allowed an
-  online processor outside its cpuset. That no other recording is refused for this, and that
-  `check --from` judges what `record` wrote as `check` would have, are only tested.
-- **A series.** All the windows that are judged or recorded together have the same online and
-  isolated processors, and a measurement has as many as it was asked for. That no time between them
-  goes unmeasured, and that every one of some joined recordings is read, are only tested.
-- **Picking.** The windows that are judged are just those that the list names, in order and each once.
-  The groups, the doubts and the verdict are theirs alone. A list with a 0 or a number beyond the last
-  window is never accepted. That every other well-formed list is, and the window numbers in the report,
-  are only tested.
-- **The exit code.** Once `check` has printed its whole report, it exits with 1 if some demand is
-  unmet in any picked window, and otherwise with 2 if anything in one of those is in doubt and 0 if
-  nothing is. If it fails, as it does for a mark that covers nothing, it exits with 2.
-- **Starved threads.** If two readings of a thread show it runnable, with no sleep between them,
-  they count as a whole processor's demand, however little it ran. A new thread that has never slept
-  counts for at least the part of the window after its start. Of a wait that was going on at a
-  reading, no more is put before the reading than really came before it. Taking and pairing the
-  readings, watching a thread until it runs, and placing a start in the window are only tested.
+- **Two steps of measuring.** Two readings of a processor's idle time give the share of the time
+  between them that it wasn't idle. When a wait is split at a reading, the part before is never
+  overstated, so long as Linux's counters are up to date.
 - **Looking changes nothing.** It only reads files, and runs no program.
 
-Checked on every run. It's proved that these hold of any answer that the program reaches, because it
-stops with a panic (exit code 101) if a check fails. That it always reaches one is only tested.
+Checked on every run. If one of these checks fails, the program stops with a panic (exit code 101), so
+it's proved that they hold of any answer that it gives. That it always gives one is only tested.
 - "Fits" rests on an allocation for each picked window that gives every thread its demand on its own
   processors, with none over full.
 - Every overload comes with a group of threads, and each group's whole-number demand exceeds all the
   processors open to it. What a window's groups are short by adds up to all that's unmet there.
-- Every picked window is solved again with all the suggestions. Without any one of them some picked
-  window is worse, and the earliest of those that lose most is found by solving it again.
+- Every picked window is solved again with all the suggestions. Without any one of them, some picked
+  window is worse. The plan finds the window that loses most, or the earliest if there's a tie.
 - No other permissions, among all that "Who is widened" allows, would leave less demand unmet in any
   picked window. The plan needn't be the shortest.
 
-Only tested: reading the command line, /proc, /sys and recordings, and handing what was read to the
-diagnosis; which of several good plans is chosen; and the rest of the report, which is its tables,
-the counts and lists in its sentences and headings, and what it says is left after the plan. The tests
-compare the solver, the plans, and the printed report and exit code with a brute-force model, for one
-window, for several and for a pick of them. They run the program against a simulated /proc, crowd a
-real processor and then relieve it with the suggested command, fill one with short jobs, and catch a
-real logger's bursts. Cpusets and isolated processors are tested on simulated files and recordings alone.
+Only tested:
+- **Measuring.** Reading /proc and /sys, finding a thread's name and cpuset, telling that two readings
+  are of the same thread, placing a thread's start in the window, and watching one until it runs. Also
+  how long a window lasts, and that no time between windows goes unmeasured.
+- **Input.** That good recordings and `--pick` lists are accepted, that all of some joined recordings
+  are read, and that `check --from` judges what `record` wrote as `check` would have.
+- **Choices.** That groups are split as far as they can be, and which of several good plans is chosen.
+- **The rest of the report.** Its tables, headings and window numbers, the counts and lists in its
+  sentences, and what it says is left after the plan. Also the order in which groups are printed, that
+  none is repeated, and that each doubt of the earliest window in doubt is named.
+- **Running the commands.** That `taskset` reads a list as the proof does, and that a thread's name
+  can't pass for a command in the report.
+
+The tests compare the solver, the plans, and the printed report and exit code with a brute-force model,
+for one window, for several and for a pick of them. They run the program against a simulated /proc,
+crowd a real processor and then relieve it with the suggested command, fill one with short jobs, and
+catch a real logger's bursts. Cpusets and isolated processors are tested on simulated files and
+recordings alone.
