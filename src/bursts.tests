@@ -519,3 +519,96 @@ test "a suggestion has its name from the recording's last window, picked or not"
     stdout,
   })
 }
+
+// What can-rx and logger each ran and waited, on processor 0 of these.
+fn day(can_rx: (Int, Int), logger: (Int, Int), online: Str = "0-1") -> Text {
+  threads = [
+    thread(811, "can-rx", can_rx.0, can_rx.1, "0"),
+    thread(920, "logger", logger.0, logger.1, "0"),
+  ]
+
+  window("'online':'{online}'", threads) + "\n"
+}
+
+fn quiet_day(online: Str = "0-1") -> Text { day((600, 0), (50, 0), online) }
+
+fn check_files(options: Str, files: [(Str, Text)], input: Str = "") -> CommandResult {
+  var result = CommandResult {}
+  scenarios.run(main.main, autostart: false, () => {
+    for (name, contents) in files { scenarios.write_file(name, contents) }
+    result = run_command("check {options}", input: input)
+  })
+
+  result
+}
+
+test "an overload in the first of two files is reported" with scenarios {
+  files = [("mon.json", day((400, 200), (600, 300))), ("tue.json", quiet_day())]
+  stdout = """
+    2 windows on processors 0-1: 1 overloaded, 0 in doubt, 1 fitting.
+
+    Window 1:
+    Overloaded: 2 threads confined to processor 0. Demand 1500, capacity 1000, short by 500.
+      THREAD  NAME    PROCESS       RAN  WAITED  DEMAND  ALLOWED
+         920  logger  logger (920)  600     300     900  0
+         811  can-rx  can-rx (811)  400     200     600  0
+
+    Suggested permissions. Solved again in every window with all of these, all the demand fits.
+      THREAD  NAME    ADD PROCESSOR  SHORT WITHOUT IT  IN WINDOW
+         920  logger              1               500          1
+
+    To add them, run these, and then measure again:
+      taskset -pc 0-1 920
+
+    """
+  expect check_files("--from mon.json --from tue.json --fixed can-rx", files)
+    == CommandResult { exit_code: 1, stdout }
+}
+
+test "windows are numbered and picked through files and standard input" with scenarios {
+  files = [
+    ("wed.json", day((400, 200), (600, 300)) + quiet_day()),
+    ("mon.json", day((500, 100), (500, 100)) + quiet_day()),
+  ]
+
+  stdout = """
+    3 of 5 windows (2-4) on processors 0-1: 1 overloaded, 0 in doubt, 2 fitting.
+
+    Window 4:
+    Overloaded: 2 threads confined to processor 0. Demand 1200, capacity 1000, short by 200.
+      THREAD  NAME    PROCESS       RAN  WAITED  DEMAND  ALLOWED
+         811  can-rx  can-rx (811)  500     100     600  0
+         920  logger  logger (920)  500     100     600  0
+
+    Suggested permissions. Solved again in every picked window with all of these, all the demand fits.
+      THREAD  NAME    ADD PROCESSOR  SHORT WITHOUT IT  IN WINDOW
+         920  logger              1               200          4
+
+    To add them, run these, and then measure again:
+      taskset -pc 0-1 920
+
+    """
+  options = "--from wed.json --from - --from mon.json --pick 2-4 --fixed can-rx"
+  expect check_files(options, files, input: quiet_day()) == CommandResult { exit_code: 1, stdout }
+}
+
+test "a later file with other online processors is refused" with scenarios {
+  files = [("mon.json", quiet_day().repeat(2)), ("tue.json", quiet_day(online: "0-2"))]
+  stderr = "too-many: tue.json: window 3: its online processors differ from the first window's\n"
+  expect check_files("--from mon.json --from tue.json", files)
+    == CommandResult { exit_code: 2, stderr }
+}
+
+test "each file has to hold whole recordings, even if they'd be whole once joined" with scenarios {
+  cut = each(0, 20)
+  files = [("mon.json", quiet_day()[..cut] + "\n"), ("tue.json", copy quiet_day()[cut..])]
+  result = check_files("--from mon.json --from tue.json", files)
+  expect result.exit_code == 2 and result.stdout == ""
+  expect result.stderr.starts_with("too-many: mon.json: ")
+}
+
+test "standard input can't be given twice" with scenarios {
+  options = "--from - {each("", "--from mon.json ")}--from -"
+  result = check_files(options, [("mon.json", quiet_day())], input: quiet_day())
+  expect result.exit_code == 2 and result.stdout == "" and result.stderr.contains("--from")
+}
