@@ -591,3 +591,52 @@ test "whatever the other windows hold, the counts, groups and verdict are the sa
     expect check_series(rigs, [], every_window(rigs)) == check_series(rigs, [])
   })
 }
+
+// Deals the recordings out in order among one or more files, of which one may be standard input.
+// Returns the file that each is in.
+fn deal(count: Int, edit rng: random.Rng) -> List<Text> {
+  piped = rng.below(5)
+  var names = List<Text>(), file = 0
+  for _ in 0..count {
+    names.push(if file == piped { "-" } else { "{9 - file}.json" })
+    file += min(rng.below(3), 1)
+  }
+
+  names
+}
+
+fn check_dealt(recordings: [Text], names: [Text], options: Str) -> CommandResult {
+  var files = Map<Text, Text>(), command = "check{options}"
+  for at, name in names { files.get_or_insert(name, "").add(recordings[at]) }
+  for name, contents in files {
+    if name != "-" { scenarios.write_file(name, contents) }
+    command.add(" --from {name}")
+  }
+
+  run_command(command, input: files.get("-") else "")
+}
+
+test "however windows are dealt among files, every one is judged or refused" (seed: u64)
+    with scenarios {
+  var rng = random.new(seed)
+  (rigs, marks) = random_series(edit rng)
+  picked = random_pick(rigs, edit rng)
+  options = marks.map(mark => " --fixed {mark}").join("") + " --pick {listed(picked)}"
+  names = deal(rigs.size, edit rng)
+  var recordings = rigs.map(rig => rig.recording())
+  scenarios.run(main.main, autostart: false, () => {
+    expect_series(rigs, picked, check_dealt(recordings, names, options))
+
+    bad = rng.below(rigs.size)
+    recordings[bad] = match rng.below(3) {
+      0 if bad > 0 => Rig { ..rigs[bad], isolated: rigs[bad].isolated ^ 1 }.recording()
+      1 if names.count(name => name == names[bad]) == 1 => "\n"
+      else => copy recordings[bad].trim_suffix("}")
+    }
+
+    result = check_dealt(recordings, names, options)
+    expect result.exit_code == 2 and result.stdout == ""
+    expect result.stderr.starts_with("too-many: {names[bad]}: ")
+    expect result.stderr.contains(": window {bad + 1}: ") == (bad > 0)
+  })
+}
