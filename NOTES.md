@@ -27,6 +27,7 @@
 11. Whatever `record` writes, `check --from` accepts, and judges as `check` would have.
 12. No time between the windows of a series goes unmeasured, for threads or for processors.
 13. A window that I didn't pick never changes the counts, the groups or the verdict.
+14. Every recording that I name is judged or refused.
 
 ## Other rules
 - All waiting is demand, even if threads only wait because they wake together or have a quota.
@@ -73,7 +74,8 @@
   work. It lasts `--window` in all, or twice as long as that reading if that's more.
 - A series is refused at its first window that's bad, or whose online or isolated processors differ
   from the first's. That goes for a measured series too. The message names the window, as in
-  "window 2", unless it's the first, and counts bytes from that window's start.
+  "window 2", unless it's the first, and counts bytes from that window's start. It also names the
+  file, and numbers the windows through all the files.
 - Groups that are confined to exactly the same processors are shown once, from the window where
   they're short by most. That includes groups with no processor, of which one window can have several.
 - Groups come worst first, then by window, then by lowest processor, and one with none comes first.

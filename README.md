@@ -7,8 +7,8 @@ changes nothing itself.
 
 ## Running it
 
-Build it with `stet release -o out/too-many`. It only reads /proc and /sys, and a recording
-if you name one.
+Build it with `stet release -o out/too-many`. It only reads /proc and /sys, and any recordings
+that you name.
 
     out/too-many check                            # measure this machine for 2 seconds, and report
     out/too-many record --window 10s > rig.json   # keep a measurement, to edit or to check elsewhere
@@ -82,9 +82,10 @@ Threads are matched by id, and a mark that covers one in any window fixes it in 
 widened if it's gone by the last window, or if its process, its processors, its cpuset or its being
 bound varies. If the burst comes from a job that starts afresh each time, change what starts it.
 
-`--from` also reads recordings that you've joined, as with `cat mon.json tue.json`, so long as they
-have the same online and isolated processors. Put the newest last, since the commands are for the
-threads in the last window.
+To judge several recordings as one series, repeat `--from`, as in `--from mon.json --from tue.json`,
+or join them with `cat`. They need the same online and isolated processors. Each file must hold one
+or more whole recordings, and `-`, for standard input, can be given once. Put the newest last, since
+the commands are for the threads in the last window.
 
 To leave out windows that you don't care about, such as those in which the rig was starting up, list
 the others with `--pick`. The list is written like processors, as in `3-20` or `2,5-7`, and it needs
@@ -261,8 +262,8 @@ Only tested:
 - **Measuring.** Reading /proc and /sys, finding a thread's name and cpuset, telling that two readings
   are of the same thread, placing a thread's start in the window, and watching one until it runs. Also
   how long a window lasts, and that no time between windows goes unmeasured.
-- **Input.** That good recordings and `--pick` lists are accepted, that all of some joined recordings
-  are read, and that `check --from` judges what `record` wrote as `check` would have.
+- **Input.** That good recordings and `--pick` lists are accepted, that every window of every file
+  is read, and that `check --from` judges what `record` wrote as `check` would have.
 - **Choices.** That groups are split as far as they can be, and which of several good plans is chosen.
 - **The rest of the report.** Its tables, headings and window numbers, the counts and lists in its
   sentences, and what it says is left after the plan. Also the order in which groups are printed, that

@@ -33,15 +33,16 @@ type Count = Int where it > 0, "must be 1 or more"
 const usual_window = 2s
 
 data Check {
-  window: Window?,        // how long to measure each window for (default: 2s)
-  count: Count?,          // measure N windows, one straight after another (default: 1)
-  from: cli.FileOrDash?,  // read one or more recordings in place of measuring
-  pick: Pick?,            // judge only these windows of the recording, such as 2,5-7
-  fixed: List<Text>,      // never widen the threads or processes with this id, name or prefix*
+  window: Window?,             // how long to measure each window for (default: 2s)
+  count: Count?,               // measure N windows, one straight after another (default: 1)
+  from: List<cli.FileOrDash>,  // read recordings in place of measuring; repeat it to join files
+  pick: Pick?,                 // judge only these windows of the recording, such as 2,5-7
+  fixed: List<Text>,           // never widen the threads or processes with this id, name or prefix*
 }
-  where window is none or from is none, "--window can't be used with --from",
-    count is none or from is none, "--count can't be used with --from",
-    pick is none or from is not none, "--pick can only be used with --from"
+  where window is none or from.is_empty(), "--window can't be used with --from",
+    count is none or from.is_empty(), "--count can't be used with --from",
+    pick is none or not from.is_empty(), "--pick can only be used with --from",
+    from.count(file => file.file() is none) <= 1, "--from can only be given - once"
 
 data Record {
   window: Window = usual_window,  // how long to measure each window for
@@ -58,9 +59,20 @@ Record is cli.Cli
 
 type Failure { message: Text }
 
-fn read_recording(file: cli.FileOrDash) -> Series {
-  recording = io.reader_or_stdin(file.path()).read_all() catch e { fail Failure { message: "{e}" } }
-  series.decode(recording) catch e { fail Failure { message: "{file.text()}: {e}" } }
+fn read_recordings(files: [cli.FileOrDash]) -> Series {
+  require not files.is_empty()
+
+  var measured = read_with(files[0], recordings => series.decode(recordings))
+  for file in files[1..] {
+    read_with(file, recordings => measured.add_recorded(recordings))
+  }
+
+  measured
+}
+
+fn read_with<T: Owned, E: Shown>(file: cli.FileOrDash, decode: fn([u8]) -> T fails E) -> T {
+  contents = io.reader_or_stdin(file.path()).read_all() catch e { fail Failure { message: "{e}" } }
+  decode(contents) catch e { fail Failure { message: "{file.text()}: {e}" } }
 }
 
 fn measure_for(window: Window, count: Count) -> Series {
@@ -119,10 +131,10 @@ fn check(options: Check) -> u8 {
     }
   }
 
-  measured = if options.from is some(file) {
-    read_recording(file)
-  } else {
+  measured = if options.from.is_empty() {
     measure_for(options.window else usual_window, options.count else 1)
+  } else {
+    read_recordings(options.from)
   }
 
   picked = pick_windows(options.pick, measured)

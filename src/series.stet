@@ -54,16 +54,22 @@ pub fn encode(measured: Series) -> Text {
 pub fn decode(recordings: [u8]) -> Series {
   // Cutting would add a third to the time that a single recording takes.
   if (some(machine.decode(recordings)) catch _ { none }) is some(only) { return Series.of(only) }
-  var (first, rest) = cut_first(recordings)
+  (first, rest) = cut_first(recordings)
   var measured = Series.of(machine.decode(first))
-  while not rest.is_empty() {
+  if not rest.is_empty() { measured.add_recorded(rest) }
+  measured
+}
+
+// Reads one or more further recordings, as the next windows.
+pub fn Series.add_recorded(edit self, recordings: [u8]) {
+  var rest = recordings
+  loop {
     (next, after) = cut_first(rest)
-    number = measured.windows.size + 1
-    measured.add(machine.decode(next) catch e { fail BadWindow { number, reason: "{e}" } })
+    number = @windows.size + 1
+    @add(machine.decode(next) catch e { fail BadWindow { number, reason: "{e}" } })
+    if after.is_empty() { return }
     rest = after
   }
-
-  measured
 }
 
 const white_space = ascii_set(" \t\r\n")
