@@ -1,10 +1,7 @@
 # Notes
 
 ## Open questions about the spec
-- **Should a window that isn't picked still hold a thread back?** It does, since `--pick` only changes
-  what's judged, and rules 3 and 8 are about the whole recording. So a thread that a startup script
-  pinned during the first windows is "not the same in every window", even if those aren't picked. To
-  have it widened, they still have to be cut from the file.
+None.
 
 ## Rules that must always hold
 1. When I'm told of an overload, I'm shown threads whose whole-number demand really exceeds all the
@@ -102,6 +99,8 @@
 - Picking every window gives the report that no `--pick` would, even for a single recording. Picking
   fewer gives that of a series, even for one. It opens as in "3 of 5 windows (2,4-5)", and its plan is
   "Solved again in every picked window".
+- A window that isn't picked still holds a thread back. So one that a startup script pinned during the
+  first windows is "not the same in every window". To have it widened, cut those from the file.
 - Windows keep their numbers from the recording, and a heading lists only picked ones.
 - "The last window" is the recording's, picked or not, so the suggestions' names and order and the
   commands come from it. A `--fixed` mark may match only in windows that aren't picked.
