@@ -1,0 +1,133 @@
+// A simulated Linux, in which reading /proc takes time, and the threads carry on meanwhile. All
+// times are in microseconds, from when the tool starts.
+import sim
+import system { At, Fs }
+import tasks
+import ./machine { Machine }
+import ./measure
+
+const read_time = 10        // For each file. A listing takes 1 for each thread.
+const start_tick = 100_000  // When the tool started, in ticks since boot.
+
+// A thread wakes, waits for the processor, runs, and sleeps again.
+pub data Spell { woke: Int, ran_from: Int, slept: Int }
+
+pub fn working(from_ms: Int, to_ms: Int) -> Spell {
+  Spell { woke: 1000 * from_ms, ran_from: 1000 * from_ms, slept: 1000 * to_ms }
+}
+
+// The same spell in every period, from a second before the tool starts until `end_ms`.
+pub fn repeated(spell: Spell, period_ms: Int, end_ms: Int) -> List<Spell> {
+  List.filled_by((1000 + end_ms) / period_ms, at => {
+    by = 1000 * (at * period_ms - 1000)
+    Spell { woke: spell.woke + by, ran_from: spell.ran_from + by, slept: spell.slept + by }
+  })
+}
+
+// A thread, which may only use processor 1.
+pub data Life {
+  id: Int,
+  process_id: Int,
+  spells: List<Spell> = [],
+  born: Int = -100_000_000,
+  stands_for: Int = 1,  // It takes as long to read as this many threads.
+}
+
+pub fn process(id: Int, take spells: List<Spell>) -> Life { Life { id, process_id: id, spells } }
+
+// A process with about this many threads that only sleep. Their ids start at 200.
+pub fn sleepers(count: Int) -> List<Life> {
+  List.filled_by(20, at => Life { id: 200 + at, process_id: 200, stands_for: count / 20 })
+}
+
+pub fn Life.running_time(self, from: Int, to: Int) -> Int {
+  @spells.sum(spell => max(min(spell.slept, to) - max(spell.ran_from, from), 0))
+}
+
+pub fn Life.runnable_time(self, from: Int, to: Int) -> Int {
+  @spells.sum(spell => max(min(spell.slept, to) - max(spell.woke, from), 0))
+}
+
+fn Life.file(self, name: Str, now: Int) -> Text? {
+  state = if @spells.any(spell => spell.woke <= now < spell.slept) { "R" } else { "S" }
+  match name {
+    "stat" => {
+      started = start_tick + @born.floor_div(10_000)
+      "{@id} (t{@id}) {state} 1 1 1 0 -1 0 0 0 0 0 0 0 0 0 20 0 1 0 {started} 0 0\n"
+    }
+    "status" => {
+      sleeps = @spells.count(spell => spell.slept <= now)
+      "State:\t{state}\nCpus_allowed_list:\t1\nvoluntary_ctxt_switches:\t{sleeps}\n"
+    }
+    "schedstat" => {
+      // Linux adds a wait only when it's over.
+      waited =
+        @spells.sum(spell => if spell.ran_from <= now { spell.ran_from - spell.woke } else { 0 })
+      "{1000 * @running_time(@born, now) + 1} {1000 * waited} 1\n"
+    }
+    "cgroup" => ""
+    else => none
+  }
+}
+
+// `edges` has the times at which the processors were read.
+type Linux { start: MonotonicTime, lives: List<Life>, edges: List<Int> = [] }
+
+// Lets this much time pass, and returns the time then.
+fn Linux.after(self, time: Int) -> Int {
+  _ = tasks.sleep(time * 1us)
+  (Clock.monotonic() - @start).micros()
+}
+
+fn Linux.listed(self, now: Int) -> List<Life> { @lives.filter(life => life.born <= now) }
+
+fn Linux.file(edit self, path: [Text]) -> Text? {
+  if path is ["proc", _, "task", id, name] {
+    life = try @lives.first_where(life => "{life.id}" == id)
+    return life.file(name, @after(read_time * life.stands_for))
+  }
+
+  now = @after(read_time)
+  match path {
+    ["proc", "self", "stat"] => Life { id: 900, process_id: 900, born: 0 }.file("stat", now)
+    ["proc", "stat"] => {
+      @edges.push(now)
+      idle = 1_000_000 + now - @lives.sum(life => life.running_time(0, now))
+      "cpu1 0 0 0 {idle / 10_000} 0\n"
+    }
+    [.., "online"] => "1\n"
+    [.., "isolated"] => "\n"
+    else => none
+  }
+}
+
+fn names_in(at: At) -> List<Text> {
+  :path(path) = at else panic("not a path")
+  path.display().split('/').filter(name => name != "").map(name => copy name)
+}
+
+Linux is Fs {
+  fn read(edit self, at: At, _max_bytes: Int) -> Fs.read {
+    :ok((@file(names_in(at)) else return :failed(:missing)).into_bytes())
+  }
+
+  fn list(self, at: At) -> Fs.list {
+    ["proc", id, "task"] = names_in(at)
+      else return :ok(Set.of(@listed(@after(read_time)).map(life => "{life.process_id}")).keys())
+
+    time = @lives.sum(life => if "{life.process_id}" == id { life.stands_for } else { 0 })
+    :ok(@listed(@after(time)).filter(life => "{life.process_id}" == id).map(life => "{life.id}"))
+  }
+
+  forward begin, write, list_with_stat, stat_path, prefetch, mkdir, mkdir_above, rename, remove
+}
+
+// The window at each position ended at the next of `edges`.
+pub data Measured { windows: List<Machine>, edges: List<Int> }
+
+pub fn measure_among(lives: [Life], window: Duration, count: Int) -> Measured {
+  sim.set_max_delay(0ms)
+  var linux = Linux { start: Clock.monotonic(), lives: lives.sorted_by(life => life.id) }
+  measured = with Fs = edit linux { measure.measure(window, count) }
+  Measured { windows: measured.windows, edges: linux.edges.last_items(count + 1).map(at => at) }
+}
