@@ -2,7 +2,6 @@
 // times are in microseconds, from when the tool starts.
 import sim
 import system { At, Fs }
-import tasks
 import ./machine { Machine }
 import ./measure
 
@@ -37,7 +36,7 @@ pub fn process(id: Int, take spells: List<Spell>) -> Life { Life { id, process_i
 
 // A process with about this many threads that only sleep. Their ids start at 200.
 pub fn sleepers(count: Int) -> List<Life> {
-  List.filled_by(20, at => Life { id: 200 + at, process_id: 200, stands_for: count / 20 })
+  List.filled_by(40, at => Life { id: 200 + at, process_id: 200, stands_for: count / 40 })
 }
 
 pub fn Life.running_time(self, from: Int, to: Int) -> Int {
@@ -70,24 +69,40 @@ fn Life.file(self, name: Str, now: Int) -> Text? {
   }
 }
 
-// `edges` has the times at which the processors were read.
-type Linux { start: MonotonicTime, lives: List<Life>, edges: List<Int> = [] }
-
-// Lets this much time pass, and returns the time then.
-fn Linux.after(self, time: Int) -> Int {
-  _ = tasks.sleep(time * 1us)
-  (Clock.monotonic() - @start).micros()
+// A sleep lasts at least a millisecond, so a read moves the clock on instead.
+port Reads {
+  spend(time: Int) -> Int  // Returns the time once it's spent.
 }
+
+type Stopwatch { start: MonotonicTime, spent: Int = 0 }
+
+Stopwatch is Reads {
+  fn spend(edit self, time: Int) -> Int {
+    @spent += time
+    (Clock.monotonic() - @start).micros() + @spent
+  }
+}
+
+type SlowClock { start: MonotonicTime }
+
+SlowClock is Clock {
+  fn monotonic(self) -> MonotonicTime { @start + Reads.spend(0) * 1us }
+
+  forward now, monotonic_micros
+}
+
+// `edges` has the times at which the processors were read.
+type Linux { lives: List<Life>, edges: List<Int> = [] }
 
 fn Linux.listed(self, now: Int) -> List<Life> { @lives.filter(life => life.born <= now) }
 
 fn Linux.file(edit self, path: [Text]) -> Text? {
   if path is ["proc", _, "task", id, name] {
     life = try @lives.first_where(life => "{life.id}" == id)
-    return life.file(name, @after(read_time * life.stands_for))
+    return life.file(name, Reads.spend(read_time * life.stands_for))
   }
 
-  now = @after(read_time)
+  now = Reads.spend(read_time)
   match path {
     ["proc", "self", "stat"] => Life { id: 900, process_id: 900, born: 0 }.file("stat", now)
     ["proc", "stat"] => {
@@ -112,11 +127,14 @@ Linux is Fs {
   }
 
   fn list(self, at: At) -> Fs.list {
-    ["proc", id, "task"] = names_in(at)
-      else return :ok(Set.of(@listed(@after(read_time)).map(life => "{life.process_id}")).keys())
+    ["proc", id, "task"] = names_in(at) else return :ok(
+      Set.of(@listed(Reads.spend(read_time)).map(life => "{life.process_id}")).keys()
+    )
 
     time = @lives.sum(life => if "{life.process_id}" == id { life.stands_for } else { 0 })
-    :ok(@listed(@after(time)).filter(life => "{life.process_id}" == id).map(life => "{life.id}"))
+    :ok(
+      @listed(Reads.spend(time)).filter(life => "{life.process_id}" == id).map(life => "{life.id}")
+    )
   }
 
   forward begin, write, list_with_stat, stat_path, prefetch, mkdir, mkdir_above, rename, remove
@@ -127,7 +145,11 @@ pub data Measured { windows: List<Machine>, edges: List<Int> }
 
 pub fn measure_among(lives: [Life], window: Duration, count: Int) -> Measured {
   sim.set_max_delay(0ms)
-  var linux = Linux { start: Clock.monotonic(), lives: lives.sorted_by(life => life.id) }
-  measured = with Fs = edit linux { measure.measure(window, count) }
+  var linux = Linux { lives: lives.sorted_by(life => life.id) }
+  start = Clock.monotonic()
+  measured = with Reads = Stopwatch { start } {
+    with Clock = SlowClock { start }, Fs = edit linux { measure.measure(window, count) }
+  }
+
   Measured { windows: measured.windows, edges: linux.edges.last_items(count + 1).map(at => at) }
 }

@@ -56,6 +56,22 @@ while True:
         os._exit(0)
     os.wait()
 """
+TURNS = """
+import signal, sys, time
+signal.alarm(60)
+print(flush=True)
+while True:
+    time.sleep((float(sys.argv[1]) - time.monotonic()) % 1)
+    end = time.monotonic() // 1 + float(sys.argv[2])
+    while time.monotonic() < end: pass
+"""
+SLEEPERS = """
+import threading, time
+threading.stack_size(1 << 16)
+for _ in range(2000): threading.Thread(target=time.sleep, args=[60], daemon=True).start()
+print(flush=True)
+time.sleep(60)
+"""
 helpers = []
 
 
@@ -76,6 +92,19 @@ def record_all():
     return json.loads(result.stdout)
 
 
+def record_series(window, count):
+    result = run("record", "--window", window, "--count", str(count))
+    assert result.returncode == 0, result
+    return [json.loads(text + "]}") for text in result.stdout.split("]}\n")[:-1]]
+
+
+def stop_helpers():
+    while helpers:
+        helper = helpers.pop()
+        helper.kill()
+        helper.wait()
+
+
 def record(ids):
     return only(ids, record_all())
 
@@ -92,6 +121,15 @@ def check(recording):
 
 
 try:
+    # Two that take turns can't run for more than the whole of a window, give or take Linux's steps.
+    acquire, _, compress = start(TURNS, "0", "0.3"), start(SLEEPERS), start(TURNS, "0.31", "0.6")
+    for pid in acquire, compress:
+        os.sched_setaffinity(pid, cpus[:1])
+    for window in record_series("200ms", 15):
+        pair = only([acquire, compress], window)["threads"]
+        assert len(pair) == 2 and sum(thread["ran"] for thread in pair) <= 1100, pair
+    stop_helpers()
+
     fixed, free = start(SPIN, "can) R (rx"), start(SPIN, "logger")
     for pid in fixed, free:
         os.sched_setaffinity(pid, cpus[:1])
@@ -118,9 +156,7 @@ try:
     # A logger that works in bursts overloads some windows of a series, and leaves others alone.
     logger = start(BURSTS)
     os.sched_setaffinity(logger, cpus[:1])
-    result = run("record", "--window", "200ms", "--count", "15")
-    assert result.returncode == 0, result
-    windows = [json.loads(text + "]}") for text in result.stdout.split("]}\n")[:-1]]
+    windows = record_series("200ms", 15)
     series = "".join(json.dumps(only([fixed, logger], window)) for window in windows)
     result = run("check", "--from", "-", "--fixed", str(fixed), stdin=series)
     counts = re.match(r"15 windows .*: (\d+) overloaded, 0 in doubt, (\d+) fitting", result.stdout)
@@ -150,6 +186,4 @@ try:
     result = run("record", "--window", "1ms", "--count", "100")
     assert result.returncode == 0 and result.stdout.count('"online"') == 100, result.stderr
 finally:
-    for helper in helpers:
-        helper.kill()
-        helper.wait()
+    stop_helpers()
