@@ -25,6 +25,8 @@ None.
 12. No time between the windows of a series goes unmeasured, for threads or for processors.
 13. A window that I didn't pick never changes the counts, the groups or the verdict.
 14. Every recording that I name is judged or refused.
+15. Sleeping threads never make up an overload. Where that clashes with rule 12, rule 12 holds: work
+    that can't be placed on one side of a window's end goes in the earlier window, and isn't dropped.
 
 ## Other rules
 - All waiting is demand, even if threads only wait because they wake together or have a quota.
@@ -68,7 +70,8 @@ None.
 - `--count` with `--from` is refused, even if it's 1. If any window can't be measured, nothing goes to
   standard output, and the exit code is 2.
 - A window after the first includes the tool's reading of the threads at its start, which is uncounted
-  work. It lasts `--window` in all, or twice as long as that reading if that's more.
+  work. It lasts `--window` in all, or twice as long as that reading if that's more. For threads, the
+  first window has that reading too, on top of its length.
 - A series is refused at its first window that's bad, or whose online or isolated processors differ
   from the first's. That goes for a measured series too. The message names the window, as in
   "window 2", unless it's the first, and counts bytes from that window's start. It also names the

@@ -107,11 +107,25 @@ that long. A shorter burst only shows if it overloads the whole window that it f
   100 ms each can be out by up to 100, and one window in doubt is enough for "No verdict". On four
   processors with one 60% reader, windows of 50 ms and more all fitted, while a fifth of those of
   20 ms were in doubt, and half of those of 10 ms.
-- Every thread is read between one window and the next, which took 25 ms for 550 threads. That's
-  uncounted work, of 250 in a window of 100 ms, so it can put a nearly full processor in doubt. It
-  can also keep a thread waiting, so use `taskset` to start the tool on a processor with room.
-- A window is drawn out to twice the time of that reading if it's shorter, and may also be a little
+- Every thread is surveyed just before a window ends, and read in full just after. For 2,150 threads,
+  those took 20 ms and 60 ms. That's uncounted work, of 400 in a window of 200 ms, so it can put a
+  nearly full processor in doubt. It can also keep a thread waiting, so use `taskset` to start the
+  tool on a processor with room.
+- A window is drawn out to twice the time of the full reading if it's shorter, and may also be a little
   longer while a thread is shut out. No time is skipped, but the series then takes longer.
+
+**Do sleeping threads blur a window?** Hardly. Those at work are read first, as the window ends. Next
+come new threads, and then the rest, starting with those that have done most in their lives. What a
+thread surely did after the end is then moved to the next window. This error is left:
+
+- Linux's steps still apply. Two threads that take turns with no gap can be over by one step, which
+  is 20 in 200 ms if a step is 4 ms, with or without sleepers.
+- If a thread both works and sleeps between the survey and its reading, it can't be told just when it
+  worked. Work from just after the end may then go in the window that ended, and can overload one that
+  was nearly full. The error is no more than that work, nor than the time by which the thread is read
+  late. That's well under 1 ms for one at work, and a few ms for one that's new or has been idle, or
+  20 ms if the sleepers are 2,000 separate processes. One that has never done more than the sleepers is
+  read among them, and can be out by as long as the survey took: 100 in 200 ms, with 2,000 of them.
 
 ## When it says "No verdict"
 
@@ -139,8 +153,8 @@ host will show. Move that work away from the threads that matter, and measure ag
 - It doesn't know where an unpinned thread ran. A processor that such a thread fills can be blamed
   for uncounted work that was done elsewhere.
 - It misses uncounted work that leaves a processor under 900, even if that comes in bursts.
-- The tool's own watching of threads that wait is uncounted work, of up to about 100. In a series, so
-  is its reading of all the threads between windows.
+- The tool's own watching of threads that wait is uncounted work, of up to about 100. So is its survey
+  of all the threads before a window ends, and in a series, its full reading of them between windows.
 - A recording without `used` has no uncounted work. If you take threads out of one, their time
   becomes uncounted.
 
@@ -171,7 +185,7 @@ allow it only processors that aren't isolated. Then measure again.
 - It knows of processors that were isolated at boot, and of cpusets' isolated partitions only where
   Linux lists them in /sys/fs/cgroup/cpuset.cpus.isolated. Older kernels and most containers don't.
 - A wait that crosses an end of the window is split to within about a hundredth of the window, or
-  less exactly if there are thousands of threads to read. If the thread ends as soon as that wait
+  less exactly if many threads are waiting at once. If the thread ends as soon as that wait
   does, the wait can be missed.
 - A thread that's held back by a control group's quota can look like one that's crowded.
 
@@ -242,9 +256,11 @@ Proved, for one window or several. Without `--pick`, every window is picked.
   them, counts as a whole processor, however little it ran. A new thread that has never slept counts
   for at least its life so far, less 10 ms. The demand of a thread that does sleep, starved or not, is
   only tested.
-- **Two steps of measuring.** Two readings of a processor's idle time give the share of the time
+- **Three steps of measuring.** Two readings of a processor's idle time give the share of the time
   between them that it wasn't idle. When a wait is split at a reading, the part before is never
-  overstated, so long as Linux's counters are up to date.
+  overstated, so long as Linux's counters are up to date. When a thread is read late, no more is
+  moved to the next window than fits in the delay. If it slept since the survey, all that it had time
+  to run before the window's end stays there.
 - **Looking changes nothing.** It only reads files, and runs no program.
 
 Checked on every run. If one of these checks fails, the program stops with a panic (exit code 101), so
@@ -261,7 +277,8 @@ it's proved that they hold of any answer that it gives. That it always gives one
 Only tested:
 - **Measuring.** Reading /proc and /sys, finding a thread's name and cpuset, telling that two readings
   are of the same thread, placing a thread's start in the window, and watching one until it runs. Also
-  how long a window lasts, and that no time between windows goes unmeasured.
+  how long a window lasts, that it's the same for every thread, and that no time between windows goes
+  unmeasured.
 - **Input.** That good recordings and `--pick` lists are accepted, that every window of every file
   is read, and that `check --from` judges what `record` wrote as `check` would have.
 - **Choices.** That groups are split as far as they can be, and which of several good plans is chosen.

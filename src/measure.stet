@@ -5,18 +5,29 @@ import ./allocation { Load }
 import ./cpus { Cpus }
 import ./cpusets
 import ./machine { Id, Machine, Thread }
-import ./readings { Counter, Identity, Idle, Reading, Usage }
+import ./readings { Counter, Identity, Idle, Reading, Times, Usage }
 import ./series { Series }
+
+const at_work_ns = 1_000_000  // A thread that only stirs gains less than this in a window.
 
 pub type Error { pub message: Text }
 
 // What was read at one end of a window. The next window starts from the very same readings, so no
 // time falls between the two.
 data Edge {
+  surveyed: Survey,
+  began: MonotonicTime,  // The rest was read between this and `finished`.
   idle: Idle,
-  began: MonotonicTime,  // The threads were scanned between this and `finished`.
-  threads: Map<Id, Seen>,
+  threads: Map<Id, Seen> = Map(),
   finished: MonotonicTime,
+  waiting: List<Id> = [],  // These were runnable, and haven't been seen to run since.
+  next_look: MonotonicTime,
+}
+
+// The thread as it was when the reading began. If each had a window of its own, work from different
+// times would add up to an overload.
+fn Edge.reading(self, id: Id) -> Reading? {
+  readings.backdated((try @threads.get(id)).reading, @surveyed.threads.get(id)?.reading, @began)
 }
 
 pub fn measure(window: Duration, count: Int) -> Series {
@@ -27,11 +38,11 @@ pub fn measure(window: Duration, count: Int) -> Series {
 
   own = read_with("/proc/self/stat", readings.parse_stat)
   start = Clock.monotonic()
-  threads = scan(own.id)
+  var edge = read_edge(own.id, survey(own.id, survey(own.id, Map()).threads), window)
 
   // A scan is this program's own work, so the first and the last are kept outside `used`.
-  var edge = Edge { began: start, threads, finished: Clock.monotonic(), idle: read_idle() }
-  _ = count_waits(edit edge.threads, runnable_in(edge.threads), window)
+  edge.idle = read_idle()
+  edge.count_waits(window)
   var measured = Series.of(measure_next(edit edge, own, start, window, is_last: count == 1))
   for number in 2..=count {
     next = measure_next(edit edge, own, start, window, is_last: number == count)
@@ -52,30 +63,24 @@ fn measure_next(
   require window > 0s
   claim if succeeds { result.used is not none and machine.keeps_to_cpusets(result) }
 
+  sleep(edge.due(window) - edge.surveyed.took - Clock.monotonic())
+  surveyed = survey(own.id, edge.threads)
   sleep(edge.due(window) - Clock.monotonic())
-  var after = Edge {
-    idle: read_idle(),
-    began: Clock.monotonic(),
-    threads: scan(own.id),
-    finished: Clock.monotonic(),
-  }
-
+  var after = read_edge(own.id, surveyed, window)
   if after.threads.all((_, seen) => seen.reading.times.ran_ns == 0) {
     fail Error { message: "no thread shows any running time, so this kernel isn't counting it" }
   }
 
   // A thread that never slept wanted the whole window, so only a later one needs its wait seen out.
-  var unsure = runnable_in(after.threads)
   if is_last {
-    unsure.retain(
-      id => not (edge.threads.get(id) is some(first)
-        and readings.never_slept(first.reading, after.threads[id].reading))
+    after.waiting.retain(
+      id => not (edge.reading(id) is some(first)
+        and readings.never_slept(first, after.threads[id].reading))
     )
   }
 
-  shut_out = count_waits(edit after.threads, unsure, window)
-  opened = readings.tick_after(own.started, edge.began - start)
-  measured = machine_between(edge, after, opened, shut_out)
+  after.count_waits(window)
+  measured = machine_between(edge, after, readings.tick_after(own.started, edge.began - start))
   edge = after
   measured
 }
@@ -86,18 +91,17 @@ fn Edge.due(self, window: Duration) -> MonotonicTime {
 }
 
 // The window began no earlier than the tick `opened`.
-fn machine_between(before: Edge, after: Edge, opened: Counter, shut_out: Set<Id>) -> Machine {
+fn machine_between(before: Edge, after: Edge, opened: Counter) -> Machine {
   claim if succeeds { result.used is not none and machine.keeps_to_cpusets(result) }
 
   var threads = List<Thread>(), followed = 0
   var known_cpusets = Map<List<u8>, Cpus?>()
+  shut_out = Set.of(after.waiting)
   for id, seen in after.threads {
-    last = seen.reading
+    last = after.reading(id) else panic("it was read")
     leader = after.threads.get(seen.process_id) else continue  // The process ended during the scan.
     var usage: Usage? = none
-    if before.threads.get(id) is some(earlier) {
-      usage = readings.usage_between(earlier.reading, last)
-    }
+    if before.reading(id) is some(first) { usage = readings.usage_between(first, last) }
 
     if usage is not none {
       followed += 1
@@ -144,56 +148,121 @@ fn reconciled(thread: Thread, online: Cpus) -> Thread {
 
 data Seen { process_id: Id, reading: Reading, cgroup: List<u8> }
 
-// Leaves out this program, whose own work is no part of the machine's usual load.
-fn scan(own_id: Id) -> Map<Id, Seen> {
-  var threads = Map<Id, Seen>()
+// A first look at the threads, just before a window ends. It shows which are at work, so that those
+// can be read together as it does, and it bounds what any other can have done by then.
+data Survey { threads: Map<Id, Seen>, busiest_first: List<Id>, at_work: Size, took: Duration }
+
+// A thread that hasn't run since it was `known` takes just one read.
+fn survey(own_id: Id, known: Map<Id, Seen>) -> Survey {
+  start = Clock.monotonic()
+  var threads = Map<Id, Seen>(), gains = Map<Id, Int>()
+  for (process_id, id) in list_threads(own_id) {
+    folder = folder_of(process_id, id)
+    last = known.get(id)?.reading
+    reading = unless_ended(folder, () => {
+      if last is some(same) and read_times(folder) == same.times {
+        Reading { ..same, at: Clock.monotonic() }
+      } else {
+        read_thread(folder)
+      }
+    }) else continue
+
+    gains[id] = reading.times.total_ns() - (last?.times.total_ns() else 0)
+    threads[id] = Seen { process_id, reading, cgroup: [] }
+  }
+
+  // Of those that have been idle, one that has done more in its life is likelier to wake.
+  busiest_first = threads.keys().sorted_by(id => (-gains[id], -threads[id].reading.times.ran_ns))
+  at_work = gains.count((_, gain) => gain >= at_work_ns)
+  Survey { threads, busiest_first, at_work, took: Clock.monotonic() - start }
+}
+
+// Reads those that are at work, then any that have started since the survey, and then the rest.
+fn read_edge(own_id: Id, take surveyed: Survey, window: Duration) -> Edge {
+  listed = surveyed.busiest_first.map(id => (surveyed.threads[id].process_id, id))
+  at_work = surveyed.at_work
+  began = Clock.monotonic()
+  var edge = Edge {
+    surveyed,
+    began,
+    idle: read_idle(),
+    finished: began,
+    next_look: began + window / 100,
+  }
+
+  edge.scan(listed[..at_work], window)
+  edge.scan(list_threads(own_id).filter(((_, id)) => not edge.surveyed.threads.has(id)), window)
+  edge.scan(listed[at_work..], window)
+  edge.finished = Clock.monotonic()
+  edge
+}
+
+// A wait can only be split if it's seen to end, so those that were found waiting are watched
+// meanwhile.
+fn Edge.scan(edit self, listed: [(Id, Id)], window: Duration) {
+  for (process_id, id) in listed {
+    folder = folder_of(process_id, id)
+    seen = unless_ended(folder, () => Seen {
+      process_id,
+      reading: read_thread(folder),
+      cgroup: read_if_present("{folder}/cgroup") else [],
+    }) else continue
+
+    if seen.reading.status.is_runnable { @waiting.push(id) }
+    @threads[id] = seen
+    if Clock.monotonic() >= @next_look { @look(window) }
+  }
+}
+
+// Each thread's process and id. It leaves out this program, whose own work is no part of the
+// machine's usual load.
+fn list_threads(own_id: Id) -> List<(Id, Id)> {
+  var listed = List<(Id, Id)>()
   for process_id in ids_in("/proc") {
     if process_id == own_id { continue }
     folder: Path = "/proc/{process_id}/task"
     for id in unless_ended(folder, () => threads_in(folder)) else [] {
-      thread: Path = "{folder}/{id}"
-      threads[id] = unless_ended(thread, () => Seen {
-        process_id,
-        cgroup: read_if_present("{thread}/cgroup") else [],
-        reading: read_thread(thread),
-      }) else continue
+      listed.push((process_id, id))
     }
   }
 
-  threads
+  listed
 }
 
-fn runnable_in(threads: Map<Id, Seen>) -> List<Id> {
-  threads.keys().filter(id => threads[id].reading.status.is_runnable)
-}
+fn folder_of(process_id: Id, id: Id) -> Path { "/proc/{process_id}/task/{id}" }
 
-// Watches each of these threads until it gets to run, and adds the wait that it was in to its
-// reading. Returns those that are still shut out after a whole window.
-fn count_waits(edit threads: Map<Id, Seen>, take ids: List<Id>, window: Duration) -> Set<Id> {
+// Watches the waiting threads until they get to run. Those that are left were still shut out after
+// a whole window.
+fn Edge.count_waits(edit self, window: Duration) {
   end = Clock.monotonic() + window
-  var waiting = ids, last_look = 0s
-  while not waiting.is_empty() {
-    // Looking takes a processor too, so it's kept to a tenth of the time.
-    sleep(min(max(window / 100, last_look * 9), end - Clock.monotonic()))
-    start = Clock.monotonic()
-    var still_waiting = List<Id>()
-    for id in waiting {
-      edit seen = threads[id]
-      folder: Path = "/proc/{seen.process_id}/task/{id}"
-      later = unless_ended(folder, () => read_thread(folder)) else continue
-      if readings.never_slept(seen.reading, later) and seen.reading.times == later.times {
-        still_waiting.push(id)
-      } else {
-        seen.reading.times.waited_ns += readings.wait_before(seen.reading, later)
-      }
-    }
+  while not @waiting.is_empty() {
+    sleep(min(@next_look, end) - Clock.monotonic())
+    is_over = Clock.monotonic() >= end
+    @look(window)
+    if is_over { break }
+  }
+}
 
-    waiting = still_waiting
-    if start >= end { break }
-    last_look = Clock.monotonic() - start
+// If a waiting thread has now got to run, this adds the wait that it was in to its reading.
+fn Edge.look(edit self, window: Duration) {
+  start = Clock.monotonic()
+  var still_waiting = List<Id>()
+  for id in @waiting {
+    edit seen = @threads[id]
+    folder = folder_of(seen.process_id, id)
+    later = unless_ended(folder, () => read_thread(folder)) else continue
+    if readings.never_slept(seen.reading, later) and seen.reading.times == later.times {
+      still_waiting.push(id)
+    } else {
+      seen.reading.times.waited_ns += readings.wait_before(seen.reading, later)
+    }
   }
 
-  Set.of(waiting)
+  @waiting = still_waiting
+
+  // Looking takes a processor too, so it's kept to a tenth of the time.
+  now = Clock.monotonic()
+  @next_look = now + max(window / 100, (now - start) * 9)
 }
 
 fn sleep(time: Duration) {
@@ -215,10 +284,12 @@ fn read_thread(folder: Path) -> Reading {
   Reading {
     identity: read_with("{folder}/stat", readings.parse_stat),
     status: read_with("{folder}/status", readings.parse_status),
-    times: read_with("{folder}/schedstat", readings.parse_schedstat),
+    times: read_times(folder),
     at: Clock.monotonic(),
   }
 }
+
+fn read_times(folder: Path) -> Times { read_with("{folder}/schedstat", readings.parse_schedstat) }
 
 fn read_idle() -> Idle {
   Idle { ticks: read_with("/proc/stat", readings.parse_idle_ticks), at: Clock.monotonic() }

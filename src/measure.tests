@@ -404,8 +404,13 @@ test "a thread that Linux leaves out of a listing is still measured"
     for (path, contents) in thread.files() { Fs.files[path] = copy contents.bytes }
   }
 
-  Fs.list.answer_next(:ok(["100"]))  // The processes.
-  Fs.list.answer_next(:ok(["100"]))  // That process's threads.
+  // The threads are listed three times at the start, and twice at the end.
+  for _ in 0..5 {
+    Fs.list.answer_next(:ok(["100"]))  // The processes.
+    Fs.list.answer_next(:ok(["100"]))  // That process's threads.
+    Fs.list.answer_next(:ok(["100", "101"]))
+  }
+
   expect usages(measure(2s, 1).windows[0]) == [(100, 0, 0), (101, 0, 1000)]
 }
 
@@ -413,7 +418,7 @@ test "whenever an old thread comes into view, it's counted or there's no verdict
   with_machine(() => {
     put(FakeThread { id: 101, state: "R" })
     (result, _) = sim.pause_at_file_operation(
-      each(1..=50),
+      each(1..=80),
       1m,
       () => run_while("check", () => put(FakeThread { id: 102, state: "R" })),
       _ => put(FakeThread { id: 102, state: "R" }),
@@ -679,7 +684,8 @@ test "a scan counts toward the next window, which is drawn out if it would be mo
   start = Clock.monotonic()
   (scan_time, length) = each((0ms, 100ms), (50ms, 100ms), (51ms, 102ms), (300ms, 600ms))
   idle = Idle { ticks: Map(), at: start }
-  edge = Edge { idle, began: start, threads: Map(), finished: start + scan_time }
+  surveyed = Survey { threads: Map(), busiest_first: [], at_work: 0, took: 0s }
+  edge = Edge { surveyed, idle, began: start, finished: start + scan_time, next_look: start }
   expect edge.due(100ms) - start == length
 }
 

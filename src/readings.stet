@@ -17,6 +17,8 @@ pub data Status { is_runnable: Bool, sleeps: Counter, allowed: Cpus }
 // From the file `schedstat`.
 pub data Times { ran_ns: Counter, waited_ns: Counter }
 
+pub fn Times.total_ns(self) -> Int { @ran_ns + @waited_ns }
+
 pub data Reading { identity: Identity, status: Status, times: Times, at: MonotonicTime }
 
 pub data Usage { ran: Load, waited: Load } where ran + waited <= whole
@@ -76,16 +78,18 @@ pub fn usage_between(first: Reading, last: Reading) -> Usage? {
     usage.ran + usage.waited == 1000
   }
 
-  if first.identity.started != last.identity.started { return none }
-  times = Times {
-    ran_ns: try Counter.of(last.times.ran_ns - first.times.ran_ns),
-    waited_ns: try Counter.of(last.times.waited_ns - first.times.waited_ns),
-  }
-
-  usage = usage_over(times, last.at - first.at)
+  usage = usage_over(try gain_between(first, last), last.at - first.at)
 
   // Linux only counts a wait once it's over, so a thread that's shut out altogether shows none.
   if never_slept(first, last) { usage.filled() } else { usage }
+}
+
+fn gain_between(first: Reading, last: Reading) -> Times? {
+  if first.identity.started != last.identity.started { return none }
+  Times {
+    ran_ns: try Counter.of(last.times.ran_ns - first.times.ran_ns),
+    waited_ns: try Counter.of(last.times.waited_ns - first.times.waited_ns),
+  }
 }
 
 // The usage of a thread that was waiting whenever it didn't run.
@@ -122,6 +126,47 @@ pub fn wait_before(reading: Reading, later: Reading) -> Counter {
   waited = later.times.waited_ns - reading.times.waited_ns
   if reading.identity.started != later.identity.started or ran < 0 or waited < 0 { return 0 }
   (ran + waited - 1000 * (later.at - reading.at).micros()).clamp(0, waited)
+}
+
+// What a reading would have shown at the moment `at`, a little before it was taken. `earlier` is
+// from before that moment, unless the thread is newer. Only what surely came later is taken off.
+pub fn backdated(reading: Reading, earlier: Reading?, at: MonotonicTime) -> Reading {
+  require at <= reading.at
+  claim result.at == at and result.identity == reading.identity
+  claim result.times.ran_ns <= reading.times.ran_ns
+    and result.times.waited_ns <= reading.times.waited_ns
+    and reading.times.total_ns() - result.times.total_ns() <= 1000 * (reading.at - at).micros()
+  claim if earlier is some(first) and never_slept(first, reading) {
+    result.status == reading.status
+  }
+
+  // If it may have slept meanwhile, it keeps all that it had time to run before that moment.
+  claim if earlier is some(first) and first.status.sleeps != reading.status.sleeps {
+    result.times.waited_ns == reading.times.waited_ns
+      and result.times.ran_ns
+        >= min(reading.times.ran_ns, first.times.ran_ns + 1000 * (at - first.at).micros())
+  }
+
+  var then = Reading { ..reading, at }
+  first = earlier else reading.at_birth(at)
+  gained = gain_between(first, reading) else return then
+  late_ns = 1000 * (reading.at - at).micros()
+  if reading.status.is_runnable and reading.status.sleeps == first.status.sleeps {
+    // All that it gained was in one spell, which is still going on.
+    ran_ns = min(gained.ran_ns, late_ns)
+    then.times.ran_ns -= ran_ns
+    then.times.waited_ns -= min(gained.waited_ns, late_ns - ran_ns)
+    then.status.is_runnable = first.status.is_runnable or gained.total_ns() >= late_ns
+  } else if earlier is not none {
+    then.times.ran_ns -= (gained.ran_ns - 1000 * (at - first.at).micros()).clamp(0, late_ns)
+  }
+
+  then
+}
+
+fn Reading.at_birth(self, at: MonotonicTime) -> Reading {
+  status = Status { ..@status, is_runnable: false, sleeps: 0 }
+  Reading { ..self, status, times: Times { ran_ns: 0, waited_ns: 0 }, at }
 }
 
 // The earliest that the tick can be, this long after a moment in the given one.
