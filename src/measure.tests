@@ -730,3 +730,34 @@ test "a series catches the burst that one average hides, and so does its recordi
     expect run_command("check --fixed reader --from -", input: recording) == live
   })
 }
+
+test "a process that has ended isn't widened, though its parent hasn't reaped it" with scenarios {
+  sim.set_max_delay(0ms)
+  with_machine(() => {
+    reader = FakeThread { id: 101, name: "reader" }
+    logger = FakeThread { id: 200, process_id: 200, name: "logger" }
+    put(reader)
+    put(logger)
+    result = run_series("check", 3, number => {
+      put(FakeThread { ..reader, ran_ms: 5000 + 1200 * number })
+      state = if number == 1 { "S" } else { "Z" }
+      put(FakeThread { ..logger, state, ran_ms: 5800, waited_ms: 1000 })
+    })
+
+    expect result.exit_code == 1 and result.stdout.ends_with(":\n  taskset -pc 0-1 101\n")
+  })
+}
+
+test "a process's other threads keep its id and name once its first has ended" with scenarios {
+  sim.set_max_delay(0ms)
+  with_machine(() => {
+    put(FakeThread { id: 101 })
+    measured = record_while(() => {
+      put(FakeThread { id: 100, name: "sensord", state: each("Z", "X"), ran_ms: 5400 })
+      put(FakeThread { id: 101, ran_ms: 5200 })
+    })
+
+    expect usages(measured) == [(101, 100, 0)] and measured.ended == 1
+    expect measured.threads[0].process_id == 100 and measured.threads[0].process_name == "sensord"
+  })
+}
