@@ -1,12 +1,13 @@
 // A simulated Linux, in which reading /proc takes time, and the threads carry on meanwhile. All
 // times are in microseconds, from when the tool starts.
 import sim
-import system { At, Fs }
+import system { At, FileTime, Fs, Stat }
 import ./machine { Machine }
 import ./measure
 
 const read_time = 10        // For each file. A listing takes 1 for each thread.
 const start_tick = 100_000  // When the tool started, in ticks since boot.
+pub const never_ever = 1_000_000_000
 
 // A thread wakes, waits for the processor, runs, and sleeps again.
 pub data Spell { woke: Int, ran_from: Int, slept: Int }
@@ -29,7 +30,9 @@ pub data Life {
   process_id: Int,
   spells: List<Spell> = [],
   born: Int = -100_000_000,
-  stands_for: Int = 1,  // It takes as long to read as this many threads.
+  died: Int = never_ever,
+  reaped: Int = never_ever,  // It's listed until then.
+  stands_for: Int = 1,       // It takes as long to read as this many threads.
 }
 
 pub fn process(id: Int, take spells: List<Spell>) -> Life { Life { id, process_id: id, spells } }
@@ -48,7 +51,8 @@ pub fn Life.runnable_time(self, from: Int, to: Int) -> Int {
 }
 
 fn Life.file(self, name: Str, now: Int) -> Text? {
-  state = if @spells.any(spell => spell.woke <= now < spell.slept) { "R" } else { "S" }
+  var state = if @spells.any(spell => spell.woke <= now < spell.slept) { "R" } else { "S" }
+  if now >= @died { state = "Z" }
   match name {
     "stat" => {
       started = start_tick + @born.floor_div(10_000)
@@ -94,12 +98,15 @@ SlowClock is Clock {
 // `edges` has the times at which the processors were read.
 type Linux { lives: List<Life>, edges: List<Int> = [] }
 
-fn Linux.listed(self, now: Int) -> List<Life> { @lives.filter(life => life.born <= now) }
+fn Linux.listed(self, now: Int) -> List<Life> {
+  @lives.filter(life => life.born <= now < life.reaped)
+}
 
 fn Linux.file(edit self, path: [Text]) -> Text? {
   if path is ["proc", _, "task", id, name] {
     life = try @lives.first_where(life => "{life.id}" == id)
-    return life.file(name, Reads.spend(read_time * life.stands_for))
+    then = Reads.spend(read_time * life.stands_for)
+    return if then < life.reaped { life.file(name, then) } else { none }
   }
 
   now = Reads.spend(read_time)
@@ -137,7 +144,22 @@ Linux is Fs {
     )
   }
 
-  forward begin, write, list_with_stat, stat_path, prefetch, mkdir, mkdir_above, rename, remove
+  fn stat_path(self, at: At) -> Fs.stat_path {
+    ["proc", _, "task", id] = names_in(at) else panic("not a thread's folder")
+    if not @listed(Reads.spend(read_time)).any(life => "{life.id}" == id) {
+      return :failed(:missing)
+    }
+
+    :ok(Stat {
+      kind: :folder,
+      size: 0,
+      modified: FileTime { seconds: 0, subsecond_nanos: 0 },
+      device: 0,
+      inode: 0,
+    })
+  }
+
+  forward begin, write, list_with_stat, prefetch, mkdir, mkdir_above, rename, remove
 }
 
 // The window at each position ended at the next of `edges`.

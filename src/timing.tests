@@ -1,6 +1,6 @@
 // These tests measure a simulated Linux, where it matters just when each thread is read.
 import random
-import ./linux { Life, Spell, measure_among, process, repeated, sleepers, working }
+import ./linux { Life, Spell, measure_among, never_ever, process, repeated, sleepers, working }
 import ./machine { Machine }
 
 fn demand_in(window: Machine) -> Int { window.threads.sum(thread => Int(thread.demand())) }
@@ -91,5 +91,54 @@ test "even a thread that's read late loses no work, and isn't charged for any fr
 
     // It's charged at least what it ran in the middle, less rounding.
     expect charged >= life.running_time(measured.edges[1] + 100_000, measured.edges[6]) - 1100
+  }
+}
+
+// A process of a few threads, which end at any time or never. Each is reaped at once or never,
+// except that Linux keeps the first until all the others are gone.
+fn random_process(process_id: Int, edit rng: random.Rng) -> List<Life> {
+  var lives = List<Life>()
+  for id in process_id..=process_id + rng.below(3) {
+    died =
+      [-5000, 50_000 + rng.below(1_200_000), 300_000 + rng.below(50_000), never_ever][rng.below(4)]
+    spells = if rng.below(2) == 0 { [] } else { repeated(working(0, 2), 20, 1500) }
+    lives.push(Life {
+      id,
+      process_id,
+      spells: spells.filter(spell => spell.slept <= died),
+      died,
+      reaped: [died, never_ever][rng.below(2)],
+    })
+  }
+
+  lives[0].reaped = lives.map(life => life.reaped).max() else never_ever
+  lives
+}
+
+test "a thread that has ended is unlisted, and counts as ended once, in that window" (seed: u64) {
+  var rng = random.new(seed), lives = List<Life>()
+  for process_id in [100, 110, 300, 310] { lives.append(random_process(process_id, edit rng)) }
+
+  // This one starts and ends within the second window, and is never reaped.
+  brief = Life { id: 400, process_id: 400, born: 450_000, died: 451_000 }
+  measured = measure_among(lives + [brief] + sleepers(40 * rng.below(11)), 300ms, 4)
+  var living = lives.count(life => life.died > 0)
+  for at, window in measured.windows {
+    end = measured.edges[at + 1]
+    expect window.threads.all(thread => thread.id != brief.id)
+    var listed = 0
+    for life in lives {
+      thread = window.threads.first_where(thread => thread.id == life.id) else {
+        expect life.died < end + 25_000  // It may have ended while the threads were being read.
+        continue
+      }
+
+      expect life.died > end
+      expect thread.process_id == life.process_id and thread.process_name == "t{life.process_id}"
+      listed += 1
+    }
+
+    expect window.ended == living - listed + if at == 1 { 1 } else { 0 }
+    living = listed
   }
 }
