@@ -10,7 +10,8 @@ None.
    it may use, with no processor over full.
 3. A thread that I marked as fixed is never widened, even if the mark covers it in just one window.
    Nor is one that's gone by the last window, or isn't the same in every window that lists it.
-   Here every window of the recording counts, picked or not.
+   Here every window of the recording counts, picked or not. A thread that has ended is gone, whether
+   or not it has been reaped.
 4. Every suggestion was checked by solving the allocation again in every picked window, and without it
    some picked window is worse. Without `--pick`, every window is picked.
 5. No other permitted suggestions would leave any picked window less short than the plan does. If it
@@ -53,6 +54,9 @@ None.
 - A `--fixed` mark that matches no thread in any window is an error. One that names a process, or the
   id of its first thread, covers all its threads. A name over 15 bytes also matches its first 15, as
   Linux cuts names there.
+- A thread that has ended is unlisted, and counts as ended once, in the window where that happened. One
+  that ends while the threads are being read may count in the window before. One that starts, ends and
+  is reaped between two readings is never seen, so it isn't counted.
 - A thread that starts during the window counts, with its time spread over the whole window. If it
   has never slept, all of its life so far is demand. The tool leaves itself out.
 - A processor's `used` is the part of the window in which it wasn't idle or waiting for a disk,

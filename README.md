@@ -181,7 +181,9 @@ allow it only processors that aren't isolated. Then measure again.
   burst that's shorter than a window can still miss a deadline.
 - It doesn't count processes that are hidden from it (in another container, or by `hidepid`), threads
   that end during the window, or processor time that's lost to interrupts or a hypervisor. These
-  show only as uncounted work, and are no part of the demand.
+  show only as uncounted work, and are no part of the demand. A thread that has ended is left out
+  whether or not it has been reaped. If it was its process's first, the others still count, under the
+  process's id and name.
 - It knows of processors that were isolated at boot, and of cpusets' isolated partitions only where
   Linux lists them in /sys/fs/cgroup/cpuset.cpus.isolated. Older kernels and most containers don't.
 - A wait that crosses an end of the window is split to within about a hundredth of the window, or
@@ -275,8 +277,8 @@ it's proved that they hold of any answer that it gives. That it always gives one
   picked window. The plan needn't be the shortest.
 
 Only tested:
-- **Measuring.** Reading /proc and /sys, finding a thread's name and cpuset, telling that two readings
-  are of the same thread, placing a thread's start in the window, and watching one until it runs. Also
+- **Measuring.** Reading /proc and /sys, finding a thread's name and cpuset, telling that it has ended
+  or that two readings are of the same thread, placing a thread's start in the window, and watching one until it runs. Also
   how long a window lasts, that it's the same for every thread, and that no time between windows goes
   unmeasured.
 - **Input.** That good recordings and `--pick` lists are accepted, that every window of every file

@@ -18,16 +18,23 @@ data Edge {
   surveyed: Survey,
   began: MonotonicTime,  // The rest was read between this and `finished`.
   idle: Idle,
-  threads: Map<Id, Seen> = Map(),
+  threads: Map<Id, Seen> = Map(),  // Some may have ended. A first thread still names its process.
   finished: MonotonicTime,
   waiting: List<Id> = [],  // These were runnable, and haven't been seen to run since.
   next_look: MonotonicTime,
 }
 
-// The thread as it was when the reading began. If each had a window of its own, work from different
-// times would add up to an overload.
+// The thread as it was when the reading began, or none if it has ended. If each had a window of its
+// own, work from different times would add up to an overload.
 fn Edge.reading(self, id: Id) -> Reading? {
-  readings.backdated((try @threads.get(id)).reading, @surveyed.threads.get(id)?.reading, @began)
+  seen = try @threads.get(id)
+  if seen.has_ended() { return none }
+  readings.backdated(seen.reading, @surveyed.threads.get(id)?.reading, @began)
+}
+
+// Whether it has this very thread, alive or not.
+fn Edge.has(self, identity: Identity) -> Bool {
+  @threads.get(identity.id)?.reading.identity.started == identity.started
 }
 
 pub fn measure(window: Duration, count: Int) -> Series {
@@ -98,7 +105,7 @@ fn machine_between(before: Edge, after: Edge, opened: Counter) -> Machine {
   var known_cpusets = Map<List<u8>, Cpus?>()
   shut_out = Set.of(after.waiting)
   for id, seen in after.threads {
-    last = after.reading(id) else panic("it was read")
+    last = after.reading(id) else continue
     leader = after.threads.get(seen.process_id) else continue  // The process ended during the scan.
     var usage: Usage? = none
     if before.reading(id) is some(first) { usage = readings.usage_between(first, last) }
@@ -133,7 +140,10 @@ fn machine_between(before: Edge, after: Edge, opened: Counter) -> Machine {
   isolated = read_isolated()
   used = online.set.list().map(cpu => used_on(cpu, before.idle, after.idle))
   threads = threads.map(thread => reconciled(thread, online))
-  Machine { online, isolated, ended: before.threads.size - followed, used, threads }
+  living = before.threads.count((_, seen) => not seen.has_ended())
+  brief =
+    after.threads.count((_, seen) => seen.has_ended() and not before.has(seen.reading.identity))
+  Machine { online, isolated, ended: living - followed + brief, used, threads }
 }
 
 // The cpuset that was found can lack processors that the thread had, as when it has just been
@@ -147,6 +157,15 @@ fn reconciled(thread: Thread, online: Cpus) -> Thread {
 }
 
 data Seen { process_id: Id, reading: Reading, cgroup: List<u8> }
+
+fn Seen.has_ended(self) -> Bool { @reading.status.has_ended }
+
+fn Seen.ended(self) -> Seen {
+  var gone = self
+  gone.reading.status.is_runnable = false
+  gone.reading.status.has_ended = true
+  gone
+}
 
 // A first look at the threads, just before a window ends. It shows which are at work, so that those
 // can be read together as it does, and it bounds what any other can have done by then.
@@ -206,7 +225,9 @@ fn Edge.scan(edit self, listed: [(Id, Id)], window: Duration) {
       process_id,
       reading: read_thread(folder),
       cgroup: read_if_present("{folder}/cgroup") else [],
-    }) else continue
+    })
+      else @surveyed.threads.get(id)?.ended()
+      else continue
 
     if seen.reading.status.is_runnable { @waiting.push(id) }
     @threads[id] = seen

@@ -11,8 +11,9 @@ pub type Counter = Int where 0 <= it < 1 << 62
 // From the file `stat`. An id can be used again, but not with the same `started`.
 pub data Identity { id: Id, name: Text, started: Counter, is_bound: Bool }
 
-// From the file `status`. `sleeps` counts the times that the thread chose to stop running.
-pub data Status { is_runnable: Bool, sleeps: Counter, allowed: Cpus }
+// From the file `status`. `sleeps` counts the times that the thread chose to stop running. Linux
+// goes on listing one that has ended, until it's reaped.
+pub data Status { is_runnable: Bool, has_ended: Bool = false, sleeps: Counter, allowed: Cpus }
 
 // From the file `schedstat`.
 pub data Times { ran_ns: Counter, waited_ns: Counter }
@@ -40,8 +41,10 @@ pub fn parse_stat(stat: [u8]) -> Identity? {
 }
 
 pub fn parse_status(status: [u8]) -> Status? {
+  state = try field(status, "State:")
   Status {
-    is_runnable: (try field(status, "State:")).starts_with("R"),
+    is_runnable: state.starts_with("R"),
+    has_ended: state.starts_with("Z") or state.starts_with("X"),
     sleeps: try counter(try field(status, "voluntary_ctxt_switches:")),
     allowed: try cpus.parse(try (try field(status, "Cpus_allowed_list:")).utf8()),
   }

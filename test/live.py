@@ -72,6 +72,13 @@ for _ in range(2000): threading.Thread(target=time.sleep, args=[60], daemon=True
 print(flush=True)
 time.sleep(60)
 """
+HEADLESS = """
+import ctypes, threading, time
+threading.Thread(target=time.sleep, args=[60]).start()
+open("/proc/self/comm", "w").write("rig")
+print(flush=True)
+ctypes.CDLL(None).pthread_exit(None)
+"""
 helpers = []
 
 
@@ -163,6 +170,12 @@ try:
     assert result.returncode == 1 and int(counts[1]) > 0 and int(counts[2]) > 0, result
     assert result.stdout.count("Overloaded") == 1, result
     assert re.findall(r"taskset -pc \S+ (\d+)", result.stdout) == [str(logger)], result
+
+    # A process whose first thread has ended keeps its others. One that isn't reaped is gone.
+    headless, zombie = start(HEADLESS), start("print(flush=True)")
+    os.waitid(os.P_PID, zombie, os.WEXITED | os.WNOWAIT)
+    [other] = [one for one in record_all()["threads"] if one["process_id"] in (headless, zombie)]
+    assert other["id"] != other["process_id"] == headless and other["process_name"] == "rig", other
 
     # Linux cuts this name in the middle of its ü. A mark that missed it would give the exit code 2.
     cut_short = json.dumps(record([start(SPIN, "drehzahlsensorü-rx")]))
