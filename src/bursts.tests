@@ -612,3 +612,60 @@ test "standard input can't be given twice" with scenarios {
   result = check_files(options, [("mon.json", quiet_day())], input: quiet_day())
   expect result.exit_code == 2 and result.stdout == "" and result.stderr.contains("--from")
 }
+
+fn with_overran(recording: Str, overran: Bool) -> Text {
+  recording.replace(`"threads"`, "\"overran\":{overran},\"threads\"")
+}
+
+test "windows that ran long are in doubt if they're picked" with scenarios {
+  long = with_overran(quiet_day(), true)
+  windows = [with_overran(quiet_day(), false), long, quiet_day(), long]
+  (options, exit_code, stdout) = each(
+    (
+      "",
+      2,
+      """
+        4 windows on processors 0-1: 0 overloaded, 2 in doubt, 2 fitting.
+
+        Window 2 (also 4):
+        No verdict: the window ran long, and may hide a burst.
+
+        """,
+    ),
+    (
+      "--pick 1,3",
+      0,
+      """
+        2 of 4 windows (1,3) on processors 0-1: 0 overloaded, 0 in doubt, 2 fitting.
+
+        Fits: every thread's demand can be met on the processors it may use.
+
+        """,
+    ),
+  )
+
+  expect_check(windows, options, CommandResult { exit_code, stdout })
+}
+
+test "an overload in a window that ran long is reported as usual" with scenarios {
+  crowded = day((500, 100), (500, 100))
+  windows = [with_overran(quiet_day(), true), with_overran(crowded, true), quiet_day()]
+  stdout = """
+    3 windows on processors 0-1: 1 overloaded, 1 in doubt, 1 fitting.
+
+    Window 2:
+    Overloaded: 2 threads confined to processor 0. Demand 1200, capacity 1000, short by 200.
+      THREAD  NAME    PROCESS       RAN  WAITED  DEMAND  ALLOWED
+         811  can-rx  can-rx (811)  500     100     600  0
+         920  logger  logger (920)  500     100     600  0
+
+    Suggested permissions. Solved again in every window with all of these, all the demand fits.
+      THREAD  NAME    ADD PROCESSOR  SHORT WITHOUT IT  IN WINDOW
+         920  logger              1               200          2
+
+    To add them, run these, and then measure again:
+      taskset -pc 0-1 920
+
+    """
+  expect_check(windows, "--fixed can-rx", CommandResult { exit_code: 1, stdout })
+}

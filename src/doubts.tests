@@ -169,3 +169,20 @@ test "a recording that allows a thread more than its cpuset is refused" with sce
     CommandResult { exit_code: 2, stderr },
   )
 }
+
+test "a window that ran long is in doubt, and that's said first" with scenarios {
+  stdout = """
+    2 threads on processors 0-1, 2 of them busy.
+    Demand is 650 of 2000, where one processor is 1000.
+    Another 310 was used by work that no listed thread accounts for.
+
+    No verdict: the window ran long, and may hide a burst.
+    No verdict: uncounted work may be crowding processor 0.
+
+    """
+  expect_check(
+    "'online':'0-1','used':[950,10],'overran':true",
+    [thread(811, "can-rx", 600, 0, "0"), thread(920, "logger", 50, 0, "0")],
+    CommandResult { exit_code: 2, stdout },
+  )
+}

@@ -197,3 +197,12 @@ test "`used` is a whole number from 0 to 1000 for each online processor" with sc
     expect result.exit_code == 2 and result.stdout == "" and result.stderr.contains("used")
   })
 }
+
+test "`overran` is true or false" with scenarios {
+  overran = each("null", "0", "1", `"true"`, "[]", "True")
+  with_tool(() => {
+    expect check_edited(`"0-7",`, `"0-7","overran":false,`) == run_command("check --from rig")
+    result = check_edited(`"0-7",`, `"0-7","overran":` + overran + ",")
+    expect result.exit_code == 2 and result.stdout == "" and result.stderr.contains("overran")
+  })
+}

@@ -761,3 +761,30 @@ test "a process's other threads keep its id and name once its first has ended" w
     expect measured.threads[0].process_id == 100 and measured.threads[0].process_name == "sensord"
   })
 }
+
+test "a pause doesn't hide a burst" with scenarios {
+  sim.set_max_delay(0ms)
+  with_machine(() => {
+    put(FakeThread { id: 101, name: "reader" })
+    put(FakeThread { id: 102, name: "hog" })
+    process = start_command("check --window 500ms --count 4")
+    scenarios.wait(250ms)
+    write_file("/proc/stat", stat_after([50; 4]))
+    scenarios.wait(450ms)
+    process.signal(:stop)
+    scenarios.wait(4s)
+    put(FakeThread { id: 101, name: "reader", ran_ms: 7300, waited_ms: 500 })
+    put(FakeThread { id: 102, name: "hog", ran_ms: 5500, waited_ms: 500 })
+    write_file("/proc/stat", stat_after([140, 470, 470, 470]))
+    process.signal(:cont)
+    for step in 1..=2 {
+      scenarios.wait(if step == 1 { 250ms } else { 500ms })
+      write_file("/proc/stat", stat_after([470 + 50 * step; 4]))
+    }
+
+    expect process.wait_for_exit(1m) == 2
+    expect process.stdout()
+      == "4 windows on processors 0-3: 0 overloaded, 1 in doubt, 3 fitting.\n\n"
+        + "Window 2:\nNo verdict: the window ran long, and may hide a burst.\n"
+  })
+}
