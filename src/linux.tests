@@ -78,10 +78,15 @@ port Reads {
   spend(time: Int) -> Int  // Returns the time once it's spent.
 }
 
-type Stopwatch { start: MonotonicTime, spent: Int = 0 }
+// The tool is suspended once it has read the clock or a file this many times.
+pub data Pause { after_steps: Int = 0, time: Int = 0 }
+
+type Stopwatch { start: MonotonicTime, pause: Pause, steps: Int = 0, spent: Int = 0 }
 
 Stopwatch is Reads {
   fn spend(edit self, time: Int) -> Int {
+    if @steps == @pause.after_steps { @spent += @pause.time }
+    @steps += 1
     @spent += time
     (Clock.monotonic() - @start).micros() + @spent
   }
@@ -165,11 +170,16 @@ Linux is Fs {
 // The window at each position ended at the next of `edges`.
 pub data Measured { windows: List<Machine>, edges: List<Int> }
 
-pub fn measure_among(lives: [Life], window: Duration, count: Int) -> Measured {
+pub fn measure_among(
+  lives: [Life],
+  window: Duration,
+  count: Int,
+  pause: Pause = Pause {},
+) -> Measured {
   sim.set_max_delay(0ms)
   var linux = Linux { lives: lives.sorted_by(life => life.id) }
   start = Clock.monotonic()
-  measured = with Reads = Stopwatch { start } {
+  measured = with Reads = Stopwatch { start, pause } {
     with Clock = SlowClock { start }, Fs = edit linux { measure.measure(window, count) }
   }
 

@@ -31,7 +31,14 @@ data Worker {
 }
 
 // `used` has a number for each of the five processors, whether or not it's online.
-data Rig { online: Int, isolated: Int, used: List<Int>?, workers: List<Worker>, marks: List<Text> }
+data Rig {
+  online: Int,
+  isolated: Int,
+  used: List<Int>?,
+  workers: List<Worker>,
+  marks: List<Text>,
+  overran: Bool = false,
+}
 
 fn Worker.has_mark(self, mark: Str) -> Bool { mark == "{@id}" or @role.marks.words().has(mark) }
 
@@ -58,6 +65,7 @@ fn random_rig(edit rng: random.Rng) -> Rig {
   isolated = rng.below(32) & rng.below(32) & rng.below(32)
   var rig = Rig { online, isolated, used: none, workers, marks }
   if rng.below(4) > 0 { rig.used = random_use(rig, edit rng) }
+  rig.overran = rng.below(6) == 0
   rig
 }
 
@@ -111,6 +119,7 @@ fn Rig.recording(self) -> Text {
   )
   var fields = "'online':'{listed(@online)}','isolated':'{listed(@isolated)}'"
   if @used is some(used) { fields.add(",'used':{@online_cpus().map(cpu => used[cpu])}") }
+  if @overran { fields.add(",'overran':true") }
   "\{{fields},'threads':[{entries.join(",")}]}".replace("'", `"`)
 }
 
@@ -253,14 +262,21 @@ fn expect_uncounted(rig: Rig, report: Str) {
   expect report.contains("\nAnother") == (rig.uncounted() >= 100)
 }
 
-// Each "No verdict" line up to its processors, and those.
+// Each "No verdict" line up to its processors, and those, if it has any.
 fn doubts_in(report: Str) -> List<(Text, Int)> {
   lines = report.lines().filter(line => line.starts_with("No verdict"))
-  lines.map(line => (copy line.cut_text(" processor").0, mask_in(line.trim_suffix("."))))
+  lines.map(line => {
+    (words, processors) = line.cut_text(" processor")
+    (copy words, if processors is none { 0 } else { mask_in(line.trim_suffix(".")) })
+  })
 }
 
 fn doubts_of(rig: Rig) -> List<(Text, Int)> {
   var expected = List<(Text, Int)>()
+  if rig.overran {
+    expected.push(("No verdict: the window ran long, and may hide a burst.", 0))
+  }
+
   if rig.cpus_in_doubt() != 0 {
     expected.push(("No verdict: uncounted work may be crowding", rig.cpus_in_doubt()))
   }
@@ -349,6 +365,7 @@ fn varied(rig: Rig, edit rng: random.Rng) -> Rig {
 
   rng.shuffle(edit other.workers)
   other.used = if rng.below(4) == 0 { random_use(other, edit rng) } else { none }
+  other.overran = rng.below(6) == 0
   other
 }
 
@@ -492,6 +509,7 @@ fn expect_series(recorded: [Rig], picked: Int, result: CommandResult) {
   for at, edit rig in rigs {
     if numbers.has(at + 1) { continue }
     rig.used = none
+    rig.overran = false
     for edit worker in rig.workers { worker = Worker { ..worker, demand: 0, ran: 0 } }
   }
 

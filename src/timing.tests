@@ -1,6 +1,8 @@
 // These tests measure a simulated Linux, where it matters just when each thread is read.
 import random
-import ./linux { Life, Spell, measure_among, never_ever, process, repeated, sleepers, working }
+import ./linux {
+  Life, Pause, Spell, measure_among, never_ever, process, repeated, sleepers, working,
+}
 import ./machine { Machine }
 
 fn demand_in(window: Machine) -> Int { window.threads.sum(thread => Int(thread.demand())) }
@@ -141,4 +143,31 @@ test "a thread that has ended is unlisted, and counts as ended once, in that win
     expect window.ended == living - listed + if at == 1 { 1 } else { 0 }
     living = listed
   }
+}
+
+fn ran_long(window: Machine) -> Bool { machine.encode(window).contains(`"overran":true`) }
+
+test "wherever the tool is paused, a window is in doubt or else true to its length" {
+  lives = [process(100, repeated(working(0, 150), 450, 3000)), process(300, [])]
+  pause = Pause { after_steps: each(0..250), time: each(90_000, 210_000, 1_000_000) }
+  measured = measure_among(lives, 200ms, 3, pause)
+
+  // The last step is past the end, so every one has been tried.
+  if pause.after_steps == 249 { expect measured == measure_among(lives, 200ms, 3) }
+  for at, window in measured.windows {
+    (from, to) = (measured.edges[at], measured.edges[at + 1])
+    if ran_long(window) {
+      expect pause.time > 200_000
+    } else {
+      expect to - from <= 400_000
+      truth = 1000 * lives[0].runnable_time(from, to) / (to - from)
+      if pause.time > 200_000 { expect (demand_of(window, 100) - truth).abs() <= tolerance }
+    }
+  }
+}
+
+test "a window that's drawn out by slow reading is in doubt once that doubles it" {
+  (count, is_doubled) = each((2000, false), (6000, true))
+  measured = measure_among(sleepers(count), 200ms, 3)
+  expect measured.windows.all(window => ran_long(window) == is_doubled)
 }
