@@ -20,7 +20,7 @@ None.
 7. Looking changes nothing on the machine. The program never applies its suggestions.
 8. If I run the printed commands, they add just the plan's processors, and take none away.
 9. I get "Fits" and the exit code 0 only when the demand fits and no processor or thread is in doubt.
-   A series gets them only if every picked window would alone.
+   A series gets them only if every picked window would alone. One that ran long never would.
 10. Doubt never hides an overload, or makes one up.
 11. Whatever `record` writes, `check --from` accepts, and judges as `check` would have.
 12. No time between the windows of a series goes unmeasured, for threads or for processors.
@@ -67,8 +67,9 @@ None.
 - A recording with an unknown field, a repeated thread id or a demand over 1000 is refused.
   So is one whose `used` isn't a whole number from 0 to 1000 for each online processor, or in which
   a thread that isn't bound is allowed an online processor outside its cpuset. The message names the
-  first such thread. `isolated`, `ended`, `used`, `cpuset` and `is_bound` may be left out, but
-  `record` always writes `used`.
+  first such thread. So is one whose `overran` isn't true or false. `isolated`, `ended`, `used`,
+  `overran`, `cpuset` and `is_bound` may be left out. `record` always writes `used`, and only writes
+  `overran` if it's true.
 
 ## Other rules for a series
 - `--count` with `--from` is refused, even if it's 1. If any window can't be measured, nothing goes to

@@ -112,7 +112,8 @@ that long. A shorter burst only shows if it overloads the whole window that it f
   nearly full processor in doubt. It can also keep a thread waiting, so use `taskset` to start the
   tool on a processor with room.
 - A window is drawn out to twice the time of the full reading if it's shorter, and may also be a little
-  longer while a thread is shut out. No time is skipped, but the series then takes longer.
+  longer while a thread is shut out. No time is skipped, but the series then takes longer. One that
+  lasts over twice `--window` is in doubt.
 
 **Do sleeping threads blur a window?** Hardly. Those at work are read first, as the window ends. Next
 come new threads, and then the rest, starting with those that have done most in their lives. What a
@@ -132,6 +133,18 @@ thread surely did after the end is then moved to the next window. This error is 
 If the demand fits but there are signs that work is being dropped anyway, "No verdict" lines take
 the place of "Fits", and the exit code is 2. An overload is reported as usual, whatever is in doubt.
 The rules are simple, and can guess wrong either way.
+
+    No verdict: the window ran long, and may hide a burst.
+
+A window is in doubt if it lasted over twice `--window`, for any reason and for any thread or
+processor. That includes one at whose end it took over `--window` to read the threads. Its recording
+has `"overran":true`, and `record` still succeeds. This line comes before the others.
+
+**What to do:** measure again, and don't suspend the tool. If it wasn't suspended, it was kept waiting
+or had too many threads to read, so use `taskset` to start it on a processor with room, or choose a
+longer `--window`. If only a few windows of a recording ran long, `--pick` can judge the others.
+
+The second kind of line is about work that no thread accounts for:
 
     No verdict: uncounted work may be crowding processor 1.
 
@@ -158,7 +171,7 @@ host will show. Move that work away from the threads that matter, and measure ag
 - A recording without `used` has no uncounted work. If you take threads out of one, their time
   becomes uncounted.
 
-The other kind of line is about isolated processors:
+The third kind is about isolated processors:
 
     No verdict: thread 811 waited 500, and Linux won't spread it over processors 2-3.
 
@@ -242,7 +255,8 @@ Proved, for one window or several. Without `--pick`, every window is picked.
   and "short by" is their difference. The report on a single window also has the right totals for the
   machine, and the right uncounted work. Its spare time is what the allocation leaves unused on the
   online processors that are in no group.
-- **Doubt.** A processor or a thread is in doubt exactly when the rules above say so. If the demand
+- **Doubt.** A processor or a thread is in doubt exactly when the rules above say so, and so is a
+  window that's marked `overran`. Marking the right windows is only tested. If the demand
   fits, you're told "No verdict" when anything is in doubt, and "Fits" otherwise.
 - **Cpusets.** A recording is never accepted or written in which a thread that isn't bound is allowed
   an online processor outside its cpuset. If Linux itself shows such a thread, its cpuset is taken to

@@ -5,6 +5,7 @@ const notable = 100  // This much uncounted work, or waiting, is more than noise
 const nearly_full = 900
 
 pub data Doubts {
+  overran: Bool,          // The window ran long, so its averages may hide a burst.
   cpus: List<Size>,       // Uncounted work may be crowding these. They're lowest first.
   threads: List<Thread>,  // These waited, and Linux won't spread them. They're by rising id.
 }
@@ -51,14 +52,16 @@ pub spec fn is_thread_in_doubt(measured: Machine, thread: Thread) -> Bool {
 }
 
 pub spec fn is_in_doubt(measured: Machine) -> Bool {
-  (any cpu: Size { is_cpu_in_doubt(measured, cpu) })
+  measured.overran
+    or (any cpu: Size { is_cpu_in_doubt(measured, cpu) })
     or any thread in measured.threads { is_thread_in_doubt(measured, thread) }
 }
 
-pub fn Doubts.is_empty(self) -> Bool { @cpus.is_empty() and @threads.is_empty() }
+pub fn Doubts.is_empty(self) -> Bool { not @overran and @cpus.is_empty() and @threads.is_empty() }
 
 pub spec fn are_all_of(found: Doubts, measured: Machine) -> Bool {
-  (every cpu: Size { found.cpus.has(cpu) == is_cpu_in_doubt(measured, cpu) })
+  found.overran == measured.overran
+    and (every cpu: Size { found.cpus.has(cpu) == is_cpu_in_doubt(measured, cpu) })
     and is_permutation(
       found.threads,
       measured.threads.filter(thread => is_thread_in_doubt(measured, thread)),
@@ -70,7 +73,11 @@ pub fn find(measured: Machine) -> Doubts {
   claim result.is_empty() == not is_in_doubt(measured)
 
   threads = measured.threads.filter(thread => waits_unspread(measured, thread))
-  Doubts { cpus: cpus_in_doubt(measured), threads: threads.sorted_by(thread => thread.id) }
+  Doubts {
+    overran: measured.overran,
+    cpus: cpus_in_doubt(measured),
+    threads: threads.sorted_by(thread => thread.id),
+  }
 }
 
 fn waits_unspread(measured: Machine, thread: Thread) -> Bool {

@@ -23,6 +23,7 @@ pub data Machine {
   isolated: Cpus = Cpus.empty(),  // Linux doesn't balance load to, from or among these.
   ended: Size = 0,  // How many threads ended during the measurement. Their demand is unknown.
   used: List<Load>? = none,  // How much each online processor wasn't idle, lowest first.
+  overran: Bool = false,  // The window lasted over twice as long as was asked for.
   threads: List<Thread>,
 }
   where has_distinct_ids(threads), "a thread is listed twice",
@@ -85,9 +86,10 @@ pub fn Machine.need_of(self, thread: Thread) -> Need {
   Need { demand: thread.demand(), allowed }
 }
 
-// Puts each thread on a line of its own, so that a recording is easy to search and to edit.
+// Puts each thread on a line of its own, so that a recording is easy to search and to edit. It only
+// has `overran` if that's true.
 pub fn encode(measured: Machine) -> Text {
-  json.encode(measured).replace(`{"id":`, "\n" + `{"id":`) + "\n"
+  json.encode(measured).replace(`"overran":false,`, "").replace(`{"id":`, "\n" + `{"id":`) + "\n"
 }
 
 pub data BeyondCpuset { id: Id, cpu: Size }

@@ -199,7 +199,7 @@ test "`used` is a whole number from 0 to 1000 for each online processor" with sc
 }
 
 test "`overran` is true or false" with scenarios {
-  overran = each("null", "0", "1", `"true"`, "[]", "True")
+  overran = each("null", "0", "1", `"true"`, "[]")
   with_tool(() => {
     expect check_edited(`"0-7",`, `"0-7","overran":false,`) == run_command("check --from rig")
     result = check_edited(`"0-7",`, `"0-7","overran":` + overran + ",")

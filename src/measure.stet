@@ -87,7 +87,8 @@ fn measure_next(
   }
 
   after.count_waits(window)
-  measured = machine_between(edge, after, readings.tick_after(own.started, edge.began - start))
+  opened = readings.tick_after(own.started, edge.began - start)
+  measured = machine_between(edge, after, opened, window)
   edge = after
   measured
 }
@@ -97,8 +98,14 @@ fn Edge.due(self, window: Duration) -> MonotonicTime {
   @idle.at + max(window, (@finished - @idle.at) * 2)
 }
 
+// Whether it lasted over twice `window`. It lasts at least one, so it also has for the last thread
+// to be read, if the reading at its end took more than another.
+fn overran(before: Edge, after: Edge, window: Duration) -> Bool {
+  after.idle.at - before.began > window * 2 or after.finished - after.began > window
+}
+
 // The window began no earlier than the tick `opened`.
-fn machine_between(before: Edge, after: Edge, opened: Counter) -> Machine {
+fn machine_between(before: Edge, after: Edge, opened: Counter, window: Duration) -> Machine {
   claim if succeeds { result.used is not none and machine.keeps_to_cpusets(result) }
 
   var threads = List<Thread>(), followed = 0
@@ -143,7 +150,14 @@ fn machine_between(before: Edge, after: Edge, opened: Counter) -> Machine {
   living = before.threads.count((_, seen) => not seen.has_ended())
   brief =
     after.threads.count((_, seen) => seen.has_ended() and not before.has(seen.reading.identity))
-  Machine { online, isolated, ended: living - followed + brief, used, threads }
+  Machine {
+    online,
+    isolated,
+    ended: living - followed + brief,
+    used,
+    overran: overran(before, after, window),
+    threads,
+  }
 }
 
 // The cpuset that was found can lack processors that the thread had, as when it has just been

@@ -72,8 +72,13 @@ fn first_doubt(measured: Series, found: Diagnosis) -> Text {
 
 fn no_verdict(measured: Machine, found: Doubts) -> Text {
   claim if not found.is_empty() { result.starts_with("No verdict") }
+  claim if found.overran { result.starts_with("No verdict: the window ran long") }
 
   var text = ""
+  if found.overran {
+    text.add("No verdict: the window ran long, and may hide a burst.\n")
+  }
+
   if not found.cpus.is_empty() {
     text.add("No verdict: uncounted work may be crowding {processors(found.cpus)}.\n")
   }

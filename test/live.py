@@ -3,6 +3,7 @@
 import json
 import os
 import re
+import signal
 import subprocess
 import sys
 import time
@@ -170,6 +171,16 @@ try:
     assert result.returncode == 1 and int(counts[1]) > 0 and int(counts[2]) > 0, result
     assert result.stdout.count("Overloaded") == 1, result
     assert re.findall(r"taskset -pc \S+ (\d+)", result.stdout) == [str(logger)], result
+
+    # A pause puts the window that it falls in in doubt.
+    command = [PROGRAM, "record", "--window", "300ms", "--count", "4"]
+    tool = subprocess.Popen(command, stdout=subprocess.PIPE, text=True)
+    helpers.append(tool)
+    time.sleep(0.6)
+    tool.send_signal(signal.SIGSTOP)
+    time.sleep(1)
+    tool.send_signal(signal.SIGCONT)
+    assert '"overran":true' in tool.communicate()[0] and tool.returncode == 0
 
     # A process whose first thread has ended keeps its others. One that isn't reaped is gone.
     headless, zombie = start(HEADLESS), start("print(flush=True)")
