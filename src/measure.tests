@@ -788,3 +788,36 @@ test "a pause doesn't hide a burst" with scenarios {
         + "Window 2:\nNo verdict: the window ran long, and may hide a burst.\n"
   })
 }
+
+test "a thread that calls exec isn't charged for its earlier work" with scenarios {
+  sim.set_max_delay(0ms)
+  with_machine(() => {
+    put(FakeThread { id: 101, name: "reader" })
+    put(FakeThread { id: 200, process_id: 200, ran_ms: 10 })
+    put(FakeThread { id: 201, process_id: 200, ran_ms: 2500 })
+    result = run_while("check", () => {
+      put(FakeThread { id: 101, name: "reader", ran_ms: 6200 })
+      end("/proc/200/task/201")
+      put(FakeThread { id: 200, process_id: 200, name: each("sleep", "worker"), ran_ms: 2501 })
+      write_file("/proc/stat", stat_after([80, 200, 200, 200]))
+    })
+
+    expect result.exit_code == 0 and result.stdout.contains("Demand is 600 of 4000")
+  })
+}
+
+test "a first thread still counts if its time can only be its own" with scenarios {
+  sim.set_max_delay(0ms)
+  with_machine(() => {
+    // It has no other, or one that's behind it, stays ahead of it, or is still there.
+    (other_ms, does_other_end) =
+      each<(Int?, Bool)>((none, true), (4000, true), (7000, true), (5500, false))
+    if other_ms is some(ran_ms) { put(FakeThread { id: 101, ran_ms }) }
+    measured = record_while(() => {
+      put(FakeThread { id: 100, name: "new-program", ran_ms: 6000 })
+      if does_other_end { end("/proc/100/task/101") }
+    })
+
+    expect usages(measured)[0] == (100, 500, 0)
+  })
+}
