@@ -30,6 +30,7 @@ pub data Life {
   process_id: Int,
   spells: List<Spell> = [],
   born: Int = -100_000_000,
+  took_id: Int? = none,  // When it took over its id, and `born` with it, by calling exec.
   died: Int = never_ever,
   reaped: Int = never_ever,  // It's listed until then.
   stands_for: Int = 1,       // It takes as long to read as this many threads.
@@ -101,25 +102,25 @@ SlowClock is Clock {
 }
 
 // `edges` has the times at which the processors were read.
-type Linux { lives: List<Life>, edges: List<Int> = [] }
+type Linux { lives: List<Life>, tool: Life, edges: List<Int> = [] }
 
 fn Linux.listed(self, now: Int) -> List<Life> {
-  @lives.filter(life => life.born <= now < life.reaped)
+  @lives.filter(life => (life.took_id else life.born) <= now < life.reaped)
 }
 
 fn Linux.file(edit self, path: [Text]) -> Text? {
   if path is ["proc", _, "task", id, name] {
     life = try @lives.first_where(life => "{life.id}" == id)
     then = Reads.spend(read_time * life.stands_for)
-    return if then < life.reaped { life.file(name, then) } else { none }
+    return (try @listed(then).first_where(listed => listed.id == life.id)).file(name, then)
   }
 
   now = Reads.spend(read_time)
   match path {
-    ["proc", "self", "stat"] => Life { id: 900, process_id: 900, born: 0 }.file("stat", now)
+    ["proc", "self", "stat"] => @tool.file("stat", now)
     ["proc", "stat"] => {
       @edges.push(now)
-      idle = 1_000_000 + now - @lives.sum(life => life.running_time(0, now))
+      idle = 100_000_000 + now - @lives.sum(life => life.running_time(0, now))
       "cpu1 0 0 0 {idle / 10_000} 0\n"
     }
     [.., "online"] => "1\n"
@@ -175,9 +176,11 @@ pub fn measure_among(
   window: Duration,
   count: Int,
   pause: Pause = Pause {},
+  tool_born: Int = 0,  // It's earlier if a shell became the tool.
 ) -> Measured {
   sim.set_max_delay(0ms)
-  var linux = Linux { lives: lives.sorted_by(life => life.id) }
+  tool = Life { id: 900, process_id: 900, born: tool_born }
+  var linux = Linux { lives: lives.sorted_by(life => life.id), tool }
   start = Clock.monotonic()
   measured = with Reads = Stopwatch { start, pause } {
     with Clock = SlowClock { start }, Fs = edit linux { measure.measure(window, count) }

@@ -171,3 +171,64 @@ test "a window that's drawn out by slow reading is in doubt once that doubles it
   measured = measure_among(sleepers(count), 200ms, 3)
   expect measured.windows.all(window => ran_long(window) == is_doubled)
 }
+
+// Now and then it waits, works and sleeps, until the time `end`.
+fn random_spells(edit rng: random.Rng, from: Int, end: Int) -> List<Spell> {
+  var spells = List<Spell>(), now = from
+  most_sleep = [10_000, 500_000, 20_000_000][rng.below(3)]
+  loop {
+    woke = now + rng.below(most_sleep)
+    ran_from = woke + [0, rng.below(20_000)][rng.below(2)]
+    now = ran_from + 1000 + rng.below(100_000)
+    if now > end { return spells }
+    spells.push(Spell { woke, ran_from, slept: now })
+  }
+}
+
+test "whenever a thread calls exec, nobody is charged for work from before a window" (seed: u64) {
+  var rng = random.new(seed)
+  (born, exec) = (
+    -3_000_000,
+    [rng.below(800_000), 60_000 + rng.below(80_000), 340_000 + rng.below(90_000)][rng.below(3)],
+  )
+  var first = Life {
+    id: 300,
+    process_id: 300,
+    born,
+    died: [exec, -1000][rng.below(2)],
+    reaped: exec,
+  }
+
+  first.spells = random_spells(edit rng, born, first.died)
+
+  // Linux wakes the first thread to end it.
+  if first.died == exec {
+    first.spells.retain(spell => spell.slept < exec - 20_000)
+    first.spells.push(Spell { woke: exec - 20_000, ran_from: exec, slept: exec })
+  }
+
+  worked_until = [-1000, exec, 1_500_000][rng.below(3)]
+  second = Life {
+    ..first,
+    id: 301,
+    died: exec,
+    spells: random_spells(edit rng, born, worked_until),
+  }
+
+  program = Life { ..second, id: 300, took_id: exec, died: never_ever, reaped: never_ever }
+  lives = [first, second, program] + sleepers(40 * rng.below(51))
+  measured = measure_among(lives, 200ms, 5, tool_born: [0, -9_000_000][rng.below(2)])
+  for at, window in measured.windows {
+    (from, to) = (if at == 0 { 0 } else { measured.edges[at] }, measured.edges[at + 1])
+
+    // A thread that's read among the sleepers may be charged for work from just after the window.
+    wanted = [first, second].sum(life => life.runnable_time(from, to + 90_000))
+    length = to - measured.edges[at]
+    expect demand_of(window, 300) <= 1000 * wanted / length + tolerance
+
+    // A living thread is only left out around the exec.
+    if exec < from or first.died > to + 200_000 {
+      expect window.threads.any(thread => thread.id == 300)
+    }
+  }
+}
