@@ -1,7 +1,10 @@
 # Notes
 
 ## Open questions about the spec
-None.
+- **Should a thread that takes over an ended one's id be widened for that one's overload?** It can be.
+  Threads are matched across windows by id, and a recording doesn't say when one started. So if an id
+  passes to another thread during a series, by `exec` or by being used again, and the process id and
+  processors stay the same, the command goes to the thread that has it in the last window.
 
 ## Rules that must always hold
 1. When I'm told of an overload, I'm shown threads whose whole-number demand really exceeds all the
@@ -28,6 +31,7 @@ None.
 14. Every recording that I name is judged or refused.
 15. Sleeping threads never make up an overload. Where that clashes with rule 12, rule 12 holds: work
     that can't be placed on one side of a window's end goes in the earlier window, and isn't dropped.
+16. No thread is charged for work from before a window.
 
 ## Other rules
 - All waiting is demand, even if threads only wait because they wake together or have a quota.

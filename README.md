@@ -197,6 +197,11 @@ allow it only processors that aren't isolated. Then measure again.
   show only as uncounted work, and are no part of the demand. A thread that has ended is left out
   whether or not it has been reaped. If it was its process's first, the others still count, under the
   process's id and name.
+- A thread that calls `exec` takes over the id of its process's first thread, and Linux doesn't say so.
+  So if all of a process's other threads end in a window, the first is counted from the highest
+  counters that it could have taken over, which can understate it. If its counters went down, or it
+  had ended before, it's left out of that window as ended. A process with one thread is counted as
+  usual, whether or not it calls `exec`.
 - It knows of processors that were isolated at boot, and of cpusets' isolated partitions only where
   Linux lists them in /sys/fs/cgroup/cpuset.cpus.isolated. Older kernels and most containers don't.
 - A wait that crosses an end of the window is split to within about a hundredth of the window, or

@@ -32,6 +32,20 @@ fn Edge.reading(self, id: Id) -> Reading? {
   readings.backdated(seen.reading, @surveyed.threads.get(id)?.reading, @began)
 }
 
+// What to measure `later` from. That's `first`, unless another thread may have taken over its id by
+// calling exec, which ends all the process's others.
+fn Edge.baseline(self, first: Reading, later: Reading) -> Reading {
+  process_id = first.identity.id
+  others = @surveyed.others.get(process_id) else return first
+  var times = first.times
+  for id in others {
+    times.allow_for((@threads.get(id) else @surveyed.threads[id]).reading, later)
+  }
+
+  if times == first.times or others.any(id => exists(folder_of(process_id, id))) { return first }
+  Reading { ..first, times }
+}
+
 // Whether it has this very thread, alive or not.
 fn Edge.has(self, identity: Identity) -> Bool {
   @threads.get(identity.id)?.reading.identity.started == identity.started
@@ -115,10 +129,14 @@ fn machine_between(before: Edge, after: Edge, opened: Counter, window: Duration)
     last = after.reading(id) else continue
     leader = after.threads.get(seen.process_id) else continue  // The process ended during the scan.
     var usage: Usage? = none
-    if before.reading(id) is some(first) { usage = readings.usage_between(first, last) }
+    if before.reading(id) is some(first) {
+      usage = readings.usage_between(before.baseline(first, seen.reading), last)
+    }
 
     if usage is not none {
       followed += 1
+    } else if before.has(last.identity) {
+      continue  // Another thread took over its id by exec, so it counts as ended.
     } else if last.identity.started >= opened {
       // It's no older than the window, so all that it has done was done there.
       usage = readings.usage_of_new(last, opened, last.at - before.began)
@@ -183,12 +201,18 @@ fn Seen.ended(self) -> Seen {
 
 // A first look at the threads, just before a window ends. It shows which are at work, so that those
 // can be read together as it does, and it bounds what any other can have done by then.
-data Survey { threads: Map<Id, Seen>, busiest_first: List<Id>, at_work: Size, took: Duration }
+data Survey {
+  threads: Map<Id, Seen>,
+  others: Map<Id, List<Id>> = Map(),  // Each process's threads but the first, if it has any.
+  busiest_first: List<Id>,
+  at_work: Size,
+  took: Duration,
+}
 
 // A thread that hasn't run since it was `known` takes just one read.
 fn survey(own_id: Id, known: Map<Id, Seen>) -> Survey {
   start = Clock.monotonic()
-  var threads = Map<Id, Seen>(), gains = Map<Id, Int>()
+  var threads = Map<Id, Seen>(), others = Map<Id, List<Id>>(), gains = Map<Id, Int>()
   for (process_id, id) in list_threads(own_id) {
     folder = folder_of(process_id, id)
     last = known.get(id)?.reading
@@ -202,12 +226,13 @@ fn survey(own_id: Id, known: Map<Id, Seen>) -> Survey {
 
     gains[id] = reading.times.total_ns() - (last?.times.total_ns() else 0)
     threads[id] = Seen { process_id, reading, cgroup: [] }
+    if id != process_id { others.get_or_insert(process_id, []).push(id) }
   }
 
   // Of those that have been idle, one that has done more in its life is likelier to wake.
   busiest_first = threads.keys().sorted_by(id => (-gains[id], -threads[id].reading.times.ran_ns))
   at_work = gains.count((_, gain) => gain >= at_work_ns)
-  Survey { threads, busiest_first, at_work, took: Clock.monotonic() - start }
+  Survey { threads, others, busiest_first, at_work, took: Clock.monotonic() - start }
 }
 
 // Reads those that are at work, then any that have started since the survey, and then the rest.
@@ -242,6 +267,10 @@ fn Edge.scan(edit self, listed: [(Id, Id)], window: Duration) {
     })
       else @surveyed.threads.get(id)?.ended()
       else continue
+
+    if @surveyed.others.has(id) and @surveyed.threads.get(id) is some(earlier) {
+      @surveyed.threads[id].reading = @baseline(earlier.reading, seen.reading)
+    }
 
     if seen.reading.status.is_runnable { @waiting.push(id) }
     @threads[id] = seen
@@ -283,13 +312,13 @@ fn Edge.look(edit self, window: Duration) {
   start = Clock.monotonic()
   var still_waiting = List<Id>()
   for id in @waiting {
-    edit seen = @threads[id]
-    folder = folder_of(seen.process_id, id)
+    folder = folder_of(@threads[id].process_id, id)
     later = unless_ended(folder, () => read_thread(folder)) else continue
-    if readings.never_slept(seen.reading, later) and seen.reading.times == later.times {
+    first = @baseline(@threads[id].reading, later)
+    if readings.never_slept(first, later) and first.times == later.times {
       still_waiting.push(id)
     } else {
-      seen.reading.times.waited_ns += readings.wait_before(seen.reading, later)
+      @threads[id].reading.times.waited_ns += readings.wait_before(first, later)
     }
   }
 
@@ -313,6 +342,10 @@ fn unless_ended<T>(folder: Path, read: fn() -> T fails Error) -> T? {
     if io.exists(folder) catch _ { fail e } { fail e }
     none
   }
+}
+
+fn exists(folder: Path) -> Bool {
+  io.exists(folder) catch e { fail Error { message: "{e}" } }
 }
 
 fn read_thread(folder: Path) -> Reading {

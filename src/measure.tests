@@ -821,3 +821,17 @@ test "a first thread still counts if its time can only be its own" with scenario
     expect usages(measured)[0] == (100, 500, 0)
   })
 }
+
+test "a first thread that may have been replaced counts for what either would have done"
+    with scenarios {
+  sim.set_max_delay(0ms)
+  with_machine(() => {
+    put(FakeThread { id: 101, ran_ms: 5400 })
+    measured = record_while(() => {
+      put(FakeThread { id: 100, ran_ms: 6000 })
+      end("/proc/100/task/101")
+    })
+
+    expect usages(measured) == [(100, 300, 0)] and measured.ended == 1
+  })
+}

@@ -80,6 +80,16 @@ open("/proc/self/comm", "w").write("rig")
 print(flush=True)
 ctypes.CDLL(None).pthread_exit(None)
 """
+WORK_THEN_EXEC = """
+import os, threading, time
+def work():
+    while time.thread_time() < 0.3: pass
+    print(flush=True)
+    time.sleep(0.25)
+    os.execvp("sleep", ["sleep", "60"])
+threading.Thread(target=work).start()
+time.sleep(60)
+"""
 helpers = []
 
 
@@ -187,6 +197,10 @@ try:
     os.waitid(os.P_PID, zombie, os.WEXITED | os.WNOWAIT)
     [other] = [one for one in record_all()["threads"] if one["process_id"] in (headless, zombie)]
     assert other["id"] != other["process_id"] == headless and other["process_name"] == "rig", other
+
+    # A second thread works, and then calls exec during the window. None of that work is charged.
+    job = start(WORK_THEN_EXEC)
+    assert all(thread["ran"] < 200 for thread in record([job])["threads"])
 
     # Linux cuts this name in the middle of its ü. A mark that missed it would give the exit code 2.
     cut_short = json.dumps(record([start(SPIN, "drehzahlsensorü-rx")]))
