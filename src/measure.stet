@@ -65,8 +65,10 @@ pub fn measure(window: Duration, count: Int) -> Series {
   edge.idle = read_idle()
   edge.count_waits(window)
   var measured = Series.of(measure_next(edit edge, own, start, window, is_last: count == 1))
-  for number in 2..=count {
-    next = measure_next(edit edge, own, start, window, is_last: number == count)
+  for done in 1..count {
+    invariant measured.windows.size == done
+
+    next = measure_next(edit edge, own, start, window, is_last: done + 1 == count)
     measured.add(next) catch e { fail Error { message: "{e}, so please measure again" } }
   }
 
