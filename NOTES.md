@@ -5,6 +5,9 @@
   Threads are matched across windows by id, and a recording doesn't say when one started. So if an id
   passes to another thread during a series, by `exec` or by being used again, and the process id and
   processors stay the same, the command goes to the thread that has it in the last window.
+- **Should work that can't be placed in a window be dropped?** It's kept, by rule 12. So among thousands
+  of sleepers, a short burst just after a window's end can still overload that window if it was nearly
+  full. README.md gives the size. Dropping the work would rule that out, but could hide a real overload.
 
 ## Rules that must always hold
 1. When I'm told of an overload, I'm shown threads whose whole-number demand really exceeds all the

@@ -124,9 +124,12 @@ thread surely did after the end is then moved to the next window. This error is 
 - If a thread both works and sleeps between the survey and its reading, it can't be told just when it
   worked. Work from just after the end may then go in the window that ended, and can overload one that
   was nearly full. The error is no more than that work, nor than the time by which the thread is read
-  late. That's well under 1 ms for one at work, and a few ms for one that's new or has been idle, or
-  20 ms if the sleepers are 2,000 separate processes. One that has never done more than the sleepers is
-  read among them, and can be out by as long as the survey took: 100 in 200 ms, with 2,000 of them.
+  late, which depends on the thread:
+  - One at work is late by about 0.03 ms for each that's busier, unless the tool is kept waiting.
+  - One that's new or has been idle is also late by the time to list the threads. That's a few ms for
+    2,000 sleepers, or 20 ms if they're separate processes.
+  - One that has never done more than the sleepers is read among them, up to 60 ms late for 2,000. So
+    its first short burst can be out by up to 300 in a window of 200 ms, or 30 in one of 2 s.
 
 ## When it says "No verdict"
 
@@ -240,7 +243,7 @@ longer the more suggestions it has, and the more windows are overloaded:
 ## What's proved, and what's tested
 
 The proofs take a measurement as given. **That it's true to the machine is only tested,** and so is
-reading the command line and recordings. REVIEWS.md lists the known bugs there.
+reading the command line and recordings.
 
 Proved, for one window or several. Without `--pick`, every window is picked.
 - **Marks.** A `--fixed` mark covers just the threads that it gives by id, by name, by the start of a
@@ -297,9 +300,9 @@ it's proved that they hold of any answer that it gives. That it always gives one
 
 Only tested:
 - **Measuring.** Reading /proc and /sys, finding a thread's name and cpuset, telling that it has ended
-  or that two readings are of the same thread, placing a thread's start in the window, and watching one until it runs. Also
-  how long a window lasts, that it's the same for every thread, and that no time between windows goes
-  unmeasured.
+  or that two readings are of the same thread, placing a thread's start in the window, and watching one
+  until it runs. Also how long a window lasts, that it's the same for every thread, that no thread is
+  charged for earlier work, and that no time between windows goes unmeasured.
 - **Input.** That good recordings and `--pick` lists are accepted, that every window of every file
   is read, and that `check --from` judges what `record` wrote as `check` would have.
 - **Choices.** That groups are split as far as they can be, and which of several good plans is chosen.
@@ -312,5 +315,6 @@ Only tested:
 The tests compare the solver, the plans, and the printed report and exit code with a brute-force model,
 for one window, for several and for a pick of them. They run the program against a simulated /proc,
 crowd a real processor and then relieve it with the suggested command, fill one with short jobs, and
-catch a real logger's bursts. Cpusets and isolated processors are tested on simulated files and
-recordings alone.
+catch a real logger's bursts. They also measure threads that take turns, end or call `exec`, and pause
+the tool, both for real and on a simulated /proc that takes time to read. Cpusets and isolated
+processors are tested on simulated files and recordings alone.

@@ -1,5 +1,8 @@
 # Reviews
 
+The five bugs below have since been fixed. The gaps still stand, except that the owner has settled that
+a window that isn't picked still holds a thread back.
+
 ## 2027-01-08, at 4b64cfb
 
 Three bugs, all in what's read or measured. None was found in the solver, the plan or `--pick`.

@@ -35,7 +35,7 @@ const usual_window = 2s
 data Check {
   window: Window?,             // how long to measure each window for (default: 2s)
   count: Count?,               // measure N windows, one straight after another (default: 1)
-  from: List<cli.FileOrDash>,  // read recordings in place of measuring; repeat it to join files
+  from: List<cli.FileOrDash>,  // read one or more recordings in place of measuring
   pick: Pick?,                 // judge only these windows of the recording, such as 2,5-7
   fixed: List<Text>,           // never widen the threads or processes with this id, name or prefix*
 }
