@@ -1,14 +1,5 @@
 # Notes
 
-## Open questions about the spec
-- **Should a thread that takes over an ended one's id be widened for that one's overload?** It can be.
-  Threads are matched across windows by id, and a recording doesn't say when one started. So if an id
-  passes to another thread during a series, by `exec` or by being used again, and the process id and
-  processors stay the same, the command goes to the thread that has it in the last window.
-- **Should work that can't be placed in a window be dropped?** It's kept, by rule 12. So among thousands
-  of sleepers, a short burst just after a window's end can still overload that window if it was nearly
-  full. README.md gives the size. Dropping the work would rule that out, but could hide a real overload.
-
 ## Rules that must always hold
 1. When I'm told of an overload, I'm shown threads whose whole-number demand really exceeds all the
    processors open to them.
@@ -94,8 +85,9 @@
   Every tie between windows goes to the earliest.
 - An overload in any window hides the "No verdict" lines of the others. Without one, only the earliest
   window in doubt has its lines shown.
-- Threads are matched by id. One isn't the same if its process id, `allowed`, `cpuset` or `is_bound`
-  varies. Starting late, missing from a middle window or changing name doesn't count.
+- Threads are matched by id, so one that takes over an id, by reuse or `exec`, can get the command
+  that was meant for the earlier one. A thread isn't the same if its process id, `allowed`, `cpuset` or
+  `is_bound` varies. Starting late, missing from a middle window or changing name doesn't count.
 - The plan starts with the window that has the most to relieve. IN WINDOW is the one whose shortfall
   rises most without the suggestion, and SHORT WITHOUT IT is that window's whole shortfall then.
   Suggestions go in the last window's order, with its names.
