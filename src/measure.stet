@@ -1,16 +1,13 @@
 // Measures the running machine, by reading every thread's counters at each end of each window.
-import io
 import tasks
 import ./allocation { Load }
 import ./cpus { Cpus }
-import ./cpusets
+import ./linux_files { Error }
 import ./machine { Id, Machine, Thread }
 import ./readings { Counter, Identity, Idle, Reading, Times, Usage }
 import ./series { Series }
 
 const at_work_ns = 1_000_000  // A thread that only stirs gains less than this in a window.
-
-pub type Error { pub message: Text }
 
 // What was read at one end of a window. The next window starts from the very same readings, so no
 // time falls between the two.
@@ -42,7 +39,10 @@ fn Edge.baseline(self, first: Reading, later: Reading) -> Reading {
     times.allow_for((@threads.get(id) else @surveyed.threads[id]).reading, later)
   }
 
-  if times == first.times or others.any(id => exists(folder_of(process_id, id))) { return first }
+  if times == first.times or others.any(id => linux_files.has_thread(process_id, id)) {
+    return first
+  }
+
   Reading { ..first, times }
 }
 
@@ -57,12 +57,12 @@ pub fn measure(window: Duration, count: Int) -> Series {
     result.windows.size == count and every each in result.windows { each.used is not none }
   }
 
-  own = read_with("/proc/self/stat", readings.parse_stat)
+  own = linux_files.read_own()
   start = Clock.monotonic()
   var edge = read_edge(own.id, survey(own.id, survey(own.id, Map()).threads), window)
 
   // A scan is this program's own work, so the first and the last are kept outside `used`.
-  edge.idle = read_idle()
+  edge.idle = linux_files.read_idle()
   edge.count_waits(window)
   var measured = Series.of(measure_next(edit edge, own, start, window, is_last: count == 1))
   for done in 1..count {
@@ -148,7 +148,10 @@ fn machine_between(before: Edge, after: Edge, opened: Counter, window: Duration)
 
     counted = usage else continue
     Usage { ran, waited } = if shut_out.has(id) { counted.filled() } else { counted }
-    if not known_cpusets.has(seen.cgroup) { known_cpusets[seen.cgroup] = read_cpuset(seen.cgroup) }
+    if not known_cpusets.has(seen.cgroup) {
+      known_cpusets[seen.cgroup] = linux_files.read_cpuset(seen.cgroup)
+    }
+
     threads.push(Thread {
       id,
       name: last.identity.name,
@@ -163,8 +166,8 @@ fn machine_between(before: Edge, after: Edge, opened: Counter, window: Duration)
   }
 
   threads.sort_by(thread => thread.id)
-  online = read_with("/sys/devices/system/cpu/online", parse_cpus)
-  isolated = read_isolated()
+  online = linux_files.read_online()
+  isolated = linux_files.read_isolated()
   used = online.set.list().map(cpu => used_on(cpu, before.idle, after.idle))
   threads = threads.map(thread => reconciled(thread, online))
   living = before.threads.count((_, seen) => not seen.has_ended())
@@ -215,14 +218,14 @@ data Survey {
 fn survey(own_id: Id, known: Map<Id, Seen>) -> Survey {
   start = Clock.monotonic()
   var threads = Map<Id, Seen>(), others = Map<Id, List<Id>>(), gains = Map<Id, Int>()
-  for (process_id, id) in list_threads(own_id) {
-    folder = folder_of(process_id, id)
+  for (process_id, id) in linux_files.list_threads(own_id) {
+    folder = linux_files.folder_of(process_id, id)
     last = known.get(id)?.reading
-    reading = unless_ended(folder, () => {
-      if last is some(same) and read_times(folder) == same.times {
+    reading = linux_files.unless_ended(folder, () => {
+      if last is some(same) and linux_files.read_times(folder) == same.times {
         Reading { ..same, at: Clock.monotonic() }
       } else {
-        read_thread(folder)
+        linux_files.read_thread(folder)
       }
     }) else continue
 
@@ -245,13 +248,16 @@ fn read_edge(own_id: Id, take surveyed: Survey, window: Duration) -> Edge {
   var edge = Edge {
     surveyed,
     began,
-    idle: read_idle(),
+    idle: linux_files.read_idle(),
     finished: began,
     next_look: began + window / 100,
   }
 
   edge.scan(listed[..at_work], window)
-  edge.scan(list_threads(own_id).filter(((_, id)) => not edge.surveyed.threads.has(id)), window)
+  edge.scan(
+    linux_files.list_threads(own_id).filter(((_, id)) => not edge.surveyed.threads.has(id)),
+    window,
+  )
   edge.scan(listed[at_work..], window)
   edge.finished = Clock.monotonic()
   edge
@@ -261,11 +267,11 @@ fn read_edge(own_id: Id, take surveyed: Survey, window: Duration) -> Edge {
 // meanwhile.
 fn Edge.scan(edit self, listed: [(Id, Id)], window: Duration) {
   for (process_id, id) in listed {
-    folder = folder_of(process_id, id)
-    seen = unless_ended(folder, () => Seen {
+    folder = linux_files.folder_of(process_id, id)
+    seen = linux_files.unless_ended(folder, () => Seen {
       process_id,
-      reading: read_thread(folder),
-      cgroup: read_if_present("{folder}/cgroup") else [],
+      reading: linux_files.read_thread(folder),
+      cgroup: linux_files.read_cgroup(folder),
     })
       else @surveyed.threads.get(id)?.ended()
       else continue
@@ -279,23 +285,6 @@ fn Edge.scan(edit self, listed: [(Id, Id)], window: Duration) {
     if Clock.monotonic() >= @next_look { @look(window) }
   }
 }
-
-// Each thread's process and id. It leaves out this program, whose own work is no part of the
-// machine's usual load.
-fn list_threads(own_id: Id) -> List<(Id, Id)> {
-  var listed = List<(Id, Id)>()
-  for process_id in ids_in("/proc") {
-    if process_id == own_id { continue }
-    folder: Path = "/proc/{process_id}/task"
-    for id in unless_ended(folder, () => threads_in(folder)) else [] {
-      listed.push((process_id, id))
-    }
-  }
-
-  listed
-}
-
-fn folder_of(process_id: Id, id: Id) -> Path { "/proc/{process_id}/task/{id}" }
 
 // Watches the waiting threads until they get to run. Those that are left were still shut out after
 // a whole window.
@@ -314,8 +303,8 @@ fn Edge.look(edit self, window: Duration) {
   start = Clock.monotonic()
   var still_waiting = List<Id>()
   for id in @waiting {
-    folder = folder_of(@threads[id].process_id, id)
-    later = unless_ended(folder, () => read_thread(folder)) else continue
+    folder = linux_files.folder_of(@threads[id].process_id, id)
+    later = linux_files.unless_ended(folder, () => linux_files.read_thread(folder)) else continue
     first = @baseline(@threads[id].reading, later)
     if readings.never_slept(first, later) and first.times == later.times {
       still_waiting.push(id)
@@ -337,86 +326,7 @@ fn sleep(time: Duration) {
   }
 }
 
-// A thread can end at any moment, and reads then fail in several ways. If its folder is still
-// there, the failure is real, and a verdict without that thread could be wrong.
-fn unless_ended<T>(folder: Path, read: fn() -> T fails Error) -> T? {
-  some(read()) catch e {
-    if io.exists(folder) catch _ { fail e } { fail e }
-    none
-  }
-}
-
-fn exists(folder: Path) -> Bool {
-  io.exists(folder) catch e { fail Error { message: "{e}" } }
-}
-
-fn read_thread(folder: Path) -> Reading {
-  Reading {
-    identity: read_with("{folder}/stat", readings.parse_stat),
-    status: read_with("{folder}/status", readings.parse_status),
-    times: read_times(folder),
-    at: Clock.monotonic(),
-  }
-}
-
-fn read_times(folder: Path) -> Times { read_with("{folder}/schedstat", readings.parse_schedstat) }
-
-fn read_idle() -> Idle {
-  Idle { ticks: read_with("/proc/stat", readings.parse_idle_ticks), at: Clock.monotonic() }
-}
-
 fn used_on(cpu: Size, first: Idle, last: Idle) -> Load {
   readings.used_between(first, last, cpu)
     else fail Error { message: "processor {cpu} wasn't online throughout, so please measure again" }
 }
-
-// Returns none if there are no cpusets, or they aren't mounted in the usual place.
-fn read_cpuset(cgroup: [u8]) -> Cpus? {
-  root: Path = "/sys/fs/cgroup"
-  for file in cpusets.files_to_try(cgroup) {
-    if read_cpus_if_present(try root.inside(file)) is some(cpuset) { return cpuset }
-  }
-
-  none
-}
-
-// Those that were isolated at boot, and those in cpusets' isolated partitions, if Linux lists them.
-fn read_isolated() -> Cpus {
-  var isolated = read_with("/sys/devices/system/cpu/isolated", parse_cpus)
-  if read_cpus_if_present("/sys/fs/cgroup/cpuset.cpus.isolated") is some(partitions) {
-    isolated.set.add_all(partitions.set)
-  }
-
-  isolated
-}
-
-fn read_cpus_if_present(path: Path) -> Cpus? {
-  line = try read_if_present(path)
-  parse_cpus(line) else fail malformed(path)
-}
-
-fn read_if_present(path: Path) -> List<u8>? {
-  some(io.read(path)) catch e {
-    if e.reason is not :missing { fail Error { message: "{e}" } }
-    none
-  }
-}
-
-// If a thread ends during a listing, Linux can skip others. It's unlikely to skip the same twice.
-fn threads_in(folder: Path) -> List<Id> { Set.of(ids_in(folder) + ids_in(folder)).keys() }
-
-fn ids_in(folder: Path) -> List<Id> {
-  names = io.list_names(folder) catch e { fail Error { message: "{e}" } }
-  names.filter_map(name => Id.of(try name.to_int()))
-}
-
-fn read_with<T: Owned>(path: Path, parse: fn([u8]) -> T?) -> T {
-  contents = io.read(path) catch e { fail Error { message: "{e}" } }
-  parse(contents) else fail malformed(path)
-}
-
-fn malformed(path: Path) -> Error {
-  Error { message: "\"{path}\" isn't in the form that Linux writes" }
-}
-
-fn parse_cpus(line: [u8]) -> Cpus? { cpus.parse(try line.trim().utf8()) }
