@@ -1,4 +1,4 @@
-// Reads Linux's files in /proc and /sys. No other module of the measurement knows their paths.
+// Reads Linux's files in /proc and /sys.
 import io
 import ./cpus { Cpus }
 import ./cpusets

@@ -142,7 +142,7 @@ test "the processors' use covers just the window, though a wait is watched after
   })
 }
 
-test "short jobs that come and go between the scans don't pass for spare time" with scenarios {
+test "short jobs that come and go between the edges don't pass for spare time" with scenarios {
   sim.set_max_delay(0ms)
   with_machine(() => {
     put(FakeThread { id: 101, allowed: "1" })
@@ -680,13 +680,13 @@ test "each window's demand is the part of it in which the thread really was runn
   })
 }
 
-test "a scan counts toward the next window, which is drawn out if it would be mostly that" {
+test "reading an edge counts toward the next window, which is drawn out if it would be mostly that" {
   start = Clock.monotonic()
-  (scan_time, length) = each((0ms, 100ms), (50ms, 100ms), (51ms, 102ms), (300ms, 600ms))
+  (reading_time, length) = each((0ms, 100ms), (50ms, 100ms), (51ms, 102ms), (300ms, 600ms))
   idle = Idle { ticks: Map(), at: start }
-  surveyed = Survey { threads: Map(), busiest_first: [], at_work: 0, took: 0s }
-  edge = Edge { surveyed, idle, began: start, finished: start + scan_time, next_look: start }
-  expect edge.due(100ms) - start == length
+  surveyed = surveys.Survey { threads: Map(), busiest_first: [], at_work: 0, took: 0s }
+  edge = Edge { surveyed, idle, began: start, finished: start + reading_time, next_look: start }
+  expect due(edge, 100ms) - start == length
 }
 
 // A reader runs for 60% of the time, and a logger beside it works for one second in ten.

@@ -50,7 +50,7 @@ const tolerance = 25
 test "whatever sleeps between them, all threads are measured over the same time" (seed: u64) {
   var rng = random.new(seed)
 
-  // A thread that has never worked can't be told from the sleepers, so its turns outlast a scan.
+  // A thread that has never worked can't be told from the sleepers, so its turns outlast an edge.
   has_worked = rng.below(2) == 0
   var lives = random_turns(edit rng, if has_worked { [3, 20, 100, 300] } else { [150, 300] })
   for edit life in lives {
