@@ -1,4 +1,5 @@
 // The full reading of the threads and the processors, at one end of a window.
+import ./execs
 import ./linux_files
 import ./machine { Id }
 import ./readings { Identity, Idle, Reading }
@@ -10,6 +11,7 @@ pub data Edge {
   began: MonotonicTime,  // The rest was read between this and `finished`.
   idle: Idle,
   threads: Map<Id, Seen> = Map(),  // Some may have ended. A first thread still names its process.
+  exec_baselines: Map<Id, Reading> = Map(),  // In dating back, these stand in for the survey's.
   finished: MonotonicTime,
   waiting: List<Id> = [],  // These were runnable, and haven't been seen to run since.
   next_look: MonotonicTime,
@@ -20,24 +22,8 @@ pub data Edge {
 pub fn Edge.reading(self, id: Id) -> Reading? {
   seen = try @threads.get(id)
   if seen.has_ended() { return none }
-  readings.backdated(seen.reading, @surveyed.threads.get(id)?.reading, @began)
-}
-
-// What to measure `later` from. That's `first`, unless another thread may have taken over its id by
-// calling exec, which ends all the process's others.
-pub fn Edge.baseline(self, first: Reading, later: Reading) -> Reading {
-  process_id = first.identity.id
-  others = @surveyed.others.get(process_id) else return first
-  var times = first.times
-  for id in others {
-    times.allow_for((@threads.get(id) else @surveyed.threads[id]).reading, later)
-  }
-
-  if times == first.times or others.any(id => linux_files.has_thread(process_id, id)) {
-    return first
-  }
-
-  Reading { ..first, times }
+  earlier = @exec_baselines.get(id) else @surveyed.threads.get(id)?.reading
+  readings.backdated(seen.reading, earlier, @began)
 }
 
 // Whether it has this very thread, alive or not.
@@ -80,8 +66,10 @@ fn Edge.read_threads(edit self, listed: [(Id, Id)], length: Duration) {
       else @surveyed.threads.get(id)?.ended()
       else continue
 
-    if @surveyed.others.has(id) and @surveyed.threads.get(id) is some(earlier) {
-      @surveyed.threads[id].reading = @baseline(earlier.reading, seen.reading)
+    // This can't be left until the reading is dated back, as the other threads may have ended by
+    // then.
+    if execs.could_take_over(@surveyed, id) and @surveyed.threads.get(id) is some(earlier) {
+      @exec_baselines[id] = execs.baseline(earlier.reading, seen.reading, @surveyed, @threads)
     }
 
     if seen.reading.status.is_runnable { @waiting.push(id) }
@@ -97,7 +85,7 @@ pub fn Edge.look(edit self, length: Duration) {
   for id in @waiting {
     folder = linux_files.folder_of(@threads[id].process_id, id)
     later = linux_files.unless_ended(folder, () => linux_files.read_thread(folder)) else continue
-    first = @baseline(@threads[id].reading, later)
+    first = execs.baseline(@threads[id].reading, later, @surveyed, @threads)
     if readings.never_slept(first, later) and first.times == later.times {
       still_waiting.push(id)
     } else {

@@ -3,6 +3,7 @@ import tasks
 import ./allocation { Load }
 import ./cpus { Cpus }
 import ./edges { Edge, read_edge }
+import ./execs
 import ./linux_files { Error }
 import ./machine { Id, Machine, Thread }
 import ./readings { Counter, Identity, Idle, Usage }
@@ -91,7 +92,8 @@ fn machine_between(before: Edge, after: Edge, opened: Counter, length: Duration)
     leader = after.threads.get(seen.process_id) else continue  // The process ended as it was read.
     var usage: Usage? = none
     if before.reading(id) is some(first) {
-      usage = readings.usage_between(before.baseline(first, seen.reading), last)
+      baseline = execs.baseline(first, seen.reading, before.surveyed, before.threads)
+      usage = readings.usage_between(baseline, last)
     }
 
     if usage is not none {

@@ -63,18 +63,6 @@ pub fn parse_schedstat(schedstat: [u8]) -> Times? {
   Times { ran_ns: try counter(ran), waited_ns: try counter(waited) }
 }
 
-// When a thread calls exec, it takes over the id and start time of its process's first thread, but
-// keeps its own counters. If `last` could be such a reading of `other`, this raises the counters
-// that it's measured from, so that what `other` had done already is no part of the gain.
-pub fn Times.allow_for(edit self, other: Reading, last: Reading) {
-  if other.times.ran_ns <= last.times.ran_ns
-      and other.times.waited_ns <= last.times.waited_ns
-      and other.status.sleeps <= last.status.sleeps {
-    @ran_ns = max(@ran_ns, other.times.ran_ns)
-    @waited_ns = max(@waited_ns, other.times.waited_ns)
-  }
-}
-
 // Returns none if these plainly aren't readings of the same thread.
 pub fn usage_between(first: Reading, last: Reading) -> Usage? {
   require first.at < last.at
