@@ -61,8 +61,18 @@ pub fn read_idle() -> Idle {
   Idle { ticks: read_with("/proc/stat", readings.parse_idle_ticks), at: Clock.monotonic() }
 }
 
+// Many threads share a control group, so this reads each group's cpuset just once.
+pub type Cpusets { by_cgroup: Map<List<u8>, Cpus?> }
+
+pub fn Cpusets.new() -> Cpusets { Cpusets { by_cgroup: Map() } }
+
+pub fn Cpusets.find(edit self, cgroup: [u8]) -> Cpus? {
+  if not @by_cgroup.has(cgroup) { @by_cgroup[cgroup] = read_cpuset(cgroup) }
+  @by_cgroup[cgroup]
+}
+
 // Returns none if there are no cpusets, or they aren't mounted in the usual place.
-pub fn read_cpuset(cgroup: [u8]) -> Cpus? {
+fn read_cpuset(cgroup: [u8]) -> Cpus? {
   root: Path = "/sys/fs/cgroup"
   for file in cpusets.files_to_try(cgroup) {
     if read_cpus_if_present(try root.inside(file)) is some(cpuset) { return cpuset }

@@ -1,12 +1,12 @@
-// Measures the running machine, by reading every thread's counters at each end of each window.
+// Measures the running machine, by reading every thread's counters at each end of each window. This
+// module says when. Just before an end it takes a survey, and at the end it reads an edge. It then
+// watches any threads that were waiting, and compares that edge with the one before.
 import tasks
-import ./allocation { Load }
-import ./cpus { Cpus }
+import ./comparison
 import ./edges { Edge, read_edge }
-import ./execs
 import ./linux_files { Error }
-import ./machine { Id, Machine, Thread }
-import ./readings { Counter, Identity, Idle, Usage }
+import ./machine { Machine }
+import ./readings { Identity }
 import ./series { Series }
 import ./surveys
 
@@ -63,7 +63,7 @@ fn measure_next(
 
   watch_waits(edit after, length)
   opened = readings.tick_after(own.started, edge.began - start)
-  measured = machine_between(edge, after, opened, length)
+  measured = comparison.machine_between(edge, after, opened, overran(edge, after, length))
   edge = after
   measured
 }
@@ -78,80 +78,6 @@ fn due(edge: Edge, length: Duration) -> MonotonicTime {
 // the last thread to be read, if the edge at its end took more than that again.
 fn overran(before: Edge, after: Edge, length: Duration) -> Bool {
   after.idle.at - before.began > length * 2 or after.finished - after.began > length
-}
-
-// The window began no earlier than the tick `opened`.
-fn machine_between(before: Edge, after: Edge, opened: Counter, length: Duration) -> Machine {
-  claim if succeeds { result.used is not none and machine.keeps_to_cpusets(result) }
-
-  var threads = List<Thread>(), followed = 0
-  var known_cpusets = Map<List<u8>, Cpus?>()
-  shut_out = Set.of(after.waiting)
-  for id, seen in after.threads {
-    last = after.reading(id) else continue
-    leader = after.threads.get(seen.process_id) else continue  // The process ended as it was read.
-    var usage: Usage? = none
-    if before.reading(id) is some(first) {
-      baseline = execs.baseline(first, seen.reading, before.surveyed, before.threads)
-      usage = readings.usage_between(baseline, last)
-    }
-
-    if usage is not none {
-      followed += 1
-    } else if before.has(last.identity) {
-      continue  // Another thread took over its id by exec, so it counts as ended.
-    } else if last.identity.started >= opened {
-      // It's no older than the window, so all that it has done was done there.
-      usage = readings.usage_of_new(last, opened, last.at - before.began)
-    } else if not before.threads.has(id) {
-      fail Error { message: "thread {id} was missed at the start, so please measure again" }
-    }
-
-    counted = usage else continue
-    Usage { ran, waited } = if shut_out.has(id) { counted.filled() } else { counted }
-    if not known_cpusets.has(seen.cgroup) {
-      known_cpusets[seen.cgroup] = linux_files.read_cpuset(seen.cgroup)
-    }
-
-    threads.push(Thread {
-      id,
-      name: last.identity.name,
-      process_id: seen.process_id,
-      process_name: leader.reading.identity.name,
-      ran,
-      waited,
-      allowed: last.status.allowed,
-      cpuset: known_cpusets[seen.cgroup],
-      is_bound: last.identity.is_bound,
-    })
-  }
-
-  threads.sort_by(thread => thread.id)
-  online = linux_files.read_online()
-  isolated = linux_files.read_isolated()
-  used = online.set.list().map(cpu => used_on(cpu, before.idle, after.idle))
-  threads = threads.map(thread => reconciled(thread, online))
-  living = before.threads.count((_, seen) => not seen.has_ended())
-  brief =
-    after.threads.count((_, seen) => seen.has_ended() and not before.has(seen.reading.identity))
-  Machine {
-    online,
-    isolated,
-    ended: living - followed + brief,
-    used,
-    overran: overran(before, after, length),
-    threads,
-  }
-}
-
-// The cpuset that was found can lack processors that the thread had, as when it has just been
-// narrowed. The thread's own set is what Linux went by, so those count as part of its cpuset.
-fn reconciled(thread: Thread, online: Cpus) -> Thread {
-  claim machine.keeps_to_cpuset(result, online)
-
-  var cpuset = copy thread.cpuset else return thread
-  cpuset.set.add_all(thread.beyond_cpuset(online))
-  Thread { ..thread, cpuset }
 }
 
 // Watches the waiting threads until they get to run. Those that are left were still shut out after
@@ -170,9 +96,4 @@ fn sleep(time: Duration) {
   if time > 0s and tasks.sleep(time) is not :woke {
     fail Error { message: "the measurement was interrupted" }
   }
-}
-
-fn used_on(cpu: Size, first: Idle, last: Idle) -> Load {
-  readings.used_between(first, last, cpu)
-    else fail Error { message: "processor {cpu} wasn't online throughout, so please measure again" }
 }

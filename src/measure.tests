@@ -3,6 +3,7 @@ import random
 import sim
 import system { FakeDisk }
 import server/scenarios { CommandResult, main_host, run_command, start_command, write_file }
+import ./cpus { Cpus }
 import ./main
 import ./model
 
@@ -683,7 +684,7 @@ test "each window's demand is the part of it in which the thread really was runn
 test "reading an edge counts toward the next window, which is drawn out if it would be mostly that" {
   start = Clock.monotonic()
   (reading_time, length) = each((0ms, 100ms), (50ms, 100ms), (51ms, 102ms), (300ms, 600ms))
-  idle = Idle { ticks: Map(), at: start }
+  idle = readings.Idle { ticks: Map(), at: start }
   surveyed = surveys.Survey { threads: Map(), busiest_first: [], at_work: 0, took: 0s }
   edge = Edge { surveyed, idle, began: start, finished: start + reading_time, next_look: start }
   expect due(edge, 100ms) - start == length
