@@ -12,11 +12,6 @@ test "refuses what isn't a list of processors" {
     is none
 }
 
-test "writes runs as ranges" {
-  expect format([0, 1, 2, 8, 10, 11]) == "0-2,8,10-11"
-  expect format([]) == ""
-}
-
 test "a set reads back as it was written" (members: List<u8>) {
   set = BitSet.of(members.map(member => Size(member)))
   expect numbers_in("{Cpus { set }}") == set.list()

@@ -1,6 +1,6 @@
 // The windows that the engineer asks to have judged, listed by number as in "2,5-7".
 import bitset { BitSet }
-import ./cpus { Range }
+import ./ranges { Range }
 
 // It's kept as ranges, since nothing limits its numbers until the recording has been read.
 pub type Pick { ranges: List<Range> }
@@ -23,17 +23,17 @@ pub spec fn Pick.has(self, number: Int) -> Bool {
 
 fn parse(text: Str) -> Pick? {
   claim if result is some(pick) {
-    every number: Size { pick.has(number) == cpus.names(text, number) }
+    every number: Size { pick.has(number) == ranges.names(text, number) }
   }
 
-  var ranges = List<Range>()
+  var listed = List<Range>()
   for part in text.split(',') {
-    range = try cpus.parse_range(part)
+    range = try ranges.parse(part)
     if range.first == 0 { return none }
-    ranges.push(range)
+    listed.push(range)
   }
 
-  Pick { ranges }
+  Pick { ranges: listed }
 }
 
 // Some of the positions of `count` windows, in order and each once.

@@ -5,11 +5,11 @@ import unicode
 import ./allocation { Crowd, Need, whole }
 import ./assessment { Assessment }
 import ./bursts
-import ./cpus
 import ./diagnosis { Diagnosis }
 import ./doubts { Doubts }
 import ./holds
 import ./machine { Id, Machine, Thread }
+import ./ranges
 import ./relief { Outcome }
 import ./series { Series }
 
@@ -48,7 +48,7 @@ fn is_all_picked(measured: Series, found: Diagnosis) -> Bool {
 fn judged(measured: Series, found: Diagnosis) -> Text {
   if is_all_picked(measured, found) { return "{measured.windows.size} windows" }
   numbers = List.filled_by(found.picked.size, at => found.number(at))
-  "{numbers.size} of {measured.windows.size} windows ({cpus.format(numbers)})"
+  "{numbers.size} of {measured.windows.size} windows ({ranges.format(numbers)})"
 }
 
 // Says which picked window a paragraph is from, and which others of `windows` it stands for.
@@ -56,7 +56,7 @@ fn heading(measured: Series, found: Diagnosis, shown: Size, windows: [Size]) -> 
   if measured.is_single() { return "" }
   others = windows.filter(at => at != shown).map(at => found.number(at))
   if others.is_empty() { return "Window {found.number(shown)}:\n" }
-  "Window {found.number(shown)} (also {cpus.format(others)}):\n"
+  "Window {found.number(shown)} (also {ranges.format(others)}):\n"
 }
 
 fn first_doubt(measured: Series, found: Diagnosis) -> Text {
@@ -152,7 +152,7 @@ fn processors(numbers: [Size]) -> Text {
   match numbers {
     [] => "no processor"
     [only] => "processor {only}"
-    else => "processors {cpus.format(numbers)}"
+    else => "processors {ranges.format(numbers)}"
   }
 }
 

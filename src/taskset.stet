@@ -2,6 +2,7 @@
 import bitset { BitSet }
 import ./cpus { Cpus }
 import ./machine { Id, Thread }
+import ./ranges
 import ./relief { Grant }
 
 // Replaces all the processors of the thread with this id.
@@ -58,7 +59,7 @@ fn widen(thread: Thread, added: BitSet) -> Command {
 pub fn Command.text(self) -> Text {
   claim result.strip_prefix("taskset -pc ") is some(arguments)
     and arguments.strip_suffix(" {@id}") is some(list)
-    and every cpu: Size { cpus.names(list, cpu) == @allowed.set.has(cpu) }
+    and every cpu: Size { ranges.names(list, cpu) == @allowed.set.has(cpu) }
 
   "taskset -pc {@allowed} {@id}"
 }
