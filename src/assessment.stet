@@ -1,7 +1,7 @@
 // What one window shows when it's taken alone, before any permission is added.
 import ./allocation { Crowd, Need, excess, is_confined }
 import ./doubts { Doubts }
-import ./machine { Machine, Thread }
+import ./machine { Window, Thread }
 import ./solver { Solution, is_solution }
 
 // `busy` has the threads that have any demand. The other fields refer to them by position.
@@ -19,13 +19,13 @@ pub table Verdict | exit_code: u8 {
   in_doubt        | 2
 }
 
-pub spec fn is_of(found: Assessment, measured: Machine) -> Bool {
-  identical(found.busy, measured.threads.filter(thread => thread.ran + thread.waited > 0))
-    and identical(found.needs, found.busy.map(thread => measured.need_of(thread)))
+pub spec fn is_of(found: Assessment, window: Window) -> Bool {
+  identical(found.busy, window.threads.filter(thread => thread.ran + thread.waited > 0))
+    and identical(found.needs, found.busy.map(thread => window.need_of(thread)))
     and is_solution(found.needs, found.solution)
     and are_overloads(found.needs, found.overloads, found.solution.shortfall)
-    and doubts.are_all_of(found.doubts, measured)
-    and found.doubts.is_empty() == not doubts.is_in_doubt(measured)
+    and doubts.are_all_of(found.doubts, window)
+    and found.doubts.is_empty() == not doubts.is_in_doubt(window)
 }
 
 spec fn are_overloads(needs: [Need], groups: [Crowd], shortfall: Int) -> Bool {
@@ -37,14 +37,14 @@ spec fn are_overloads(needs: [Need], groups: [Crowd], shortfall: Int) -> Bool {
     and (shortfall == 0 or not groups.is_empty())
 }
 
-pub fn assess(measured: Machine) -> Assessment {
-  claim is_of(result, measured)
+pub fn assess(window: Window) -> Assessment {
+  claim is_of(result, window)
 
-  busy = measured.threads.filter(thread => thread.demand() > 0)
-  needs = busy.map(thread => measured.need_of(thread))
+  busy = window.threads.filter(thread => thread.demand() > 0)
+  needs = busy.map(thread => window.need_of(thread))
   solution = solver.solve(needs)
   overloads = solver.overloads(needs, solution)
-  Assessment { busy, needs, solution, overloads, doubts: doubts.find(measured) }
+  Assessment { busy, needs, solution, overloads, doubts: doubts.find(window) }
 }
 
 // The verdict is never "fits" while some thread would go short, and never "overloaded" while some

@@ -5,11 +5,11 @@ import ./cpus { Cpus }
 import ./edges { Edge }
 import ./fates
 import ./linux_files { Error }
-import ./machine { Id, Machine, Thread }
+import ./machine { Id, Window, Thread }
 import ./readings { Counter, Idle, Usage }
 
 // The window began no earlier than the tick `opened`.
-pub fn machine_between(before: Edge, after: Edge, opened: Counter, overran: Bool) -> Machine {
+pub fn window_between(before: Edge, after: Edge, opened: Counter, overran: Bool) -> Window {
   claim if succeeds { result.used is not none and machine.keeps_to_cpusets(result) }
 
   (found, ended) = threads_between(before, after, opened)
@@ -17,7 +17,7 @@ pub fn machine_between(before: Edge, after: Edge, opened: Counter, overran: Bool
   isolated = linux_files.read_isolated()
   used = online.set.list().map(cpu => used_on(cpu, before.idle, after.idle))
   threads = found.map(thread => reconciled(thread, online))
-  Machine { online, isolated, ended, used, overran, threads }
+  Window { online, isolated, ended, used, overran, threads }
 }
 
 // The threads to list, by rising id, and how many ended.

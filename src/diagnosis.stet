@@ -4,7 +4,7 @@ part proofs/diagnosis
 import ./allocation { excess, is_confined }
 import ./assessment { Assessment, Verdict }
 import ./holds { History }
-import ./machine { Machine, Thread }
+import ./machine { Window, Thread }
 import ./picks
 import ./relief { Grant, Plan }
 import ./series { Series }
@@ -17,7 +17,7 @@ pub data Diagnosis {
   picked: List<Size>,
   alone: List<Assessment>,
   history: History,
-  planned: List<relief.Window>,
+  planned: List<relief.Workload>,
   plan: Plan,
   commands: List<taskset.Command>,
 }
@@ -110,12 +110,12 @@ pub fn diagnose(measured: Series, picked: [Size], marks: [Text]) -> Diagnosis {
   found
 }
 
-fn to_plan(history: History, window: Machine, alone: Assessment) -> relief.Window {
+fn to_plan(history: History, window: Window, alone: Assessment) -> relief.Workload {
   proved require assessment.is_of(alone, window)
   claim is_planned_from(result, history, window, alone)
 
   openable = alone.busy.map(thread => holds.openable(history, window, thread))
-  relief.Window(alone.busy.map(thread => thread.id), alone.needs, openable)
+  relief.Workload(alone.busy.map(thread => thread.id), alone.needs, openable)
 }
 
 // Take any other permissions that the rules allow, and any allocation that uses them in some
@@ -149,7 +149,7 @@ pub proof fn no_permissions_do_better(
   }
 }
 
-pub fn Diagnosis.window(self, measured: Series, at: Size) -> read Machine {
+pub fn Diagnosis.window(self, measured: Series, at: Size) -> read Window {
   measured.windows[@picked[at]]
 }
 

@@ -1,7 +1,7 @@
 // Which threads have to stay where they are, and where the others could go.
 import bitset { BitSet }
 import ./cpus
-import ./machine { Id, Machine, Thread }
+import ./machine { Id, Window, Thread }
 import ./series { Series }
 
 const kernel_name_bytes = 15  // Linux keeps this much of a thread's name.
@@ -83,7 +83,7 @@ pub spec fn is_fixed(measured: Series, marks: [Text], id: Int) -> Bool {
   }
 }
 
-pub spec fn is_listed(window: Machine, id: Int) -> Bool {
+pub spec fn is_listed(window: Window, id: Int) -> Bool {
   any thread in window.threads { thread.id == id }
 }
 
@@ -110,7 +110,7 @@ pub spec fn has_changed(measured: Series, id: Int) -> Bool {
   }
 }
 
-spec fn differs_from(last: Machine, thread: Thread) -> Bool {
+spec fn differs_from(last: Window, thread: Thread) -> Bool {
   any latest in last.threads { latest.id == thread.id and not is_same(thread, latest) }
 }
 
@@ -164,7 +164,7 @@ fn ids_where(measured: Series, passes: fn(Thread) -> Bool) -> BitSet {
   ids
 }
 
-fn positions_in(window: Machine) -> Map<Id, Size> {
+fn positions_in(window: Window) -> Map<Id, Size> {
   claim every at, thread in window.threads { result.get(thread.id) == at }
   claim every id, at in result { at < window.threads.size and window.threads[at].id == id }
 
@@ -185,10 +185,10 @@ fn matches(thread: Thread, other: Thread) -> Bool {
 
 // Every processor that the thread can run on is isolated. If it can run on none, it has some that
 // are switched off, and all of those are isolated.
-pub spec fn is_isolated(measured: Machine, thread: Thread) -> Bool {
+pub spec fn is_isolated(window: Window, thread: Thread) -> Bool {
   allowed = thread.allowed.set
-  online = measured.online.set
-  isolated = measured.isolated.set
+  online = window.online.set
+  isolated = window.isolated.set
   if any cpu: Size { allowed.has(cpu) and online.has(cpu) } {
     every cpu: Size {
       if allowed.has(cpu) and online.has(cpu) { isolated.has(cpu) }
@@ -200,7 +200,7 @@ pub spec fn is_isolated(measured: Machine, thread: Thread) -> Bool {
   }
 }
 
-pub fn hold_on(history: History, window: Machine, thread: Thread) -> Hold? {
+pub fn hold_on(history: History, window: Window, thread: Thread) -> Hold? {
   // The reason that's given is true, and no thread is held without one.
   spec is_free =
     not history.fixed.has(thread.id) and not thread.is_bound and not is_isolated(window, thread)
@@ -222,12 +222,12 @@ pub fn hold_on(history: History, window: Machine, thread: Thread) -> Hold? {
 }
 
 // A processor that's switched off is no way out. A thread with none online goes by its whole set.
-fn has_only_isolated(measured: Machine, thread: Thread) -> Bool {
-  claim result == is_isolated(measured, thread)
+fn has_only_isolated(window: Window, thread: Thread) -> Bool {
+  claim result == is_isolated(window, thread)
 
   var own = copy thread.allowed.set
-  if own.has_any(measured.online.set) { own.retain_all(measured.online.set) }
-  measured.isolated.set.has_any(own) and measured.isolated.set.has_all(own)
+  if own.has_any(window.online.set) { own.retain_all(window.online.set) }
+  window.isolated.set.has_any(own) and window.isolated.set.has_all(own)
 }
 
 pub spec fn is_in_cpuset(thread: Thread, cpu: Int) -> Bool {
@@ -235,7 +235,7 @@ pub spec fn is_in_cpuset(thread: Thread, cpu: Int) -> Bool {
 }
 
 // Whether Linux would let the thread use this processor, and move it there.
-pub spec fn could_use(window: Machine, thread: Thread, cpu: Int) -> Bool {
+pub spec fn could_use(window: Window, thread: Thread, cpu: Int) -> Bool {
   not thread.is_bound
     and not is_isolated(window, thread)
     and window.online.set.has(cpu)
@@ -247,7 +247,7 @@ pub spec fn could_use(window: Machine, thread: Thread, cpu: Int) -> Bool {
 pub spec fn may_open(
   measured: Series,
   marks: [Text],
-  window: Machine,
+  window: Window,
   thread: Thread,
   cpu: Int,
 ) -> Bool {
@@ -257,7 +257,7 @@ pub spec fn may_open(
     and could_use(window, thread, cpu)
 }
 
-pub fn openable(history: History, window: Machine, thread: Thread) -> BitSet {
+pub fn openable(history: History, window: Window, thread: Thread) -> BitSet {
   claim every cpu: Size {
     result.has(cpu) == (not history.holds(thread.id) and could_use(window, thread, cpu))
   }

@@ -48,9 +48,9 @@ fn listed(text: Str) -> cpus.Cpus { cpus.parse(text) else panic("not a list of p
 
 // The processors 0 to 2 are online, and 2 and 4 are isolated.
 fn hold_if_allowed(allowed: Text) -> Hold? {
-  measured = Machine { online: listed("0-2"), isolated: listed("2,4"), threads: [] }
-  history = history_of(Series.of(measured), [])
-  hold_on(history, measured, Thread { ..thread("can-rx"), allowed: listed(allowed) })
+  window = Window { online: listed("0-2"), isolated: listed("2,4"), threads: [] }
+  history = history_of(Series.of(window), [])
+  hold_on(history, window, Thread { ..thread("can-rx"), allowed: listed(allowed) })
 }
 
 test "a thread is held if all the processors that it can use are isolated" {
@@ -60,7 +60,7 @@ test "a thread is held if all the processors that it can use are isolated" {
 
 // The hold on the thread in each window that lists it.
 fn holds_through(sightings: [Thread?], marks: [Text] = []) -> List<Hold?> {
-  windows = sightings.map(seen => Machine {
+  windows = sightings.map(seen => Window {
     online: listed("0-2"),
     isolated: listed("2"),
     threads: if seen is some(one) { [one] } else { [] },

@@ -2,7 +2,7 @@
 // times are in microseconds, from when the tool starts.
 import sim
 import system { At, FileTime, Fs, Stat }
-import ./machine { Machine }
+import ./machine { Window }
 import ./measure
 
 const read_time = 10        // For each file. A listing takes 1 for each thread.
@@ -169,11 +169,11 @@ Linux is Fs {
 }
 
 // The window at each position ended at the next of `edges`.
-pub data Measured { windows: List<Machine>, edges: List<Int> }
+pub data Measured { windows: List<Window>, edges: List<Int> }
 
 pub fn measure_among(
   lives: [Life],
-  window: Duration,
+  length: Duration,
   count: Int,
   pause: Pause = Pause {},
   tool_born: Int = 0,  // It's earlier if a shell became the tool.
@@ -183,7 +183,7 @@ pub fn measure_among(
   var linux = Linux { lives: lives.sorted_by(life => life.id), tool }
   start = Clock.monotonic()
   measured = with Reads = Stopwatch { start, pause } {
-    with Clock = SlowClock { start }, Fs = edit linux { measure.measure(window, count) }
+    with Clock = SlowClock { start }, Fs = edit linux { measure.measure(length, count) }
   }
 
   Measured { windows: measured.windows, edges: linux.edges.last_items(count + 1).map(at => at) }

@@ -1,4 +1,4 @@
-// What was measured on a machine. Its JSON is the format of a recording.
+// What was measured on a machine in one window of time. Its JSON is the format of a recording.
 import bitset { BitSet }
 import json { Json }
 import ./allocation { Load, Need, whole }
@@ -18,7 +18,7 @@ pub data Thread {
   is_bound: Bool = false,  // Linux refuses to change its processors, as for a kworker.
 } where ran + waited <= whole, "ran and waited add up to more than 1000"
 
-pub data Machine {
+pub data Window {
   online: Cpus,
   isolated: Cpus = Cpus.empty(),  // Linux doesn't balance load to, from or among these.
   ended: Size = 0,  // How many threads ended during the measurement. Their demand is unknown.
@@ -30,7 +30,7 @@ pub data Machine {
     if used is some(loads) { loads.size == online.set.list().size },
     "used must have one number for each online processor"
 
-Machine is Json { null_is_none = false }
+Window is Json { null_is_none = false }
 
 fn has_distinct_ids(threads: [Thread]) -> Bool {
   claim result == threads.all_distinct(thread => thread.id)
@@ -49,8 +49,8 @@ pub spec fn keeps_to_cpuset(thread: Thread, online: Cpus) -> Bool {
   }
 }
 
-pub spec fn keeps_to_cpusets(measured: Machine) -> Bool {
-  every thread in measured.threads { keeps_to_cpuset(thread, measured.online) }
+pub spec fn keeps_to_cpusets(window: Window) -> Bool {
+  every thread in window.threads { keeps_to_cpuset(thread, window.online) }
 }
 
 pub fn Thread.demand(self) -> Load { @ran + @waited }
@@ -75,7 +75,7 @@ pub fn Thread.beyond_cpuset(self, online: Cpus) -> BitSet {
 }
 
 // A thread's set can name processors that are switched off, and those give it nothing.
-pub fn Machine.need_of(self, thread: Thread) -> Need {
+pub fn Window.need_of(self, thread: Thread) -> Need {
   claim result.demand == thread.ran + thread.waited
   claim every cpu: Size {
     result.allowed.has(cpu) == (thread.allowed.set.has(cpu) and @online.set.has(cpu))
@@ -88,8 +88,8 @@ pub fn Machine.need_of(self, thread: Thread) -> Need {
 
 // Puts each thread on a line of its own, so that a recording is easy to search and to edit. It only
 // has `overran` if that's true.
-pub fn encode(measured: Machine) -> Text {
-  json.encode(measured).replace(`"overran":false,`, "").replace(`{"id":`, "\n" + `{"id":`) + "\n"
+pub fn encode(window: Window) -> Text {
+  json.encode(window).replace(`"overran":false,`, "").replace(`{"id":`, "\n" + `{"id":`) + "\n"
 }
 
 pub data BeyondCpuset { id: Id, cpu: Size }
@@ -100,15 +100,15 @@ pub BeyondCpuset is Shown {
   }
 }
 
-pub fn decode(recording: [u8]) -> Machine {
+pub fn decode(recording: [u8]) -> Window {
   claim if succeeds { keeps_to_cpusets(result) }
 
-  measured = json.decode_strict<Machine>(recording)
-  for thread in measured.threads {
-    if thread.beyond_cpuset(measured.online).first_from(0) is some(cpu) {
+  window = json.decode_strict<Window>(recording)
+  for thread in window.threads {
+    if thread.beyond_cpuset(window.online).first_from(0) is some(cpu) {
       fail BeyondCpuset { id: thread.id, cpu }
     }
   }
 
-  measured
+  window
 }

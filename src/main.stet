@@ -19,7 +19,7 @@ claim before diagnosis.diagnose(measured, _, _) {
   every window in measured.windows { machine.keeps_to_cpusets(window) }
 }
 
-claim before machine.encode(measured) { machine.keeps_to_cpusets(measured) }
+claim before machine.encode(window) { machine.keeps_to_cpusets(window) }
 
 // Checks whether threads' measured demand fits the processors that they may use. It exits with 0 if
 // it does, with 1 for an overload, and with 2 if it can't tell.
@@ -27,13 +27,13 @@ type Command =
   | check(Check)    // measure this machine, or read a recording, and report
   | record(Record)  // measure this machine, and print a recording
 
-type Window = Duration where it > 0s, "must be more than 0s"
+type WindowLength = Duration where it > 0s, "must be more than 0s"
 type Count = Int where it > 0, "must be 1 or more"
 
-const usual_window = 2s
+const usual_length = 2s
 
 data Check {
-  window: Window?,             // how long to measure each window for (default: 2s)
+  window: WindowLength?,       // how long to measure each window for (default: 2s)
   count: Count?,               // measure N windows, one straight after another (default: 1)
   from: List<cli.FileOrDash>,  // read one or more recordings in place of measuring
   pick: Pick?,                 // judge only these windows of the recording, such as 2,5-7
@@ -45,8 +45,8 @@ data Check {
     from.count(file => file.file() is none) <= 1, "--from can only be given - once"
 
 data Record {
-  window: Window = usual_window,  // how long to measure each window for
-  count: Count = 1,               // measure N windows, one straight after another
+  window: WindowLength = usual_length,  // how long to measure each window for
+  count: Count = 1,                     // measure N windows, one straight after another
 }
 
 Command is cli.Cli
@@ -75,8 +75,8 @@ fn read_with<T: Owned, E: Shown>(file: cli.FileOrDash, decode: fn([u8]) -> T fai
   decode(contents) catch e { fail Failure { message: "{file.text()}: {e}" } }
 }
 
-fn measure_for(window: Window, count: Count) -> Series {
-  measure.measure(window, count) catch e { fail Failure { message: e.message } }
+fn measure_for(length: WindowLength, count: Count) -> Series {
+  measure.measure(length, count) catch e { fail Failure { message: e.message } }
 }
 
 // These are the positions of the windows that `pick` names, or of them all if there's no pick.
@@ -132,7 +132,7 @@ fn check(options: Check) -> u8 {
   }
 
   measured = if options.from.is_empty() {
-    measure_for(options.window else usual_window, options.count else 1)
+    measure_for(options.window else usual_length, options.count else 1)
   } else {
     read_recordings(options.from)
   }

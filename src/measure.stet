@@ -5,7 +5,7 @@ import tasks
 import ./comparison
 import ./edges { Edge, read_edge }
 import ./linux_files { Error }
-import ./machine { Machine }
+import ./machine { Window }
 import ./readings { Identity }
 import ./series { Series }
 import ./surveys
@@ -13,7 +13,7 @@ import ./surveys
 pub fn measure(length: Duration, count: Int) -> Series {
   require length > 0s, count > 0
   claim if succeeds {
-    result.windows.size == count and every each in result.windows { each.used is not none }
+    result.windows.size == count and every window in result.windows { window.used is not none }
   }
 
   own = linux_files.read_own()
@@ -41,7 +41,7 @@ fn measure_next(
   start: MonotonicTime,
   length: Duration,
   is_last: Bool,
-) -> Machine {
+) -> Window {
   require length > 0s
   claim if succeeds { result.used is not none and machine.keeps_to_cpusets(result) }
 
@@ -63,9 +63,9 @@ fn measure_next(
 
   watch_waits(edit after, length)
   opened = readings.tick_after(own.started, edge.began - start)
-  measured = comparison.machine_between(edge, after, opened, overran(edge, after, length))
+  window = comparison.window_between(edge, after, opened, overran(edge, after, length))
   edge = after
-  measured
+  window
 }
 
 // When the window that starts at `edge` should end. It's drawn out if reading the edge took over

@@ -80,10 +80,10 @@ fn run_while(arguments: Str, change: fn()) -> CommandResult {
   CommandResult { exit_code, stdout: process.stdout(), stderr: process.stderr() }
 }
 
-fn record_while(change: fn()) -> Machine { machine.decode(run_while("record", change).stdout) }
+fn record_while(change: fn()) -> Window { machine.decode(run_while("record", change).stdout) }
 
-fn usages(measured: Machine) -> List<(Int, Int, Int)> {
-  measured.threads.map(thread => (Int(thread.id), Int(thread.ran), Int(thread.waited)))
+fn usages(window: Window) -> List<(Int, Int, Int)> {
+  window.threads.map(thread => (Int(thread.id), Int(thread.ran), Int(thread.waited)))
 }
 
 test "records what each thread did in the window, and leaves itself out" with scenarios {
@@ -111,12 +111,12 @@ test "a processor that goes offline is left out, and one that comes online spoil
     with scenarios {
   sim.set_max_delay(0ms)
   with_machine(() => {
-    measured = record_while(() => {
+    window = record_while(() => {
       write_file("/sys/devices/system/cpu/online", "0,2-3\n")
       write_file("/proc/stat", stat_after([20, 40, 60], processors: [0, 2, 3]))
     })
 
-    expect measured.used == [900, 800, 700]
+    expect window.used == [900, 800, 700]
     result = run_while("record", () => {
       write_file("/sys/devices/system/cpu/online", "0-3\n")
       write_file("/proc/stat", stat_after([99, 99, 99, 99]))
@@ -132,14 +132,14 @@ test "the processors' use covers just the window, though a wait is watched after
   sim.set_max_delay(0ms)
   with_machine(() => {
     put(FakeThread { id: 101 })
-    measured = record_while(() => {
+    window = record_while(() => {
       put(FakeThread { id: 101, state: "R" })
       write_file("/proc/stat", stat_after([0, 100, 200, 200]))
       scenarios.wait(1499ms)
       write_file("/proc/stat", stat_after([50, 150, 200, 250]))
     })
 
-    expect measured.used == [1000, 500, 0, 0]
+    expect window.used == [1000, 500, 0, 0]
   })
 }
 
@@ -175,7 +175,7 @@ test "a thread that's shut out by another is found, though its counters stand st
 test "a thread that starts in the window and is shut out at once isn't idle" with scenarios {
   sim.set_max_delay(0ms)
   with_machine(() => {
-    measured = record_while(() => {
+    window = record_while(() => {
       put(FakeThread { id: 101, started: 549, state: "R", ran_ms: 0 })
       put(FakeThread { id: 102, started: 549, state: "R", ran_ms: 201, waited_ms: 20 })
       put(FakeThread { id: 103, started: 549, state: "R", ran_ms: 201, sleeps: 1 })
@@ -189,7 +189,7 @@ test "a thread that starts in the window and is shut out at once isn't idle" wit
       put(FakeThread { id: 104, started: 700, ran_ms: 1, waited_ms: 499, sleeps: 1 })
     })
 
-    expect usages(measured)
+    expect usages(window)
       == [(100, 0, 0), (101, 0, 750), (102, 100, 650), (103, 100, 0), (104, 0, 0)]
   })
 }
@@ -199,7 +199,7 @@ test "a thread that wakes in the window and is shut out to its end isn't idle" w
   with_machine(() => {
     put(FakeThread { id: 101 })
     put(FakeThread { id: 102 })
-    measured = record_while(() => {
+    window = record_while(() => {
       put(FakeThread { id: 101, state: "R" })
       put(FakeThread { id: 102, state: "R" })
 
@@ -208,7 +208,7 @@ test "a thread that wakes in the window and is shut out to its end isn't idle" w
       put(FakeThread { id: 101, ran_ms: 5001, waited_ms: 1499, sleeps: 1 })
     })
 
-    expect usages(measured) == [(100, 0, 0), (101, 0, 500), (102, 0, 1000)]
+    expect usages(window) == [(100, 0, 0), (101, 0, 500), (102, 0, 1000)]
   })
 }
 
@@ -217,7 +217,7 @@ test "a thread that ends or is replaced while it's watched keeps its reading" wi
   with_machine(() => {
     put(FakeThread { id: 101 })
     put(FakeThread { id: 102 })
-    measured = record_while(() => {
+    window = record_while(() => {
       for id in 101..=102 { put(FakeThread { id, state: "R", ran_ms: 5200 }) }
       put(FakeThread { id: 103, started: 549, state: "R", ran_ms: 0 })
       scenarios.wait(1499ms)
@@ -226,15 +226,15 @@ test "a thread that ends or is replaced while it's watched keeps its reading" wi
       put(FakeThread { id: 102, started: 740, state: "R", ran_ms: 5200, waited_ms: 900 })
     })
 
-    expect usages(measured) == [(100, 0, 0), (101, 100, 0), (102, 100, 0), (103, 0, 750)]
+    expect usages(window) == [(100, 0, 0), (101, 100, 0), (102, 100, 0), (103, 0, 750)]
   })
 }
 
 test "a new thread that's shut out isn't idle if an old shell became the tool" with scenarios {
   with_machine(() => {
     write_file("/proc/self/stat", FakeThread { id: 900, started: 20 }.stat())
-    measured = record_while(() => put(FakeThread { id: 101, started: 600, state: "R", ran_ms: 0 }))
-    expect usages(measured) == [(100, 0, 0), (101, 0, 1000)]
+    window = record_while(() => put(FakeThread { id: 101, started: 600, state: "R", ran_ms: 0 }))
+    expect usages(window) == [(100, 0, 0), (101, 0, 1000)]
   })
 }
 
@@ -377,7 +377,7 @@ test "threads start and end, and ids are used again" with scenarios {
     put(FakeThread { id: 102 })
     put(FakeThread { id: 104 })
     put(FakeThread { id: 200, process_id: 200 })
-    measured = record_while(() => {
+    window = record_while(() => {
       end("/proc/100/task/101")
       end("/proc/200")
       put(FakeThread { id: 102, started: 600, ran_ms: 201 })
@@ -388,9 +388,9 @@ test "threads start and end, and ids are used again" with scenarios {
       put(FakeThread { id: 104, ran_ms: 4000 })
     })
 
-    expect usages(measured) == [(100, 0, 0), (102, 100, 0), (103, 200, 100)]
-    expect measured.ended == 4
-    report = run_command("check --from -", input: machine.encode(measured)).stdout
+    expect usages(window) == [(100, 0, 0), (102, 100, 0), (103, 200, 100)]
+    expect window.ended == 4
+    report = run_command("check --from -", input: machine.encode(window)).stdout
     expect report.contains("That leaves out 4 threads that ended during the measurement.")
   })
 }
@@ -543,7 +543,7 @@ test "output that can't be written is no verdict" with scenarios {
 }
 
 // Each window's recording starts a line of its own.
-fn windows_in(recording: Str) -> List<Machine> {
+fn windows_in(recording: Str) -> List<Window> {
   recording.split_text("]}\n").filter(part => part != "").map(part => machine.decode(part + "]}"))
 }
 
@@ -753,13 +753,13 @@ test "a process's other threads keep its id and name once its first has ended" w
   sim.set_max_delay(0ms)
   with_machine(() => {
     put(FakeThread { id: 101 })
-    measured = record_while(() => {
+    window = record_while(() => {
       put(FakeThread { id: 100, name: "sensord", state: each("Z", "X"), ran_ms: 5400 })
       put(FakeThread { id: 101, ran_ms: 5200 })
     })
 
-    expect usages(measured) == [(101, 100, 0)] and measured.ended == 1
-    expect measured.threads[0].process_id == 100 and measured.threads[0].process_name == "sensord"
+    expect usages(window) == [(101, 100, 0)] and window.ended == 1
+    expect window.threads[0].process_id == 100 and window.threads[0].process_name == "sensord"
   })
 }
 
@@ -814,12 +814,12 @@ test "a first thread still counts if its time can only be its own" with scenario
     (other_ms, does_other_end) =
       each<(Int?, Bool)>((none, true), (4000, true), (7000, true), (5500, false))
     if other_ms is some(ran_ms) { put(FakeThread { id: 101, ran_ms }) }
-    measured = record_while(() => {
+    window = record_while(() => {
       put(FakeThread { id: 100, name: "new-program", ran_ms: 6000 })
       if does_other_end { end("/proc/100/task/101") }
     })
 
-    expect usages(measured)[0] == (100, 500, 0)
+    expect usages(window)[0] == (100, 500, 0)
   })
 }
 
@@ -828,11 +828,11 @@ test "a first thread that may have been replaced counts for what either would ha
   sim.set_max_delay(0ms)
   with_machine(() => {
     put(FakeThread { id: 101, ran_ms: 5400 })
-    measured = record_while(() => {
+    window = record_while(() => {
       put(FakeThread { id: 100, ran_ms: 6000 })
       end("/proc/100/task/101")
     })
 
-    expect usages(measured) == [(100, 300, 0)] and measured.ended == 1
+    expect usages(window) == [(100, 300, 0)] and window.ended == 1
   })
 }

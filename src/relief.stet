@@ -9,9 +9,9 @@ import ./solver { Solution, is_solution, solve }
 // Lets one thread use one more processor, in every window that has the thread.
 pub data Grant { id: Id, cpu: Size }
 
-// One window's threads, by position. `openable[thread]` is the set of processors that the thread
-// could be given, which is empty if it mustn't be widened.
-pub type Window {
+// What the planner needs to know of one window: its busy threads, by position. `openable[thread]`
+// is the set of processors that the thread could be given, which is empty if it mustn't be widened.
+pub type Workload {
   pub readonly ids: List<Id>,
   pub readonly needs: List<Need>,
   pub readonly openable: List<BitSet>,
@@ -31,11 +31,11 @@ pub data Loss { window: Size, shortfall: Int }
 // It has a loss for each grant, and an outcome for each window. Grants are by id and processor.
 pub data Plan { grants: List<Grant>, losses: List<Loss>, outcomes: List<Outcome> }
 
-pub fn Window.new(
+pub fn Workload.new(
   take ids: List<Id>,
   take needs: List<Need>,
   take openable: List<BitSet>,
-) -> Window {
+) -> Workload {
   require needs.size == ids.size, openable.size == ids.size
   proved require ids.all_distinct(id => id)
   claim result.ids == ids
@@ -44,54 +44,54 @@ pub fn Window.new(
 
   var positions = Map<Id, Size>()
   for thread, id in ids { positions[id] = thread }
-  Window { ids, needs, openable, positions }
+  Workload { ids, needs, openable, positions }
 }
 
-pub spec fn is_permitted(window: Window, grant: Grant) -> Bool {
-  any thread, id in window.ids { id == grant.id and window.openable[thread].has(grant.cpu) }
+pub spec fn is_permitted(workload: Workload, grant: Grant) -> Bool {
+  any thread, id in workload.ids { id == grant.id and workload.openable[thread].has(grant.cpu) }
 }
 
 // The plan's numbers come from solving again, and some window is worse without any one grant.
-pub spec fn is_checked(windows: [Window], plan: Plan) -> Bool {
-  plan.outcomes.size == windows.size
+pub spec fn is_checked(workloads: [Workload], plan: Plan) -> Bool {
+  plan.outcomes.size == workloads.size
     and plan.losses.size == plan.grants.size
-    and (every at, window in windows {
-      is_solution(widened(window, plan.grants), plan.outcomes[at].after)
+    and (every at, workload in workloads {
+      is_solution(widened(workload, plan.grants), plan.outcomes[at].after)
     })
     and every skipped, loss in plan.losses {
-      is_loss(windows, plan.outcomes, plan.grants, skipped, loss)
+      is_loss(workloads, plan.outcomes, plan.grants, skipped, loss)
     }
 }
 
 // Without that grant the window is worse. No other loses more, and no earlier one as much.
 pub spec fn is_loss(
-  windows: [Window],
+  workloads: [Workload],
   outcomes: [Outcome],
   grants: [Grant],
   skipped: Size,
   loss: Loss,
 ) -> Bool {
-  if outcomes.size != windows.size or loss.window >= windows.size { return false }
+  if outcomes.size != workloads.size or loss.window >= workloads.size { return false }
   most = loss.shortfall - outcomes[loss.window].after.shortfall
-  loss.shortfall == shortfall_without(windows[loss.window], grants, skipped)
+  loss.shortfall == shortfall_without(workloads[loss.window], grants, skipped)
     and most > 0
-    and every at, window in windows {
+    and every at, workload in workloads {
       rise = if at < loss.window { most - 1 } else { most }
-      is_short_at_most(window, grants.without(skipped), outcomes[at].after.shortfall + rise)
+      is_short_at_most(workload, grants.without(skipped), outcomes[at].after.shortfall + rise)
     }
 }
 
 // A shortfall is the excess of a confined crowd, so with these grants it's no more than `limit`.
-pub spec fn is_short_at_most(window: Window, grants: [Grant], limit: Int) -> Bool {
+pub spec fn is_short_at_most(workload: Workload, grants: [Grant], limit: Int) -> Bool {
   every crowd: Crowd {
-    if stays_confined(window, grants, crowd) { excess(window.needs, crowd) <= limit }
+    if stays_confined(workload, grants, crowd) { excess(workload.needs, crowd) <= limit }
   }
 }
 
-spec fn stays_confined(window: Window, grants: [Grant], crowd: Crowd) -> Bool {
-  is_confined(window.needs, crowd) and every thread in crowd.threads {
+spec fn stays_confined(workload: Workload, grants: [Grant], crowd: Crowd) -> Bool {
+  is_confined(workload.needs, crowd) and every thread in crowd.threads {
     every grant in grants {
-      if grant.id == window.ids[thread] { crowd.cpus.has(grant.cpu) }
+      if grant.id == workload.ids[thread] { crowd.cpus.has(grant.cpu) }
     }
   }
 }
@@ -102,41 +102,42 @@ pub spec fn is_at_limit(widest_needs: [Need], outcome: Outcome) -> Bool {
     and outcome.after.shortfall == excess(widest_needs, outcome.stuck)
 }
 
-pub fn plan(windows: [Window]) -> Plan {
+pub fn plan(workloads: [Workload]) -> Plan {
   claim every grant in result.grants {
-    any window in windows { is_permitted(window, grant) }
+    any workload in workloads { is_permitted(workload, grant) }
   }
 
-  claim is_checked(windows, result)
-  claim every at, window in windows { is_at_limit(widest(window), result.outcomes[at]) }
+  claim is_checked(workloads, result)
+  claim every at, workload in workloads { is_at_limit(widest(workload), result.outcomes[at]) }
 
-  before = windows.map(window => bare_shortfall(window))
-  best = windows.map(window => solve(widest(window)))
+  before = workloads.map(workload => bare_shortfall(workload))
+  best = workloads.map(workload => solve(widest(workload)))
 
   // What serves the window with the most to relieve is likely to serve others too.
   var needy = List<Size>()
-  for at in 0..windows.size {
+  for at in 0..workloads.size {
     if before[at] > best[at].shortfall { needy.push(at) }
   }
 
   needy.sort_by(at => best[at].shortfall - before[at])
   var grants = List<Grant>()
-  for at in needy { grants = propose(windows[at], grants, best[at].shortfall) }
+  for at in needy { grants = propose(workloads[at], grants, best[at].shortfall) }
   var doubted = grants.size
   while doubted > 0 {
     doubted -= 1
-    if needy.all(at => shortfall_without(windows[at], grants, doubted) == best[at].shortfall) {
+    if needy.all(at => shortfall_without(workloads[at], grants, doubted) == best[at].shortfall) {
       _ = grants.remove(doubted)
     }
   }
 
   grants.sort_by(grant => (grant.id, grant.cpu))
   var outcomes = List<Outcome>()
-  for at, window in windows {
-    invariant outcomes.size == at
-      and every done, outcome in outcomes { uses_are_limits(windows[done], grants, outcome.after) }
+  for at, workload in workloads {
+    invariant outcomes.size == at and every done, outcome in outcomes {
+      uses_are_limits(workloads[done], grants, outcome.after)
+    }
 
-    after = solve_with(window, grants)
+    after = solve_with(workload, grants)
     if after.shortfall != best[at].shortfall {
       panic("the plan doesn't give the relief that's possible")
     }
@@ -144,25 +145,25 @@ pub fn plan(windows: [Window]) -> Plan {
     outcomes.push(Outcome { after, stuck: best[at].crowded })
   }
 
-  losses = List.filled_by(grants.size, at => loss_without(windows, before, outcomes, grants, at))
+  losses = List.filled_by(grants.size, at => loss_without(workloads, before, outcomes, grants, at))
   Plan { grants, losses, outcomes }
 }
 
-fn bare_shortfall(window: Window) -> Int {
-  claim is_short_at_most(window, [], result)
+fn bare_shortfall(workload: Workload) -> Int {
+  claim is_short_at_most(workload, [], result)
 
-  solution = solve(window.needs)
-  proof solution_is_a_limit(window, [], window.needs, solution)
+  solution = solve(workload.needs)
+  proof solution_is_a_limit(workload, [], workload.needs, solution)
   solution.shortfall
 }
 
-fn solve_with(window: Window, grants: [Grant]) -> Solution {
-  claim is_solution(widened(window, grants), result) and uses_are_limits(window, grants, result)
+fn solve_with(workload: Workload, grants: [Grant]) -> Solution {
+  claim is_solution(widened(workload, grants), result) and uses_are_limits(workload, grants, result)
 
-  needs = widened(window, grants)
+  needs = widened(workload, grants)
   solution = solve(needs)
-  prove every skipped in 0..grants.size { use_is_a_limit(window, grants, skipped, solution) } by {
-    loss_is_within_use(window, grants, skipped, needs, solution)
+  prove every skipped in 0..grants.size { use_is_a_limit(workload, grants, skipped, solution) } by {
+    loss_is_within_use(workload, grants, skipped, needs, solution)
   }
 
   solution
@@ -170,35 +171,36 @@ fn solve_with(window: Window, grants: [Grant]) -> Solution {
 
 // `before` has each window's shortfall with no grants at all.
 fn loss_without(
-  windows: [Window],
+  workloads: [Workload],
   before: [Int],
   outcomes: [Outcome],
   grants: [Grant],
   skipped: Size,
 ) -> Loss {
-  require before.size == windows.size, outcomes.size == windows.size, skipped < grants.size
-  proved require every at, window in windows {
-    is_short_at_most(window, [], before[at]) and uses_are_limits(window, grants, outcomes[at].after)
+  require before.size == workloads.size, outcomes.size == workloads.size, skipped < grants.size
+  proved require every at, workload in workloads {
+    is_short_at_most(workload, [], before[at])
+      and uses_are_limits(workload, grants, outcomes[at].after)
   }
 
-  claim is_loss(windows, outcomes, grants, skipped, result)
+  claim is_loss(workloads, outcomes, grants, skipped, result)
 
   var worst = 0, most = 0
-  for at, window in windows {
+  for at, workload in workloads {
     invariant most >= 0 and worst <= at
     invariant if most > 0 {
       worst < at
         and outcomes[worst].after.shortfall + most
-          == shortfall_without(windows[worst], grants, skipped)
+          == shortfall_without(workloads[worst], grants, skipped)
     }
 
     // No window so far has lost more, and none before the worst as much.
     invariant every done in 0..at {
       limit = outcomes[done].after.shortfall + (if done < worst { most - 1 } else { most })
-      is_short_at_most(windows[done], grants.without(skipped), limit)
+      is_short_at_most(workloads[done], grants.without(skipped), limit)
     }
 
-    if rise_above(most, window, before[at], outcomes[at].after, grants, skipped) is some(rise) {
+    if rise_above(most, workload, before[at], outcomes[at].after, grants, skipped) is some(rise) {
       (worst, most) = (at, rise)
     }
   }
@@ -210,32 +212,32 @@ fn loss_without(
 // How much the window's shortfall rises without that grant, or none if that's no more than `least`.
 fn rise_above(
   least: Int,
-  window: Window,
+  workload: Workload,
   before: Int,
   after: Solution,
   grants: [Grant],
   skipped: Size,
 ) -> Int? {
   require skipped < grants.size
-  proved require is_short_at_most(window, [], before) and uses_are_limits(window, grants, after)
-  claim is_short_at_most(window, grants.without(skipped), after.shortfall + (result else least))
+  proved require is_short_at_most(workload, [], before) and uses_are_limits(workload, grants, after)
+  claim is_short_at_most(workload, grants.without(skipped), after.shortfall + (result else least))
   claim if result is some(rise) {
-    rise > least and after.shortfall + rise == shortfall_without(window, grants, skipped)
+    rise > least and after.shortfall + rise == shortfall_without(workload, grants, skipped)
   }
 
   // A window can't lose more than it gained from the whole plan, or than it uses of this grant.
   // That spares most of the solving in a long series.
   if before - after.shortfall <= least { return none }
-  if time_on(window, after, grants[skipped]) <= least { return none }
-  rise = shortfall_without(window, grants, skipped) - after.shortfall
+  if time_on(workload, after, grants[skipped]) <= least { return none }
+  rise = shortfall_without(workload, grants, skipped) - after.shortfall
   if rise > least { rise } else { none }
 }
 
 // How much time the solution gives the grant's thread on the grant's processor.
-fn time_on(window: Window, solution: Solution, grant: Grant) -> Int {
-  claim result == use_of(window, solution.shares, grant)
+fn time_on(workload: Workload, solution: Solution, grant: Grant) -> Int {
+  claim result == use_of(workload, solution.shares, grant)
 
-  thread = window.positions.get(grant.id) else return 0
+  thread = workload.positions.get(grant.id) else return 0
   solution.shares.sum(share => if share.thread == thread and share.cpu == grant.cpu {
     Int(share.amount)
   } else {
@@ -275,54 +277,54 @@ pub proof fn no_plan_is_better(widest_needs: [Need], found: Outcome, shares: [al
   allocation.no_allocation_beats_a_crowd(widest_needs, found.stuck, shares)
 }
 
-pub spec fn is_widened(window: Window, grants: [Grant], wider: [Need]) -> Bool {
-  wider.size == window.needs.size and every thread, need in wider {
-    need.demand == window.needs[thread].demand and every cpu: Size {
+pub spec fn is_widened(workload: Workload, grants: [Grant], wider: [Need]) -> Bool {
+  wider.size == workload.needs.size and every thread, need in wider {
+    need.demand == workload.needs[thread].demand and every cpu: Size {
       need.allowed.has(cpu)
-        == (window.needs[thread].allowed.has(cpu)
-          or grants.has(Grant { id: window.ids[thread], cpu }))
+        == (workload.needs[thread].allowed.has(cpu)
+          or grants.has(Grant { id: workload.ids[thread], cpu }))
     }
   }
 }
 
-pub fn widened(window: Window, grants: [Grant]) -> List<Need> {
-  claim is_widened(window, grants, result)
+pub fn widened(workload: Workload, grants: [Grant]) -> List<Need> {
+  claim is_widened(workload, grants, result)
 
-  var wider = copy window.needs
+  var wider = copy workload.needs
   for grant in grants {
-    if window.positions.get(grant.id) is some(thread) { wider[thread].allowed.add(grant.cpu) }
+    if workload.positions.get(grant.id) is some(thread) { wider[thread].allowed.add(grant.cpu) }
   }
 
   wider
 }
 
-pub spec fn is_widest(window: Window, wider: [Need]) -> Bool {
-  wider.size == window.needs.size and every thread, need in wider {
-    need.demand == window.needs[thread].demand and every cpu: Size {
+pub spec fn is_widest(workload: Workload, wider: [Need]) -> Bool {
+  wider.size == workload.needs.size and every thread, need in wider {
+    need.demand == workload.needs[thread].demand and every cpu: Size {
       need.allowed.has(cpu)
-        == (window.needs[thread].allowed.has(cpu) or window.openable[thread].has(cpu))
+        == (workload.needs[thread].allowed.has(cpu) or workload.openable[thread].has(cpu))
     }
   }
 }
 
 // The needs with every permission that could be added.
-pub fn widest(window: Window) -> List<Need> {
-  claim is_widest(window, result)
+pub fn widest(workload: Workload) -> List<Need> {
+  claim is_widest(workload, result)
 
-  var wider = copy window.needs
-  for thread, cpus in window.openable { wider[thread].allowed.add_all(cpus) }
+  var wider = copy workload.needs
+  for thread, cpus in workload.openable { wider[thread].allowed.add_all(cpus) }
   wider
 }
 
-pub fn shortfall_without(window: Window, grants: [Grant], skipped: Size) -> Int {
-  claim result == solve(widened(window, grants.without(skipped))).shortfall
-  claim is_short_at_most(window, grants.without(skipped), result)
+pub fn shortfall_without(workload: Workload, grants: [Grant], skipped: Size) -> Int {
+  claim result == solve(widened(workload, grants.without(skipped))).shortfall
+  claim is_short_at_most(workload, grants.without(skipped), result)
 
   var others = copy grants
   _ = others.remove(skipped)
-  needs = widened(window, others)
+  needs = widened(workload, others)
   solution = solve(needs)
-  proof solution_is_a_limit(window, others, needs, solution)
+  proof solution_is_a_limit(workload, others, needs, solution)
   solution.shortfall
 }
 
@@ -330,31 +332,31 @@ pub fn shortfall_without(window: Window, grants: [Grant], skipped: Size) -> Int 
 // shortfall is down to `target`. If the processor that it gets is full, the crowd grows to include
 // the threads there, and one of those may be able to make room. If no crowded thread can be let
 // out, the crowd is confined even in the widest allocation, so the target has been reached.
-fn propose(window: Window, so_far: [Grant], target: Int) -> List<Grant> {
-  claim every grant in result { so_far.has(grant) or is_permitted(window, grant) }
+fn propose(workload: Workload, so_far: [Grant], target: Int) -> List<Grant> {
+  claim every grant in result { so_far.has(grant) or is_permitted(workload, grant) }
 
   var grants = copy so_far
   loop {
-    current = widened(window, grants)
+    current = widened(workload, grants)
     solution = solve(current)
     if solution.shortfall == target { return grants }
-    grants.push(best_way_out(window, current, solution) else panic("relief is out of reach"))
+    grants.push(best_way_out(workload, current, solution) else panic("relief is out of reach"))
   }
 }
 
 // Opens the emptiest processor to the thread that looks able to move the most demand there.
-fn best_way_out(window: Window, needs: [Need], solution: Solution) -> Grant? {
-  claim if result is some(grant) { is_permitted(window, grant) }
+fn best_way_out(workload: Workload, needs: [Need], solution: Solution) -> Grant? {
+  claim if result is some(grant) { is_permitted(workload, grant) }
 
   var exits = BitSet.new(), used = Map<Size, Int>()
-  for thread in solution.crowded.threads { exits.add_all(window.openable[thread]) }
+  for thread in solution.crowded.threads { exits.add_all(workload.openable[thread]) }
   exits.remove_all(BitSet.of(solution.crowded.cpus))
   for share in solution.shares { used.get_or_insert(share.cpu, 0) += share.amount }
   cpu = try exits.list().min_by(exit => used.get(exit) else 0)
 
   gains = likely_gains(needs, solution)
-  candidates = solution.crowded.threads.filter(thread => window.openable[thread].has(cpu))
-  Grant { id: window.ids[try candidates.min_by(thread => -gains[thread])], cpu }
+  candidates = solution.crowded.threads.filter(thread => workload.openable[thread].has(cpu))
+  Grant { id: workload.ids[try candidates.min_by(thread => -gains[thread])], cpu }
 }
 
 // Estimates what moving each thread out would gain: its own unmet demand, and the part of its time

@@ -5,11 +5,11 @@ fn grant(thread: Size, cpu: Size) -> Grant { Grant { id: thread + 1, cpu } }
 
 fn sets(lists: [List<Size>]) -> List<BitSet> { lists.map(cpus => BitSet.of(cpus)) }
 
-fn window_of(needs: [Need], openable: [BitSet]) -> Window {
-  Window(List.filled_by(needs.size, thread => Id(thread + 1)), needs, openable)
+fn workload_of(needs: [Need], openable: [BitSet]) -> Workload {
+  Workload(List.filled_by(needs.size, thread => Id(thread + 1)), needs, openable)
 }
 
-fn plan_one(needs: [Need], openable: [BitSet]) -> Plan { plan([window_of(needs, openable)]) }
+fn plan_one(needs: [Need], openable: [BitSet]) -> Plan { plan([workload_of(needs, openable)]) }
 
 test "nothing is suggested when the demand fits" {
   expect plan_one([need(1000, [0])], sets([[0, 1]])).grants.is_empty()
@@ -81,8 +81,8 @@ test "by the model, the plan does all that can be done, and needs every grant" (
 }
 
 // Two threads that may only use processor 0, of which the second could be given 1.
-fn pair(first: allocation.Load, second: allocation.Load) -> Window {
-  window_of([need(first, [0]), need(second, [0])], sets([[], [1]]))
+fn pair(first: allocation.Load, second: allocation.Load) -> Workload {
+  workload_of([need(first, [0]), need(second, [0])], sets([[], [1]]))
 }
 
 test "one grant serves every window, and its loss is in the earliest where it matters most" {
@@ -91,7 +91,7 @@ test "one grant serves every window, and its loss is in the earliest where it ma
 }
 
 test "a loss goes by how much the shortfall rises, and not by how high it ends" {
-  jammed = window_of([need(600, [0]), need(500, [0]), need(1000, [2]), need(1000, [2])], sets([
+  jammed = workload_of([need(600, [0]), need(500, [0]), need(1000, [2]), need(1000, [2])], sets([
     [],
     [1],
     [],
@@ -104,13 +104,13 @@ test "a loss goes by how much the shortfall rises, and not by how high it ends" 
 }
 
 test "a grant for one window is dropped if another window's will do for both" {
-  worst = window_of([need(900, [0]), need(800, [0]), need(0, [0])], sets([[1], [1], []]))
-  other = window_of([need(0, [0]), need(800, [0]), need(300, [0])], sets([[1], [1], []]))
+  worst = workload_of([need(900, [0]), need(800, [0]), need(0, [0])], sets([[1], [1], []]))
+  other = workload_of([need(0, [0]), need(800, [0]), need(300, [0])], sets([[1], [1], []]))
   expect plan([worst, other]).grants == [grant(1, 1)]
 }
 
 test "threads are matched by id, wherever a window has them" {
-  late = Window([2, 7], [need(500, [0]), need(900, [0])], sets([[1], []]))
-  found = plan([pair(700, 500), Window([], [], []), late])
+  late = Workload([2, 7], [need(500, [0]), need(900, [0])], sets([[1], []]))
+  found = plan([pair(700, 500), Workload([], [], []), late])
   expect found.grants == [grant(1, 1)] and found.losses == [Loss { window: 2, shortfall: 400 }]
 }

@@ -8,7 +8,7 @@ import ./bursts
 import ./diagnosis { Diagnosis }
 import ./doubts { Doubts }
 import ./holds
-import ./machine { Id, Machine, Thread }
+import ./machine { Id, Window, Thread }
 import ./ranges
 import ./relief { Outcome }
 import ./series { Series }
@@ -70,7 +70,7 @@ fn first_doubt(measured: Series, found: Diagnosis) -> Text {
     + no_verdict(found.window(measured, first), found.alone[first].doubts)
 }
 
-fn no_verdict(measured: Machine, found: Doubts) -> Text {
+fn no_verdict(window: Window, found: Doubts) -> Text {
   claim if not found.is_empty() { result.starts_with("No verdict") }
   claim if found.overran { result.starts_with("No verdict: the window ran long") }
 
@@ -84,7 +84,7 @@ fn no_verdict(measured: Machine, found: Doubts) -> Text {
   }
 
   for thread in found.threads {
-    own = processors(measured.need_of(thread).allowed.list())
+    own = processors(window.need_of(thread).allowed.list())
     text.add("No verdict: thread {thread.id} waited {thread.waited}, ")
     text.add("and Linux won't spread it over {own}.\n")
   }
@@ -125,11 +125,11 @@ fn overloads(measured: Series, found: Diagnosis) -> List<Text> {
   )
 }
 
-fn crowding(measured: Machine, found: Assessment) -> List<Text> {
-  claim result.size == found.overloads.size + 1 and result.has(room_elsewhere(measured, found))
+fn crowding(window: Window, found: Assessment) -> List<Text> {
+  claim result.size == found.overloads.size + 1 and result.has(room_elsewhere(window, found))
   claim every at, group in found.overloads { result[at] == overload(found, group) }
 
-  found.overloads.map(group => overload(found, group)) + [room_elsewhere(measured, found)]
+  found.overloads.map(group => overload(found, group)) + [room_elsewhere(window, found)]
 }
 
 fn advice(measured: Series, found: Diagnosis) -> List<Text> {
@@ -158,33 +158,33 @@ fn processors(numbers: [Size]) -> Text {
 
 fn threads(count: Int) -> Text { count.with_noun("thread", "threads") }
 
-fn totals(measured: Machine) -> Text {
-  spec measured_demand = signed_decimal(measured.threads.sum(thread => thread.ran + thread.waited))
-  spec online_time = signed_decimal(1000 * measured.online.set.list().size)
+fn totals(window: Window) -> Text {
+  spec measured_demand = signed_decimal(window.threads.sum(thread => thread.ran + thread.waited))
+  spec online_time = signed_decimal(1000 * window.online.set.list().size)
   claim result.bytes == "Demand is " + measured_demand + " of " + online_time
 
-  demand = measured.threads.sum(thread => Int(thread.demand()))
-  "Demand is {demand} of {whole * measured.online.set.list().size}"
+  demand = window.threads.sum(thread => Int(thread.demand()))
+  "Demand is {demand} of {whole * window.online.set.list().size}"
 }
 
-fn summary(measured: Machine, found: Assessment) -> Text {
-  claim result.contains(totals(measured))
-  spec work = doubts.uncounted_work(measured)
+fn summary(window: Window, found: Assessment) -> Text {
+  claim result.contains(totals(window))
+  spec work = doubts.uncounted_work(window)
   claim if work >= 100 {
     result.bytes.ends_with(
       "Another " + signed_decimal(work) + " was used by work that no listed thread accounts for.\n"
     )
   }
 
-  online = measured.online.set.list()
+  online = window.online.set.list()
   var text =
-    "{threads(measured.threads.size)} on {processors(online)}, {found.busy.size} of them busy.\n"
-      + "{totals(measured)}, where one processor is {whole}.\n"
-  if measured.ended > 0 {
-    text.add("That leaves out {threads(measured.ended)} that ended during the measurement.\n")
+    "{threads(window.threads.size)} on {processors(online)}, {found.busy.size} of them busy.\n"
+      + "{totals(window)}, where one processor is {whole}.\n"
+  if window.ended > 0 {
+    text.add("That leaves out {threads(window.ended)} that ended during the measurement.\n")
   }
 
-  if doubts.uncounted(measured) is some(uncounted) {
+  if doubts.uncounted(window) is some(uncounted) {
     text.add("Another {uncounted} was used by work that no listed thread accounts for.\n")
   }
 
@@ -227,21 +227,20 @@ fn figures(needs: [Need], group: Crowd) -> Text {
   "Demand {demand}, capacity {group.capacity()}, short by {demand - group.capacity()}.\n"
 }
 
-fn uncrowded(measured: Machine, found: Assessment) -> List<Size> {
+fn uncrowded(window: Window, found: Assessment) -> List<Size> {
   claim every at in 1..result.size { result[at - 1] < result[at] }
   claim every cpu: Size {
     result.has(cpu)
-      == (measured.online.set.has(cpu)
-        and every group in found.overloads { not group.cpus.has(cpu) })
+      == (window.online.set.has(cpu) and every group in found.overloads { not group.cpus.has(cpu) })
   }
 
-  var others = copy measured.online.set
+  var others = copy window.online.set
   others.remove_all(BitSet.of(found.overloads.flat_map(group => group.cpus)))
   others.list()
 }
 
-fn room_elsewhere(measured: Machine, found: Assessment) -> Text {
-  spec outside = uncrowded(measured, found)
+fn room_elsewhere(window: Window, found: Assessment) -> Text {
+  spec outside = uncrowded(window, found)
   spec unused = outside.sum(cpu => 1000 - allocation.used(found.solution.shares, cpu))
   claim if unused == 0 {
     result.starts_with("No processor")
@@ -249,7 +248,7 @@ fn room_elsewhere(measured: Machine, found: Assessment) -> Text {
     result.bytes == "There is " + signed_decimal(unused) + " to spare on {processors(outside)}.\n"
   }
 
-  others = uncrowded(measured, found)
+  others = uncrowded(window, found)
   spare = found.solution.spare_on(others)
   if spare == 0 { return "No processor has time to spare.\n" }
   "There is {spare} to spare on {processors(others)}.\n"
@@ -306,15 +305,15 @@ fn remainder(measured: Series, found: Diagnosis) -> Text {
     + beyond_relief(found.window(measured, worst), found, worst)
 }
 
-fn beyond_relief(measured: Machine, found: Diagnosis, window: Size) -> Text {
-  Outcome { after, stuck } = found.plan.outcomes[window]
+fn beyond_relief(window: Window, found: Diagnosis, shown: Size) -> Text {
+  Outcome { after, stuck } = found.plan.outcomes[shown]
   var text = "No added permission can meet the remaining {after.shortfall}: "
     + "{threads(stuck.threads.size)} can't go beyond {processors(stuck.cpus)}.\n"
   for at in stuck.threads {
-    thread = found.alone[window].busy[at]
-    if holds.hold_on(found.history, measured, thread) is some(hold) {
+    thread = found.alone[shown].busy[at]
+    if holds.hold_on(found.history, window, thread) is some(hold) {
       text.add("  {label(thread)} is {hold.reason}.\n")
-    } else if thread.cpuset is some(cpuset) and not cpuset.set.has_all(measured.online.set) {
+    } else if thread.cpuset is some(cpuset) and not cpuset.set.has_all(window.online.set) {
       text.add("  {label(thread)} is kept to {processors(cpuset.set.list())} by its cpuset.\n")
     }
   }
@@ -322,8 +321,8 @@ fn beyond_relief(measured: Machine, found: Diagnosis, window: Size) -> Text {
   text
 }
 
-fn isolation(measured: Machine) -> Text {
-  "Isolated, and so never suggested: {processors(measured.isolated.set.list())}.\n"
+fn isolation(window: Window) -> Text {
+  "Isolated, and so never suggested: {processors(window.isolated.set.list())}.\n"
     + "Linux doesn't move threads to, from or among isolated processors. Demand that fits on them\n"
     + "is only met if each thread is pinned to one that has room for it.\n"
 }

@@ -1,9 +1,9 @@
 // Windows that were measured one after another on the same processors.
 import ./cpus
-import ./machine { Machine }
+import ./machine { Window }
 
 // Windows are known here by position, and to the user by that plus 1.
-pub type Series { pub readonly windows: List<Machine> }
+pub type Series { pub readonly windows: List<Window> }
   claim @windows.size > 0
   claim every window in @windows { has_same_processors(window, @windows[0]) }
   claim every window in @windows { machine.keeps_to_cpusets(window) }
@@ -14,18 +14,18 @@ pub BadWindow is Shown {
   fn text(self) -> Text { "window {@number}: {@reason}" }
 }
 
-pub spec fn has_same_processors(window: Machine, other: Machine) -> Bool {
+pub spec fn has_same_processors(window: Window, other: Window) -> Bool {
   cpus.are_same(window.online, other.online) and cpus.are_same(window.isolated, other.isolated)
 }
 
-pub fn Series.of(take first: Machine) -> Series {
+pub fn Series.of(take first: Window) -> Series {
   proved require machine.keeps_to_cpusets(first)
   claim result.windows == [first]
 
   Series { windows: [first] }
 }
 
-pub fn Series.add(edit self, take window: Machine) {
+pub fn Series.add(edit self, take window: Window) {
   proved require machine.keeps_to_cpusets(window)
   claim succeeds == has_same_processors(window, old @windows[0])
   claim @windows == if succeeds { old @windows + [window] } else { old @windows }
@@ -44,7 +44,7 @@ pub fn Series.add(edit self, take window: Machine) {
 
 pub fn Series.is_single(self) -> Bool { @windows.size == 1 }
 
-pub fn Series.last(self) -> read Machine { @windows[@windows.size - 1] }
+pub fn Series.last(self) -> read Window { @windows[@windows.size - 1] }
 
 pub fn encode(measured: Series) -> Text {
   measured.windows.map(window => machine.encode(window)).join("")

@@ -1,7 +1,7 @@
 import ./machine { Thread }
 import ./model
 
-fn window_with(names: [Text]) -> Machine {
+fn window_with(names: [Text]) -> Window {
   first = cpus.Cpus { set: model.set_of(1) }
   threads = List.filled_by(names.size, at => Thread {
     id: at + 1,
@@ -13,7 +13,7 @@ fn window_with(names: [Text]) -> Machine {
     allowed: first,
   })
 
-  Machine { online: first, threads }
+  Window { online: first, threads }
 }
 
 const empty = `{"online":"0-1","isolated":"1","threads":[]}`

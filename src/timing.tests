@@ -3,9 +3,9 @@ import random
 import ./linux {
   Life, Pause, Spell, measure_among, never_ever, process, repeated, sleepers, working,
 }
-import ./machine { Machine }
+import ./machine { Window }
 
-fn demand_in(window: Machine) -> Int { window.threads.sum(thread => Int(thread.demand())) }
+fn demand_in(window: Window) -> Int { window.threads.sum(thread => Int(thread.demand())) }
 
 test "two processes that take turns aren't overloaded, however many threads sleep" {
   acquire = process(100, repeated(working(0, 300), 1000, 6000))
@@ -39,7 +39,7 @@ fn random_turns(edit rng: random.Rng, lengths_ms: [Int]) -> List<Life> {
   lives
 }
 
-fn demand_of(window: Machine, id: Int) -> Int {
+fn demand_of(window: Window, id: Int) -> Int {
   window.threads.sum(thread => if thread.id == id { Int(thread.demand()) } else { 0 })
 }
 
@@ -145,7 +145,7 @@ test "a thread that has ended is unlisted, and counts as ended once, in that win
   }
 }
 
-fn ran_long(window: Machine) -> Bool { machine.encode(window).contains(`"overran":true`) }
+fn ran_long(window: Window) -> Bool { machine.encode(window).contains(`"overran":true`) }
 
 test "wherever the tool is paused, a window is in doubt or else true to its length" {
   lives = [process(100, repeated(working(0, 150), 450, 3000)), process(300, [])]

@@ -1,9 +1,9 @@
 part of diagnosis
 
 spec fn is_planned_from(
-  planned: relief.Window,
+  planned: relief.Workload,
   history: History,
-  window: Machine,
+  window: Window,
   alone: Assessment,
 ) -> Bool {
   planned.ids == alone.busy.map(thread => thread.id)
@@ -24,7 +24,7 @@ spec fn is_all_planned(measured: Series, marks: [Text], found: Diagnosis) -> Boo
     }
 }
 
-spec fn is_in(window: Machine, thread: Thread) -> Bool {
+spec fn is_in(window: Window, thread: Thread) -> Bool {
   any listed in window.threads { identical(listed, thread) }
 }
 
@@ -86,7 +86,7 @@ proof fn one_window_speaks_for_all(
   }
 }
 
-proof fn same_could_use(window: Machine, thread: Thread, later: Machine, other: Thread, cpu: Size) {
+proof fn same_could_use(window: Window, thread: Thread, later: Window, other: Thread, cpu: Size) {
   require series.has_same_processors(window, later), holds.is_same(other, thread)
   require holds.could_use(window, thread, cpu)
   claim holds.could_use(later, other, cpu)
