@@ -5,16 +5,16 @@ import ./allocation { excess, is_confined }
 import ./assessment { Assessment, Verdict }
 import ./holds { History }
 import ./machine { Window, Thread }
-import ./picks
+import ./picks { Place }
 import ./relief { Grant, Plan }
-import ./series { Series }
+import ./series { Series, WindowNumber }
 import ./taskset
 
-// `picked` has the positions in the series of the windows that were judged. `alone`, `planned` and
+// `picked` has the numbers of the windows that were judged. `alone`, `planned` and
 // the plan know each of those by its place in `picked`. `planned` is what the plan was made from.
 // `history` and `commands` go by the whole series, so that the commands are safe to run after it.
 pub data Diagnosis {
-  picked: List<Size>,
+  picked: List<WindowNumber>,
   alone: List<Assessment>,
   history: History,
   planned: List<relief.Workload>,
@@ -24,27 +24,32 @@ pub data Diagnosis {
 
 // Each picked window was assessed, and the plan was made from just those threads and needs.
 pub spec fn covers_picked_windows(measured: Series, found: Diagnosis) -> Bool {
-  picks.are_positions(found.picked, measured.windows.size)
+  picks.are_numbers(found.picked, measured.windows.size)
     and found.alone.size == found.picked.size
     and found.planned.size == found.picked.size
     and found.plan.outcomes.size == found.picked.size
-    and every at, alone in found.alone {
-      assessment.is_of(alone, found.window(measured, at))
-        and found.planned[at].ids == alone.busy.map(thread => thread.id)
-        and identical(found.planned[at].needs, alone.needs)
+    and every place, alone in found.alone {
+      assessment.is_of(alone, found.window(measured, place))
+        and found.planned[place].ids == alone.busy.map(thread => thread.id)
+        and identical(found.planned[place].needs, alone.needs)
     }
 }
 
 // What the plan leaves unmet in the window is the excess of a crowd that no suggestion could let
 // out.
-pub spec fn is_beyond_relief(measured: Series, marks: [Text], found: Diagnosis, at: Size) -> Bool {
-  alone = found.alone[at]
-  outcome = found.plan.outcomes[at]
+pub spec fn is_beyond_relief(
+  measured: Series,
+  marks: [Text],
+  found: Diagnosis,
+  place: Place,
+) -> Bool {
+  alone = found.alone[place]
+  outcome = found.plan.outcomes[place]
   is_confined(alone.needs, outcome.stuck)
     and outcome.after.shortfall == excess(alone.needs, outcome.stuck)
     and every thread in outcome.stuck.threads {
       every cpu: Size {
-        if holds.may_open(measured, marks, found.window(measured, at), alone.busy[thread], cpu) {
+        if holds.may_open(measured, marks, found.window(measured, place), alone.busy[thread], cpu) {
           outcome.stuck.cpus.has(cpu)
         }
       }
@@ -78,12 +83,12 @@ pub spec fn is_safe(measured: Series, marks: [Text], command: taskset.Command) -
   }
 }
 
-pub fn diagnose(measured: Series, picked: [Size], marks: [Text]) -> Diagnosis {
-  proved require picks.are_positions(picked, measured.windows.size)
+pub fn diagnose(measured: Series, picked: [WindowNumber], marks: [Text]) -> Diagnosis {
+  proved require picks.are_numbers(picked, measured.windows.size)
   claim result.picked == picked and covers_picked_windows(measured, result)
   claim holds.is_history(result.history, measured, marks)
   claim relief.is_checked(result.planned, result.plan)
-  claim every at in 0..picked.size { is_beyond_relief(measured, marks, result, at) }
+  claim every place in 0..picked.size { is_beyond_relief(measured, marks, result, place) }
 
   // A fixed thread is never widened, and no suggestion is one that Linux would refuse or ignore.
   claim every grant in result.plan.grants { may_grant(measured, marks, grant) }
@@ -91,15 +96,17 @@ pub fn diagnose(measured: Series, picked: [Size], marks: [Text]) -> Diagnosis {
   claim every command in result.commands { is_safe(measured, marks, command) }
 
   history = holds.history_of(measured, marks)
-  alone = picked.map(at => assessment.assess(measured.windows[at]))
-  planned =
-    List.filled_by(alone.size, at => to_plan(history, measured.windows[picked[at]], alone[at]))
+  alone = picked.map(number => assessment.assess(measured.window(number)))
+  planned = List.filled_by(
+    alone.size,
+    place => to_plan(history, measured.window(picked[place]), alone[place]),
+  )
   plan = relief.plan(planned)
   commands = taskset.commands_for(measured.last().threads, plan.grants)
   found = Diagnosis { picked, alone, history, planned, plan, commands }
   prove is_all_planned(measured, marks, found)
-  prove every at in 0..found.alone.size { is_beyond_relief(measured, marks, found, at) } by {
-    limit_is_beyond_relief(measured, marks, found, at, relief.widest(found.planned[at]))
+  prove every place in 0..found.alone.size { is_beyond_relief(measured, marks, found, place) } by {
+    limit_is_beyond_relief(measured, marks, found, place, relief.widest(found.planned[place]))
   }
 
   prove every grant in found.plan.grants { may_grant(measured, marks, grant) } by {
@@ -124,47 +131,44 @@ pub proof fn no_permissions_do_better(
   measured: Series,
   marks: [Text],
   found: Diagnosis,
-  at: Size,
+  place: Place,
   others: [Grant],
   shares: [allocation.Share],
 ) {
-  require covers_picked_windows(measured, found), at < found.picked.size
-  require is_beyond_relief(measured, marks, found, at)
+  require covers_picked_windows(measured, found), place < found.picked.size
+  require is_beyond_relief(measured, marks, found, place)
   require every grant in others { may_grant(measured, marks, grant) }
-  claim if relief.widened(found.planned[at], others) returns wider
+  claim if relief.widened(found.planned[place], others) returns wider
       and allocation.is_allocation(wider, shares) {
-    allocation.unmet(wider, shares) >= found.plan.outcomes[at].after.shortfall
+    allocation.unmet(wider, shares) >= found.plan.outcomes[place].after.shortfall
   }
 
-  if relief.widened(found.planned[at], others) returns wider
+  if relief.widened(found.planned[place], others) returns wider
       and allocation.is_allocation(wider, shares) {
-    relief.same_excess(found.alone[at].needs, wider, found.plan.outcomes[at].stuck)
-    prove every thread, id in found.planned[at].ids {
-      id == found.alone[at].busy[thread].id
-        and is_in(found.window(measured, at), found.alone[at].busy[thread])
+    relief.same_excess(found.alone[place].needs, wider, found.plan.outcomes[place].stuck)
+    prove every thread, id in found.planned[place].ids {
+      id == found.alone[place].busy[thread].id
+        and is_in(found.window(measured, place), found.alone[place].busy[thread])
     }
 
-    prove is_confined(wider, found.plan.outcomes[at].stuck)
-    allocation.no_allocation_beats_a_crowd(wider, found.plan.outcomes[at].stuck, shares)
+    prove is_confined(wider, found.plan.outcomes[place].stuck)
+    allocation.no_allocation_beats_a_crowd(wider, found.plan.outcomes[place].stuck, shares)
   }
 }
 
-pub fn Diagnosis.window(self, measured: Series, at: Size) -> read Window {
-  measured.windows[@picked[at]]
+pub fn Diagnosis.window(self, measured: Series, place: Place) -> read Window {
+  measured.window(@picked[place])
 }
 
-// What the user calls that picked window.
-pub fn Diagnosis.number(self, at: Size) -> Size { @picked[at] + 1 }
-
-// The places of the picked windows that would get this verdict alone.
-pub fn Diagnosis.windows_with(self, verdict: Verdict) -> List<Size> {
-  claim every at: Size {
-    result.has(at) == (at < @alone.size and @alone[at].verdict() == verdict)
+// The picked windows that would get this verdict alone.
+pub fn Diagnosis.places_with(self, verdict: Verdict) -> List<Place> {
+  claim every place: Place {
+    result.has(place) == (place < @alone.size and @alone[place].verdict() == verdict)
   }
 
-  var found = List<Size>()
-  for at, alone in @alone {
-    if alone.verdict() == verdict { found.push(at) }
+  var found = List<Place>()
+  for place, alone in @alone {
+    if alone.verdict() == verdict { found.push(place) }
   }
 
   found

@@ -8,7 +8,7 @@ import ./machine
 import ./measure
 import ./picks { Pick }
 import ./report
-import ./series { Series }
+import ./series { Series, WindowNumber }
 
 // Looking changes nothing on the machine.
 claim never uses files except [files.read]
@@ -79,24 +79,29 @@ fn measure_for(length: WindowLength, count: Count) -> Series {
   measure.measure(length, count) catch e { fail Failure { message: e.message } }
 }
 
-// These are the positions of the windows that `pick` names, or of them all if there's no pick.
-spec fn is_picked_by(picked: [Size], pick: Pick?, measured: Series) -> Bool {
-  every at: Size {
-    picked.has(at) == if pick is some(list) { list.has(at + 1) } else { at < measured.windows.size }
+// These are the numbers of the windows that `pick` names, or of them all if there's no pick.
+spec fn is_picked_by(picked: [WindowNumber], pick: Pick?, measured: Series) -> Bool {
+  every number: WindowNumber {
+    picked.has(number)
+      == if pick is some(list) {
+        list.has(Int(number))
+      } else {
+        1 <= Int(number) <= measured.windows.size
+      }
   }
 }
 
-fn pick_windows(pick: Pick?, measured: Series) -> List<Size> {
+fn pick_windows(pick: Pick?, measured: Series) -> List<WindowNumber> {
   claim fails
     == (pick is some(list)
       and any number: Size { number > measured.windows.size and list.has(number) })
   claim if succeeds {
-    picks.are_positions(result, measured.windows.size) and is_picked_by(result, pick, measured)
+    picks.are_numbers(result, measured.windows.size) and is_picked_by(result, pick, measured)
   }
 
   count = measured.windows.size
-  list = pick else return List.filled_by(count, at => Size(at))
-  list.positions(count)
+  list = pick else return List.filled_by(count, at => WindowNumber(at + 1))
+  list.numbers(count)
     else fail Failure { message: "--pick goes beyond the last window, which is window {count}" }
 }
 
@@ -108,7 +113,7 @@ fn print(output: Str) {
 // does.
 spec fn exit_code_for(measured: Series, found: Diagnosis) -> Int {
   if any alone in found.alone { alone.solution.shortfall != 0 } { return 1 }
-  if any at in found.picked { doubts.is_in_doubt(measured.windows[at]) } { 2 } else { 0 }
+  if any number in found.picked { doubts.is_in_doubt(measured.window(number)) } { 2 } else { 0 }
 }
 
 fn check(options: Check) -> u8 {

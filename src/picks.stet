@@ -1,6 +1,10 @@
 // The windows that the engineer asks to have judged, listed by number as in "2,5-7".
 import bitset { BitSet }
 import ./ranges { Range }
+import ./series { WindowNumber }
+
+// Where a window is among those that are judged, from 0. With "2,5-7", window 5 has the place 1.
+pub type Place = Size
 
 // It's kept as ranges, since nothing limits its numbers until the recording has been read.
 pub type Pick { ranges: List<Range> }
@@ -36,30 +40,32 @@ fn parse(text: Str) -> Pick? {
   Pick { ranges: listed }
 }
 
-// Some of the positions of `count` windows, in order and each once.
-pub spec fn are_positions(picked: [Size], count: Size) -> Bool {
+// The numbers of some of `count` windows, in order and each once.
+pub spec fn are_numbers(picked: [WindowNumber], count: Size) -> Bool {
   picked.size > 0
-    and (every at in picked { at < count })
-    and every at in 1..picked.size { picked[at - 1] < picked[at] }
+    and (every number in picked { 1 <= Int(number) <= count })
+    and every place in 1..picked.size { picked[place - 1] < picked[place] }
 }
 
-// The positions of the picked windows among `count`, or none if it has a number beyond them.
-pub fn Pick.positions(self, count: Size) -> List<Size>? {
+// The numbers of the picked windows among `count`, or none if it has a number beyond them.
+pub fn Pick.numbers(self, count: Size) -> List<WindowNumber>? {
   claim (result is none) == any number: Size { number > count and @has(number) }
   claim if result is some(picked) {
-    are_positions(picked, count) and every at: Size { picked.has(at) == @has(at + 1) }
+    are_numbers(picked, count)
+      and every number: WindowNumber { picked.has(number) == @has(Int(number)) }
   }
 
   var picked = BitSet.new()
   for done, range in @ranges {
-    invariant every at: Size {
-      picked.has(at) == any earlier in @ranges[..done] { earlier.first <= at + 1 <= earlier.last }
+    invariant every number: Size {
+      picked.has(number)
+        == any earlier in @ranges[..done] { earlier.first <= number <= earlier.last }
     }
 
     if range.last > count { return none }
-    _ = picked.add_range(range.first - 1, range.last)
+    _ = picked.add_range(range.first, range.last + 1)
   }
 
-  prove picked.has(@ranges[0].first - 1)
-  picked.list()
+  prove picked.has(@ranges[0].first)
+  picked.list().map(number => WindowNumber(number))
 }

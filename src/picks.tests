@@ -1,9 +1,9 @@
-fn positions_in(text: Str, count: Size) -> List<Size>? {
-  (parse(text) else panic("not a list of windows")).positions(count)
+fn numbers_in(text: Str, count: Size) -> List<WindowNumber>? {
+  (parse(text) else panic("not a list of windows")).numbers(count)
 }
 
 test "order and repeats don't matter" {
-  expect positions_in(each("2,5-7", "5-7,2", "7,2-2,5-6,6-7,2"), each(7, 8)) is some([1, 4, 5, 6])
+  expect numbers_in(each("2,5-7", "5-7,2", "7,2-2,5-6,6-7,2"), each(7, 8)) is some([2, 5, 6, 7])
 }
 
 test "refuses a list that's empty or malformed, or has a 0" {
@@ -12,11 +12,11 @@ test "refuses a list that's empty or malformed, or has a 0" {
 }
 
 test "a number can be higher than any processor's" {
-  expect positions_in("8191-8193,100000", 100_000) is some([8190, 8191, 8192, 99_999])
+  expect numbers_in("8191-8193,100000", 100_000) is some([8191, 8192, 8193, 100_000])
 }
 
 test "refuses a number beyond the last window, however far" {
-  expect positions_in(each("6", "5-6", "6,1", "1-9999999999999999"), 5) is none
+  expect numbers_in(each("6", "5-6", "6,1", "1-9999999999999999"), 5) is none
 }
 
 test "a list is shown as it was written" {

@@ -4,6 +4,7 @@ part proofs/relief
 import bitset { BitSet }
 import ./allocation { Crowd, Need, excess, is_confined }
 import ./machine { Id }
+import ./picks { Place }
 import ./solver { Solution, is_solution, solve }
 
 // Lets one thread use one more processor, in every window that has the thread.
@@ -26,9 +27,9 @@ pub type Workload {
 pub data Outcome { after: Solution, stuck: Crowd }
 
 // The window whose shortfall rises most without some grant, and its whole shortfall then.
-pub data Loss { window: Size, shortfall: Int }
+pub data Loss { place: Place, shortfall: Int }
 
-// It has a loss for each grant, and an outcome for each window. Grants are by id and processor.
+// It has a loss for each grant, and an outcome for each place. Grants are by id and processor.
 pub data Plan { grants: List<Grant>, losses: List<Loss>, outcomes: List<Outcome> }
 
 pub fn Workload.new(
@@ -55,8 +56,8 @@ pub spec fn is_permitted(workload: Workload, grant: Grant) -> Bool {
 pub spec fn is_checked(workloads: [Workload], plan: Plan) -> Bool {
   plan.outcomes.size == workloads.size
     and plan.losses.size == plan.grants.size
-    and (every at, workload in workloads {
-      is_solution(widened(workload, plan.grants), plan.outcomes[at].after)
+    and (every place, workload in workloads {
+      is_solution(widened(workload, plan.grants), plan.outcomes[place].after)
     })
     and every skipped, loss in plan.losses {
       is_loss(workloads, plan.outcomes, plan.grants, skipped, loss)
@@ -71,13 +72,13 @@ pub spec fn is_loss(
   skipped: Size,
   loss: Loss,
 ) -> Bool {
-  if outcomes.size != workloads.size or loss.window >= workloads.size { return false }
-  most = loss.shortfall - outcomes[loss.window].after.shortfall
-  loss.shortfall == shortfall_without(workloads[loss.window], grants, skipped)
+  if outcomes.size != workloads.size or loss.place >= workloads.size { return false }
+  most = loss.shortfall - outcomes[loss.place].after.shortfall
+  loss.shortfall == shortfall_without(workloads[loss.place], grants, skipped)
     and most > 0
-    and every at, workload in workloads {
-      rise = if at < loss.window { most - 1 } else { most }
-      is_short_at_most(workload, grants.without(skipped), outcomes[at].after.shortfall + rise)
+    and every place, workload in workloads {
+      rise = if place < loss.place { most - 1 } else { most }
+      is_short_at_most(workload, grants.without(skipped), outcomes[place].after.shortfall + rise)
     }
 }
 
@@ -108,44 +109,52 @@ pub fn plan(workloads: [Workload]) -> Plan {
   }
 
   claim is_checked(workloads, result)
-  claim every at, workload in workloads { is_at_limit(widest(workload), result.outcomes[at]) }
+  claim every place, workload in workloads { is_at_limit(widest(workload), result.outcomes[place]) }
 
   before = workloads.map(workload => bare_shortfall(workload))
   best = workloads.map(workload => solve(widest(workload)))
 
   // What serves the window with the most to relieve is likely to serve others too.
-  var needy = List<Size>()
-  for at in 0..workloads.size {
-    if before[at] > best[at].shortfall { needy.push(at) }
+  var needy = List<Place>()
+  for place in 0..workloads.size {
+    if before[place] > best[place].shortfall { needy.push(place) }
   }
 
-  needy.sort_by(at => best[at].shortfall - before[at])
+  needy.sort_by(place => best[place].shortfall - before[place])
   var grants = List<Grant>()
-  for at in needy { grants = propose(workloads[at], grants, best[at].shortfall) }
+  for place in needy {
+    grants = propose(workloads[place], grants, best[place].shortfall)
+  }
+
   var doubted = grants.size
   while doubted > 0 {
     doubted -= 1
-    if needy.all(at => shortfall_without(workloads[at], grants, doubted) == best[at].shortfall) {
+    if needy.all(
+      place => shortfall_without(workloads[place], grants, doubted) == best[place].shortfall
+    ) {
       _ = grants.remove(doubted)
     }
   }
 
   grants.sort_by(grant => (grant.id, grant.cpu))
   var outcomes = List<Outcome>()
-  for at, workload in workloads {
-    invariant outcomes.size == at and every done, outcome in outcomes {
+  for place, workload in workloads {
+    invariant outcomes.size == place and every done, outcome in outcomes {
       uses_are_limits(workloads[done], grants, outcome.after)
     }
 
     after = solve_with(workload, grants)
-    if after.shortfall != best[at].shortfall {
+    if after.shortfall != best[place].shortfall {
       panic("the plan doesn't give the relief that's possible")
     }
 
-    outcomes.push(Outcome { after, stuck: best[at].crowded })
+    outcomes.push(Outcome { after, stuck: best[place].crowded })
   }
 
-  losses = List.filled_by(grants.size, at => loss_without(workloads, before, outcomes, grants, at))
+  losses = List.filled_by(
+    grants.size,
+    skipped => loss_without(workloads, before, outcomes, grants, skipped),
+  )
   Plan { grants, losses, outcomes }
 }
 
@@ -178,35 +187,36 @@ fn loss_without(
   skipped: Size,
 ) -> Loss {
   require before.size == workloads.size, outcomes.size == workloads.size, skipped < grants.size
-  proved require every at, workload in workloads {
-    is_short_at_most(workload, [], before[at])
-      and uses_are_limits(workload, grants, outcomes[at].after)
+  proved require every place, workload in workloads {
+    is_short_at_most(workload, [], before[place])
+      and uses_are_limits(workload, grants, outcomes[place].after)
   }
 
   claim is_loss(workloads, outcomes, grants, skipped, result)
 
   var worst = 0, most = 0
-  for at, workload in workloads {
-    invariant most >= 0 and worst <= at
+  for place, workload in workloads {
+    invariant most >= 0 and worst <= place
     invariant if most > 0 {
-      worst < at
+      worst < place
         and outcomes[worst].after.shortfall + most
           == shortfall_without(workloads[worst], grants, skipped)
     }
 
     // No window so far has lost more, and none before the worst as much.
-    invariant every done in 0..at {
+    invariant every done in 0..place {
       limit = outcomes[done].after.shortfall + (if done < worst { most - 1 } else { most })
       is_short_at_most(workloads[done], grants.without(skipped), limit)
     }
 
-    if rise_above(most, workload, before[at], outcomes[at].after, grants, skipped) is some(rise) {
-      (worst, most) = (at, rise)
+    if rise_above(most, workload, before[place], outcomes[place].after, grants, skipped)
+        is some(rise) {
+      (worst, most) = (place, rise)
     }
   }
 
   if most == 0 { panic("the plan has a needless permission") }
-  Loss { window: worst, shortfall: outcomes[worst].after.shortfall + most }
+  Loss { place: worst, shortfall: outcomes[worst].after.shortfall + most }
 }
 
 // How much the window's shortfall rises without that grant, or none if that's no more than `least`.
@@ -246,23 +256,23 @@ fn time_on(workload: Workload, solution: Solution, grant: Grant) -> Int {
 }
 
 // The earliest of the windows that are left the shortest.
-pub fn Plan.worst_window(self) -> Size {
+pub fn Plan.worst_place(self) -> Place {
   require @outcomes.size > 0
   claim result < @outcomes.size
-  claim every at, outcome in @outcomes {
+  claim every place, outcome in @outcomes {
     most = @outcomes[result].after.shortfall
-    outcome.after.shortfall < most or (outcome.after.shortfall == most and at >= result)
+    outcome.after.shortfall < most or (outcome.after.shortfall == most and place >= result)
   }
 
   @outcomes.find_max_by(outcome => outcome.after.shortfall) else panic("there's no window")
 }
 
-pub fn Plan.most_left(self) -> Int { @outcomes[@worst_window()].after.shortfall }
+pub fn Plan.most_left(self) -> Int { @outcomes[@worst_place()].after.shortfall }
 
-pub fn Plan.windows_left_short(self) -> List<Size> {
-  var found = List<Size>()
-  for at, outcome in @outcomes {
-    if outcome.after.shortfall > 0 { found.push(at) }
+pub fn Plan.places_left_short(self) -> List<Place> {
+  var found = List<Place>()
+  for place, outcome in @outcomes {
+    if outcome.after.shortfall > 0 { found.push(place) }
   }
 
   found

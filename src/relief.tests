@@ -19,7 +19,7 @@ test "one large thread is let out, and not several small ones" {
   needs = [need(900, [0]), need(200, [0]), need(200, [0]), need(200, [0])]
   found = plan_one(needs, sets([[1], [1], [1], [1]]))
   expect found.grants == [grant(0, 1)]
-  expect found.losses == [Loss { window: 0, shortfall: 500 }]
+  expect found.losses == [Loss { place: 0, shortfall: 500 }]
     and found.outcomes[0].after.shortfall == 0
 }
 
@@ -87,7 +87,7 @@ fn pair(first: allocation.Load, second: allocation.Load) -> Workload {
 
 test "one grant serves every window, and its loss is in the earliest where it matters most" {
   found = plan([pair(700, 500), pair(100, 0), pair(900, 700), pair(800, 800)])
-  expect found.grants == [grant(1, 1)] and found.losses == [Loss { window: 2, shortfall: 600 }]
+  expect found.grants == [grant(1, 1)] and found.losses == [Loss { place: 2, shortfall: 600 }]
 }
 
 test "a loss goes by how much the shortfall rises, and not by how high it ends" {
@@ -99,7 +99,7 @@ test "a loss goes by how much the shortfall rises, and not by how high it ends" 
   ]))
 
   found = plan([jammed, pair(700, 500)])
-  expect found.losses == [Loss { window: 1, shortfall: 200 }]
+  expect found.losses == [Loss { place: 1, shortfall: 200 }]
   expect found.outcomes.map(outcome => outcome.after.shortfall) == [1000, 0]
 }
 
@@ -112,5 +112,5 @@ test "a grant for one window is dropped if another window's will do for both" {
 test "threads are matched by id, wherever a window has them" {
   late = Workload([2, 7], [need(500, [0]), need(900, [0])], sets([[1], []]))
   found = plan([pair(700, 500), Workload([], [], []), late])
-  expect found.grants == [grant(1, 1)] and found.losses == [Loss { window: 2, shortfall: 400 }]
+  expect found.grants == [grant(1, 1)] and found.losses == [Loss { place: 2, shortfall: 400 }]
 }

@@ -9,6 +9,7 @@ import ./diagnosis { Diagnosis }
 import ./doubts { Doubts }
 import ./holds
 import ./machine { Id, Window, Thread }
+import ./picks { Place }
 import ./ranges
 import ./relief { Outcome }
 import ./series { Series }
@@ -36,9 +37,9 @@ fn opening(measured: Series, found: Diagnosis) -> Text {
 
   if measured.is_single() { return summary(measured.last(), found.alone[0]) }
   "{judged(measured, found)} on {processors(measured.last().online.set.list())}: "
-    + "{found.windows_with(:overloaded).size} overloaded, "
-    + "{found.windows_with(:in_doubt).size} in doubt, "
-    + "{found.windows_with(:fits).size} fitting.\n"
+    + "{found.places_with(:overloaded).size} overloaded, "
+    + "{found.places_with(:in_doubt).size} in doubt, "
+    + "{found.places_with(:fits).size} fitting.\n"
 }
 
 fn is_all_picked(measured: Series, found: Diagnosis) -> Bool {
@@ -47,26 +48,26 @@ fn is_all_picked(measured: Series, found: Diagnosis) -> Bool {
 
 fn judged(measured: Series, found: Diagnosis) -> Text {
   if is_all_picked(measured, found) { return "{measured.windows.size} windows" }
-  numbers = List.filled_by(found.picked.size, at => found.number(at))
+  numbers = found.picked.map(number => Size(number))
   "{numbers.size} of {measured.windows.size} windows ({ranges.format(numbers)})"
 }
 
-// Says which picked window a paragraph is from, and which others of `windows` it stands for.
-fn heading(measured: Series, found: Diagnosis, shown: Size, windows: [Size]) -> Text {
+// Says which picked window a paragraph is from, and which others of `places` it stands for.
+fn heading(measured: Series, found: Diagnosis, shown: Place, places: [Place]) -> Text {
   if measured.is_single() { return "" }
-  others = windows.filter(at => at != shown).map(at => found.number(at))
-  if others.is_empty() { return "Window {found.number(shown)}:\n" }
-  "Window {found.number(shown)} (also {ranges.format(others)}):\n"
+  others = places.filter(place => place != shown).map(place => Size(found.picked[place]))
+  if others.is_empty() { return "Window {found.picked[shown]}:\n" }
+  "Window {found.picked[shown]} (also {ranges.format(others)}):\n"
 }
 
 fn first_doubt(measured: Series, found: Diagnosis) -> Text {
-  spec doubted = found.windows_with(:in_doubt)
+  spec doubted = found.places_with(:in_doubt)
   claim doubted.first() is some(at)
     and result.starts_with("{heading(measured, found, at, doubted)}No verdict")
 
-  windows = found.windows_with(:in_doubt)
-  first = windows[0]
-  heading(measured, found, first, windows)
+  places = found.places_with(:in_doubt)
+  first = places[0]
+  heading(measured, found, first, places)
     + no_verdict(found.window(measured, first), found.alone[first].doubts)
 }
 
@@ -113,15 +114,15 @@ fn overloads(measured: Series, found: Diagnosis) -> List<Text> {
   } else {
     every burst in bursts.gather(found.alone) {
       any paragraph in result {
-        paragraph.ends_with(overload(found.alone[burst.window], burst.group))
+        paragraph.ends_with(overload(found.alone[burst.place], burst.group))
       }
     }
   }
 
   if measured.is_single() { return crowding(measured.last(), found.alone[0]) }
   bursts.gather(found.alone).map(
-    burst => heading(measured, found, burst.window, burst.windows)
-      + overload(found.alone[burst.window], burst.group)
+    burst => heading(measured, found, burst.place, burst.places)
+      + overload(found.alone[burst.place], burst.group)
   )
 }
 
@@ -268,7 +269,7 @@ fn suggestions(measured: Series, found: Diagnosis) -> Text {
         thread.name,
         "{cpu}",
         "{loss.shortfall}",
-        "{found.number(loss.window)}",
+        "{found.picked[loss.place]}",
       ])
     }
   }
@@ -297,15 +298,15 @@ fn commands(found: Diagnosis) -> Text {
 }
 
 fn remainder(measured: Series, found: Diagnosis) -> Text {
-  spec shown = found.plan.worst_window()
+  spec shown = found.plan.worst_place()
   claim result.ends_with(beyond_relief(found.window(measured, shown), found, shown))
 
-  worst = found.plan.worst_window()
-  heading(measured, found, worst, found.plan.windows_left_short())
+  worst = found.plan.worst_place()
+  heading(measured, found, worst, found.plan.places_left_short())
     + beyond_relief(found.window(measured, worst), found, worst)
 }
 
-fn beyond_relief(window: Window, found: Diagnosis, shown: Size) -> Text {
+fn beyond_relief(window: Window, found: Diagnosis, shown: Place) -> Text {
   Outcome { after, stuck } = found.plan.outcomes[shown]
   var text = "No added permission can meet the remaining {after.shortfall}: "
     + "{threads(stuck.threads.size)} can't go beyond {processors(stuck.cpus)}.\n"

@@ -2,13 +2,16 @@
 import ./cpus
 import ./machine { Window }
 
-// Windows are known here by position, and to the user by that plus 1.
+// What the user calls a window. The first in the whole series is 1, whichever are picked. It's a
+// type of its own so that it can't be mixed up with a `picks.Place`.
+pub type WindowNumber = distinct Int
+
 pub type Series { pub readonly windows: List<Window> }
   claim @windows.size > 0
   claim every window in @windows { has_same_processors(window, @windows[0]) }
   claim every window in @windows { machine.keeps_to_cpusets(window) }
 
-pub data BadWindow { number: Int, reason: Text }
+pub data BadWindow { number: WindowNumber, reason: Text }
 
 pub BadWindow is Shown {
   fn text(self) -> Text { "window {@number}: {@reason}" }
@@ -30,7 +33,7 @@ pub fn Series.add(edit self, take window: Window) {
   claim succeeds == has_same_processors(window, old @windows[0])
   claim @windows == if succeeds { old @windows + [window] } else { old @windows }
 
-  number = @windows.size + 1
+  number = WindowNumber(@windows.size + 1)
   if not window.online.matches(@windows[0].online) {
     fail BadWindow { number, reason: "its online processors differ from the first window's" }
   }
@@ -43,6 +46,8 @@ pub fn Series.add(edit self, take window: Window) {
 }
 
 pub fn Series.is_single(self) -> Bool { @windows.size == 1 }
+
+pub fn Series.window(self, number: WindowNumber) -> read Window { @windows[Int(number) - 1] }
 
 pub fn Series.last(self) -> read Window { @windows[@windows.size - 1] }
 
@@ -65,7 +70,7 @@ pub fn Series.add_recorded(edit self, recordings: [u8]) {
   var rest = recordings
   loop {
     (next, after) = cut_first(rest)
-    number = @windows.size + 1
+    number = WindowNumber(@windows.size + 1)
     @add(machine.decode(next) catch e { fail BadWindow { number, reason: "{e}" } })
     if after.is_empty() { return }
     rest = after

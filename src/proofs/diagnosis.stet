@@ -19,8 +19,8 @@ spec fn is_planned_from(
 spec fn is_all_planned(measured: Series, marks: [Text], found: Diagnosis) -> Bool {
   covers_picked_windows(measured, found)
     and holds.is_history(found.history, measured, marks)
-    and every at, planned in found.planned {
-      is_planned_from(planned, found.history, found.window(measured, at), found.alone[at])
+    and every place, planned in found.planned {
+      is_planned_from(planned, found.history, found.window(measured, place), found.alone[place])
     }
 }
 
@@ -32,15 +32,15 @@ proof fn limit_is_beyond_relief(
   measured: Series,
   marks: [Text],
   found: Diagnosis,
-  at: Size,
+  place: Place,
   widest: [allocation.Need],
 ) {
-  require is_all_planned(measured, marks, found), at < found.picked.size
-  require relief.is_widest(found.planned[at], widest),
-    relief.is_at_limit(widest, found.plan.outcomes[at])
-  claim is_beyond_relief(measured, marks, found, at)
+  require is_all_planned(measured, marks, found), place < found.picked.size
+  require relief.is_widest(found.planned[place], widest),
+    relief.is_at_limit(widest, found.plan.outcomes[place])
+  claim is_beyond_relief(measured, marks, found, place)
 
-  relief.same_excess(found.alone[at].needs, widest, found.plan.outcomes[at].stuck)
+  relief.same_excess(found.alone[place].needs, widest, found.plan.outcomes[place].stuck)
 }
 
 proof fn permitted_is_allowed(measured: Series, marks: [Text], found: Diagnosis, grant: Grant) {
@@ -48,15 +48,15 @@ proof fn permitted_is_allowed(measured: Series, marks: [Text], found: Diagnosis,
   require any planned in found.planned { relief.is_permitted(planned, grant) }
   claim may_grant(measured, marks, grant)
 
-  prove every at, planned in found.planned {
-    every position, thread in found.alone[at].busy {
+  prove every place, planned in found.planned {
+    every position, thread in found.alone[place].busy {
       if thread.id == grant.id and planned.openable[position].has(grant.cpu) {
         may_grant(measured, marks, grant)
       }
     }
   } by {
     if thread.id == grant.id and planned.openable[position].has(grant.cpu) {
-      one_window_speaks_for_all(measured, marks, found.picked[at], thread, grant)
+      one_window_speaks_for_all(measured, marks, found.picked[place], thread, grant)
     }
   }
 }
@@ -65,12 +65,14 @@ proof fn permitted_is_allowed(measured: Series, marks: [Text], found: Diagnosis,
 proof fn one_window_speaks_for_all(
   measured: Series,
   marks: [Text],
-  at: Size,
+  number: WindowNumber,
   thread: Thread,
   grant: Grant,
 ) {
-  require at < measured.windows.size, is_in(measured.windows[at], thread), thread.id == grant.id
-  require holds.may_open(measured, marks, measured.windows[at], thread, grant.cpu)
+  require 1 <= Int(number) <= measured.windows.size,
+    is_in(measured.window(number), thread),
+    thread.id == grant.id
+  require holds.may_open(measured, marks, measured.window(number), thread, grant.cpu)
   claim may_grant(measured, marks, grant)
 
   prove holds.is_listed(measured.last(), grant.id)
@@ -81,7 +83,7 @@ proof fn one_window_speaks_for_all(
   } by {
     if other.id == grant.id {
       prove holds.is_same(other, thread)
-      same_could_use(measured.windows[at], thread, window, other, grant.cpu)
+      same_could_use(measured.window(number), thread, window, other, grant.cpu)
     }
   }
 }
