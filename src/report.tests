@@ -2,6 +2,7 @@
 // rules are worked out again here, on bit masks, without the program's code.
 import random
 import server/scenarios { CommandResult, run_command }
+import ./allocation { Crowd, Need }
 import ./main
 import ./model
 
