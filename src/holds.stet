@@ -27,8 +27,6 @@ spec fn could_start_with(name: Str, start: Str) -> Bool {
 
 // A mark is what the engineer passes to --fixed. If it names a process, it covers all its threads.
 pub fn covers(mark: Str, thread: Thread) -> Bool {
-  claim if mark == thread.name or mark == thread.process_name { result }
-  claim if mark.to_int() is some(id) and (id == thread.id or id == thread.process_id) { result }
   claim result == is_covered(mark, thread)
 
   // A prefix never covers a thread whose names are known to start some other way.

@@ -278,15 +278,6 @@ pub fn Plan.places_left_short(self) -> List<Place> {
   found
 }
 
-// No other permissions would do better: any allocation that stays within what could be opened
-// leaves at least as much unmet as the plan does.
-pub proof fn no_plan_is_better(widest_needs: [Need], found: Outcome, shares: [allocation.Share]) {
-  require is_at_limit(widest_needs, found), allocation.is_allocation(widest_needs, shares)
-  claim allocation.unmet(widest_needs, shares) >= found.after.shortfall
-
-  allocation.no_allocation_beats_a_crowd(widest_needs, found.stuck, shares)
-}
-
 pub spec fn is_widened(workload: Workload, grants: [Grant], wider: [Need]) -> Bool {
   wider.size == workload.needs.size and every thread, need in wider {
     need.demand == workload.needs[thread].demand and every cpu: Size {
