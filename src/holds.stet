@@ -129,6 +129,8 @@ pub fn history_of(measured: Series, marks: [Text]) -> History {
   claim is_history(result, measured, marks)
 
   fixed = ids_where(measured, thread => marks.any(mark => covers(mark, thread)))
+
+  // This is only for speed. One window is its own last, so the search below would find nothing.
   if measured.is_single() {
     return History { fixed, gone: BitSet.new(), changed: BitSet.new() }
   }

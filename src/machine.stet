@@ -88,6 +88,11 @@ pub fn Window.need_of(self, thread: Thread) -> Need {
 
 // Puts each thread on a line of its own, so that a recording is easy to search and to edit. It only
 // has `overran` if that's true.
+//
+// It's safe to edit the JSON as text, since no name can hold either pattern. Each has a whole key,
+// with its quotes and its colon. A quote inside a name is escaped, and the one that ends it is
+// never followed by a colon. The patterns do rely on `id` being a thread's first field, and on
+// `overran` not being a window's last.
 pub fn encode(window: Window) -> Text {
   json.encode(window).replace(`"overran":false,`, "").replace(`{"id":`, "\n" + `{"id":`) + "\n"
 }

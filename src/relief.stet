@@ -126,13 +126,12 @@ pub fn plan(workloads: [Workload]) -> Plan {
     grants = propose(workloads[place], grants, best[place].shortfall)
   }
 
-  var doubted = grants.size
-  while doubted > 0 {
-    doubted -= 1
+  // A later grant can make an earlier one needless, so each is tried without, from the last back.
+  for skipped in reverse 0..grants.size {
     if needy.all(
-      place => shortfall_without(workloads[place], grants, doubted) == best[place].shortfall
+      place => shortfall_without(workloads[place], grants, skipped) == best[place].shortfall
     ) {
-      _ = grants.remove(doubted)
+      _ = grants.remove(skipped)
     }
   }
 
