@@ -1,33 +1,6 @@
 // These tests run the real main on series of windows, and compare all that it prints.
-import server/scenarios { CommandResult, run_command }
-import ./main
-
-// Recordings are written here with ' for ".
-fn thread(
-  id: Int,
-  name: Str,
-  ran: Int,
-  waited: Int,
-  allowed: Str,
-  process: (Int, Str)? = none,
-  cpuset: Str? = none,
-) -> Text {
-  (process_id, process_name) = process else (id, name)
-  more = if cpuset is some(list) { ",'cpuset':'{list}'" } else { "" }
-  "\{'id':{id},'name':'{name}','process_id':{process_id},'process_name':'{process_name}',"
-    + "'ran':{ran},'waited':{waited},'allowed':'{allowed}'{more}}"
-}
-
-fn window(fields: Str, threads: [Text]) -> Text {
-  "\{{fields},'threads':[{threads.join(",")}]}".replace("'", `"`)
-}
-
-fn expect_check(windows: [Text], options: Str, expected: CommandResult) {
-  scenarios.run(main.main, autostart: false, () => {
-    input = windows.join(each("", "\n", "\n\n"))
-    expect run_command("check --from - {options}", input: input) == expected
-  })
-}
+import server/scenarios { CommandResult }
+import ./recordings { check_files, day, expect_check, quiet_day, thread, window }
 
 test "a group that comes back is shown once, from the earliest window where it's worst"
     with scenarios {
@@ -518,28 +491,6 @@ test "a suggestion has its name from the recording's last window, picked or not"
     exit_code: 1,
     stdout,
   })
-}
-
-// What can-rx and logger each ran and waited, on processor 0 of these.
-fn day(can_rx: (Int, Int), logger: (Int, Int), online: Str = "0-1") -> Text {
-  threads = [
-    thread(811, "can-rx", can_rx.0, can_rx.1, "0"),
-    thread(920, "logger", logger.0, logger.1, "0"),
-  ]
-
-  window("'online':'{online}'", threads) + "\n"
-}
-
-fn quiet_day(online: Str = "0-1") -> Text { day((600, 0), (50, 0), online) }
-
-fn check_files(options: Str, files: [(Str, Text)], input: Str = "") -> CommandResult {
-  var result = CommandResult {}
-  scenarios.run(main.main, autostart: false, () => {
-    for (name, contents) in files { scenarios.write_file(name, contents) }
-    result = run_command("check {options}", input: input)
-  })
-
-  result
 }
 
 test "an overload in the first of two files is reported" with scenarios {

@@ -1,19 +1,6 @@
 // These tests run the real main on recordings whose demand may fit only on paper.
-import server/scenarios { CommandResult, run_command }
-import ./main
-
-// Recordings are written here with ' for ".
-fn thread(id: Int, name: Str, ran: Int, waited: Int, allowed: Str, more: Str = "") -> Text {
-  "\{'id':{id},'name':'{name}','process_id':{id},'process_name':'{name}',"
-    + "'ran':{ran},'waited':{waited},'allowed':'{allowed}'{more}}"
-}
-
-fn expect_check(fields: Str, threads: [Text], expected: CommandResult, options: Str = "") {
-  input = "\{{fields},'threads':[{threads.join(",")}]}\n".replace("'", `"`)
-  scenarios.run(main.main, autostart: false, () => {
-    expect run_command("check --from - {options}", input: input) == expected
-  })
-}
+import server/scenarios { CommandResult }
+import ./recordings { expect_check, thread, window }
 
 test "there's no verdict on a processor that's full of uncounted work" with scenarios {
   stdout = """
@@ -25,11 +12,9 @@ test "there's no verdict on a processor that's full of uncounted work" with scen
     No verdict: uncounted work may be crowding processor 1.
 
     """
-  expect_check(
-    "'online':'0-3','ended':2,'used':[10,1000,5,5]",
-    [thread(811, "can-rx", 400, 240, "1")],
-    CommandResult { exit_code: 2, stdout },
-  )
+  recording =
+    window("'online':'0-3','ended':2,'used':[10,1000,5,5]", [thread(811, "can-rx", 400, 240, "1")])
+  expect_check([recording], "", CommandResult { exit_code: 2, stdout })
 }
 
 test "one line names all the processors in doubt, by their own numbers" with scenarios {
@@ -41,10 +26,8 @@ test "one line names all the processors in doubt, by their own numbers" with sce
     No verdict: uncounted work may be crowding processors 1,3,6.
 
     """
-  expect_check("'online':'1-3,6','used':[900,0,1000,900]", [], CommandResult {
-    exit_code: 2,
-    stdout,
-  })
+  recording = window("'online':'1-3,6','used':[900,0,1000,900]", [])
+  expect_check([recording], "", CommandResult { exit_code: 2, stdout })
 }
 
 test "a processor isn't in doubt if its own threads fill it, or it has some room" with scenarios {
@@ -57,11 +40,12 @@ test "a processor isn't in doubt if its own threads fill it, or it has some room
 
     """
   threads = [
-    thread(700, "poller", 1000, 0, "2,6", ",'cpuset':'2'"),
-    thread(31, "kworker/3:0", 0, 0, "3", ",'cpuset':'0-1','is_bound':true"),
+    thread(700, "poller", 1000, 0, "2,6", cpuset: "2"),
+    thread(31, "kworker/3:0", 0, 0, "3", cpuset: "0-1", is_bound: true),
   ]
 
-  expect_check("'online':'0-3','used':[150,0,1000,899]", threads, CommandResult { stdout })
+  recording = window("'online':'0-3','used':[150,0,1000,899]", threads)
+  expect_check([recording], "", CommandResult { stdout })
 }
 
 test "uncounted work of 99 and a wait of 99 raise no doubt" with scenarios {
@@ -76,11 +60,11 @@ test "uncounted work of 99 and a wait of 99 raise no doubt" with scenarios {
     is only met if each thread is pinned to one that has room for it.
 
     """
-  expect_check(
-    "'online':'0-3','isolated':'2-3','used':[1000,0,500,0]",
-    [thread(920, "logger", 901, 0, "0-1"), thread(811, "can-rx", 500, 99, "2-3")],
-    CommandResult { stdout },
-  )
+  recording = window("'online':'0-3','isolated':'2-3','used':[1000,0,500,0]", [
+    thread(920, "logger", 901, 0, "0-1"),
+    thread(811, "can-rx", 500, 99, "2-3"),
+  ])
+  expect_check([recording], "", CommandResult { stdout })
 }
 
 test "an overload is reported in full, though a processor is in doubt" with scenarios {
@@ -104,12 +88,11 @@ test "an overload is reported in full, though a processor is in doubt" with scen
       taskset -pc 0-1 920
 
     """
-  expect_check(
-    "'online':'0-1','used':[1000,0]",
-    [thread(811, "can-rx", 400, 500, "0"), thread(920, "logger", 300, 300, "0")],
-    CommandResult { exit_code: 1, stdout },
-    options: "--fixed can-rx",
-  )
+  recording = window("'online':'0-1','used':[1000,0]", [
+    thread(811, "can-rx", 400, 500, "0"),
+    thread(920, "logger", 300, 300, "0"),
+  ])
+  expect_check([recording], "--fixed can-rx", CommandResult { exit_code: 1, stdout })
 }
 
 test "there's no verdict on threads that wait among isolated processors" with scenarios {
@@ -125,11 +108,11 @@ test "there's no verdict on threads that wait among isolated processors" with sc
     is only met if each thread is pinned to one that has room for it.
 
     """
-  expect_check(
-    "'online':'0-3','isolated':'2-3'",
-    [thread(812, "gauges", 500, 500, "2-3"), thread(811, "can-rx", 500, 500, "2-3")],
-    CommandResult { exit_code: 2, stdout },
-  )
+  recording = window("'online':'0-3','isolated':'2-3'", [
+    thread(812, "gauges", 500, 500, "2-3"),
+    thread(811, "can-rx", 500, 500, "2-3"),
+  ])
+  expect_check([recording], "", CommandResult { exit_code: 2, stdout })
 }
 
 test "both kinds of doubt start at their thresholds, and go by online processors" with scenarios {
@@ -152,22 +135,17 @@ test "both kinds of doubt start at their thresholds, and go by online processors
     thread(920, "logger", 99, 100, "3-5"),
   ]
 
-  expect_check("'online':'0,2-3,5','isolated':'5','used':[900,0,900,0]", threads, CommandResult {
-    exit_code: 2,
-    stdout,
-  })
+  recording = window("'online':'0,2-3,5','isolated':'5','used':[900,0,900,0]", threads)
+  expect_check([recording], "", CommandResult { exit_code: 2, stdout })
 }
 
 test "a recording that allows a thread more than its cpuset is refused" with scenarios {
   stderr = "too-many: -: thread 811 is allowed processor 1, which is outside its cpuset\n"
-  expect_check(
-    "'online':'0-3'",
-    [
-      thread(811, "can-rx", 500, 400, "0-1", ",'cpuset':'0'"),
-      thread(812, "gauges", 500, 400, "0-1", ",'cpuset':'0'"),
-    ],
-    CommandResult { exit_code: 2, stderr },
-  )
+  recording = window("'online':'0-3'", [
+    thread(811, "can-rx", 500, 400, "0-1", cpuset: "0"),
+    thread(812, "gauges", 500, 400, "0-1", cpuset: "0"),
+  ])
+  expect_check([recording], "", CommandResult { exit_code: 2, stderr })
 }
 
 test "a window that ran long is in doubt, and that's said first" with scenarios {
@@ -180,9 +158,9 @@ test "a window that ran long is in doubt, and that's said first" with scenarios 
     No verdict: uncounted work may be crowding processor 0.
 
     """
-  expect_check(
-    "'online':'0-1','used':[950,10],'overran':true",
-    [thread(811, "can-rx", 600, 0, "0"), thread(920, "logger", 50, 0, "0")],
-    CommandResult { exit_code: 2, stdout },
-  )
+  recording = window("'online':'0-1','used':[950,10],'overran':true", [
+    thread(811, "can-rx", 600, 0, "0"),
+    thread(920, "logger", 50, 0, "0"),
+  ])
+  expect_check([recording], "", CommandResult { exit_code: 2, stdout })
 }
