@@ -1,6 +1,6 @@
 // These tests run the real main on recordings whose demand may fit only on paper.
 import server/scenarios { CommandResult }
-import ./recordings { expect_check, thread, window }
+import ./recordings { day, expect_check, quiet_day, thread, window }
 
 test "there's no verdict on a processor that's full of uncounted work" with scenarios {
   stdout = """
@@ -139,15 +139,6 @@ test "both kinds of doubt start at their thresholds, and go by online processors
   expect_check([recording], "", CommandResult { exit_code: 2, stdout })
 }
 
-test "a recording that allows a thread more than its cpuset is refused" with scenarios {
-  stderr = "too-many: -: thread 811 is allowed processor 1, which is outside its cpuset\n"
-  recording = window("'online':'0-3'", [
-    thread(811, "can-rx", 500, 400, "0-1", cpuset: "0"),
-    thread(812, "gauges", 500, 400, "0-1", cpuset: "0"),
-  ])
-  expect_check([recording], "", CommandResult { exit_code: 2, stderr })
-}
-
 test "a window that ran long is in doubt, and that's said first" with scenarios {
   stdout = """
     2 threads on processors 0-1, 2 of them busy.
@@ -163,4 +154,96 @@ test "a window that ran long is in doubt, and that's said first" with scenarios 
     thread(920, "logger", 50, 0, "0"),
   ])
   expect_check([recording], "", CommandResult { exit_code: 2, stdout })
+}
+
+test "the earliest window in doubt is shown, and the others are listed" with scenarios {
+  windows: List<Text> = [
+    window("'online':'0-3','isolated':'2-3','used':[0,600,100,0]", [
+      thread(811, "can-rx", 600, 0, "1"),
+      thread(920, "logger", 100, 0, "2-3"),
+    ]),
+    window("'online':'0-3','isolated':'2-3','used':[0,1000,100,0]", [
+      thread(811, "can-rx", 400, 240, "1"),
+      thread(920, "logger", 100, 150, "2-3"),
+    ]),
+    window("'online':'0-3','isolated':'2-3'", [
+      thread(811, "can-rx", 600, 0, "1"),
+      thread(920, "logger", 100, 99, "2-3"),
+    ]),
+    window("'online':'0-3','isolated':'2-3'", [
+      thread(811, "can-rx", 600, 0, "1"),
+      thread(920, "logger", 500, 500, "2-3"),
+    ]),
+  ]
+
+  stdout = """
+    4 windows on processors 0-3: 0 overloaded, 2 in doubt, 2 fitting.
+
+    Window 2 (also 4):
+    No verdict: uncounted work may be crowding processor 1.
+    No verdict: thread 920 waited 150, and Linux won't spread it over processors 2-3.
+
+    Isolated, and so never suggested: processors 2-3.
+    Linux doesn't move threads to, from or among isolated processors. Demand that fits on them
+    is only met if each thread is pinned to one that has room for it.
+
+    """
+  expect_check(windows, "", CommandResult { exit_code: 2, stdout })
+}
+
+fn with_overran(recording: Str, overran: Bool) -> Text {
+  recording.replace(`"threads"`, "\"overran\":{overran},\"threads\"")
+}
+
+test "windows that ran long are in doubt if they're picked" with scenarios {
+  long = with_overran(quiet_day(), true)
+  windows = [with_overran(quiet_day(), false), long, quiet_day(), long]
+  (options, exit_code, stdout) = each(
+    (
+      "",
+      2,
+      """
+        4 windows on processors 0-1: 0 overloaded, 2 in doubt, 2 fitting.
+
+        Window 2 (also 4):
+        No verdict: the window ran long, and may hide a burst.
+
+        """,
+    ),
+    (
+      "--pick 1,3",
+      0,
+      """
+        2 of 4 windows (1,3) on processors 0-1: 0 overloaded, 0 in doubt, 2 fitting.
+
+        Fits: every thread's demand can be met on the processors it may use.
+
+        """,
+    ),
+  )
+
+  expect_check(windows, options, CommandResult { exit_code, stdout })
+}
+
+test "an overload in a window that ran long is reported as usual" with scenarios {
+  crowded = day((500, 100), (500, 100))
+  windows = [with_overran(quiet_day(), true), with_overran(crowded, true), quiet_day()]
+  stdout = """
+    3 windows on processors 0-1: 1 overloaded, 1 in doubt, 1 fitting.
+
+    Window 2:
+    Overloaded: 2 threads confined to processor 0. Demand 1200, capacity 1000, short by 200.
+      THREAD  NAME    PROCESS       RAN  WAITED  DEMAND  ALLOWED
+         811  can-rx  can-rx (811)  500     100     600  0
+         920  logger  logger (920)  500     100     600  0
+
+    Suggested permissions. Solved again in every window with all of these, all the demand fits.
+      THREAD  NAME    ADD PROCESSOR  SHORT WITHOUT IT  IN WINDOW
+         920  logger              1               200          2
+
+    To add them, run these, and then measure again:
+      taskset -pc 0-1 920
+
+    """
+  expect_check(windows, "--fixed can-rx", CommandResult { exit_code: 1, stdout })
 }

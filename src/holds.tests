@@ -94,7 +94,7 @@ test "a thread is held if it isn't the same in every window, or is gone by the l
   expect holds_through([usual, odd, none]) == [:gone, :gone]
 }
 
-test "an older reason comes first, in the windows where it's true" {
+test "being fixed, bound or isolated is said before being gone or changed, where it's true" {
   usual = thread("can-rx")
   expect holds_through([Thread { ..usual, is_bound: true }, usual]) == [:bound, :changed]
   expect holds_through([Thread { ..usual, allowed: listed("2") }, usual, none])
