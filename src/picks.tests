@@ -238,3 +238,47 @@ test "a suggestion has its name from the recording's last window, picked or not"
     stdout,
   })
 }
+
+test "a second pick replaces the first, and a command goes to the last thread with its id"
+    with scenarios {
+  windows: List<Text> = [
+    window("'online':'0-1'", [
+      thread(811, "can-rx", 100, 0, "0-1"),
+      thread(920, "logger", 0, 0, "0"),
+    ]),
+    window("'online':'0-1'", [
+      thread(811, "can-rx", 300, 400, "0"),
+      thread(920, "logger", 300, 200, "0"),
+      thread(940, "gzip", 400, 200, "0"),
+    ]),
+    window("'online':'0-1'", [
+      thread(811, "can-rx", 600, 0, "0"),
+      thread(920, "archiver", 0, 0, "0"),
+    ]),
+  ]
+
+  stdout = """
+    1 of 3 windows (2) on processors 0-1: 1 overloaded, 0 in doubt, 0 fitting.
+
+    Window 2:
+    Overloaded: 3 threads confined to processor 0. Demand 1800, capacity 1000, short by 800.
+      THREAD  NAME    PROCESS       RAN  WAITED  DEMAND  ALLOWED
+         811  can-rx  can-rx (811)  300     400     700  0
+         940  gzip    gzip (940)    400     200     600  0
+         920  logger  logger (920)  300     200     500  0
+
+    Suggested permissions. Solved again in every picked window with all of these, it is still short by 300.
+      THREAD  NAME      ADD PROCESSOR  SHORT WITHOUT IT  IN WINDOW
+         920  archiver              1               800          2
+
+    To add them, run these, and then measure again:
+      taskset -pc 0-1 920
+
+    Window 2:
+    No added permission can meet the remaining 300: 2 threads can't go beyond processor 0.
+      Thread can-rx (811) is not the same in every window.
+      Thread gzip (940) is gone by the last window.
+
+    """
+  expect_check(windows, "--pick 3 --pick 2", CommandResult { exit_code: 1, stdout })
+}
