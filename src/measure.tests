@@ -3,87 +3,11 @@ import random
 import sim
 import system { FakeDisk }
 import server/scenarios { CommandResult, main_host, run_command, start_command, write_file }
-import ./cpus { Cpus }
-import ./main
 import ./model
-
-data FakeThread {
-  id: Int,
-  process_id: Int = 100,
-  name: Text = "worker",
-  flags: Int = 0,
-  started: Int = 10,
-  state: Text = "S",
-  sleeps: Int = 0,
-  ran_ms: Int = 5000,
-  waited_ms: Int = 0,
-  allowed: Text = "0",
-}
-
-fn FakeThread.stat(self) -> Text {
-  "{@id} ({@name}) {@state} 1 1 1 0 -1 {@flags} 0 0 0 0 0 0 0 0 20 0 1 0 {@started} 0 0\n"
-}
-
-fn FakeThread.files(self) -> List<(Text, Text)> {
-  folder = "/proc/{@process_id}/task/{@id}"
-  [
-    ("{folder}/stat", @stat()),
-    ("{folder}/schedstat", "{@ran_ms * 1_000_000} {@waited_ms * 1_000_000} 1\n"),
-    (
-      "{folder}/status",
-      "State:\t{@state}\nCpus_allowed_list:\t{@allowed}\nvoluntary_ctxt_switches:\t{@sleeps}\n",
-    ),
-  ]
-}
-
-fn put(thread: FakeThread) {
-  for (path, contents) in thread.files() { write_file(path, contents) }
-}
-
-fn end(folder: Str) {
-  main_host().edit_disk(disk => {
-    disk.files.retain((path, _) => not path.starts_with("{folder}/"))
-    disk.folders.retain((path, _) => not "{path}/".starts_with("{folder}/"))
-  })
-}
-
-// /proc/stat, once each of these processors has been idle for so many more ticks of 10 ms.
-fn stat_after(idle_ticks: [Int], processors: [Int] = [0, 1, 2, 3]) -> Text {
-  var stat = "cpu  40 0 40 28000 1200 0 0 0 0 0\n"
-  for at, cpu in processors {
-    stat.add("cpu{cpu} 10 0 10 {7000 + idle_ticks[at]} 300 0 0 0 0 0\n")
-  }
-
-  stat + "ctxt 262706\n"
-}
-
-// The machine has four processors, and the process 100. The tool is 900, and started at tick 500.
-// No processor is ever idle, unless the scene says so.
-fn with_machine(scene: fn()) {
-  scenarios.run(main.main, autostart: false, () => {
-    own = FakeThread { id: 900, process_id: 900, name: "too-many", started: 500, state: "R" }
-    put(own)
-    write_file("/proc/self/stat", own.stat())
-    write_file("/proc/stat", stat_after([0, 0, 0, 0]))
-    write_file("/sys/devices/system/cpu/online", "0-3\n")
-    write_file("/sys/devices/system/cpu/isolated", "\n")
-    put(FakeThread { id: 100, name: "sensord" })
-    scene()
-  })
-}
-
-fn run_while(arguments: Str, change: fn()) -> CommandResult {
-  process = start_command(arguments)
-  scenarios.wait(1s)
-  change()
-  exit_code = process.wait_for_exit(1m) else panic("it didn't end")
-  CommandResult { exit_code, stdout: process.stdout(), stderr: process.stderr() }
-}
-
-fn record_while(change: fn()) -> Window { machine.decode(run_while("record", change).stdout) }
-
-fn usages(window: Window) -> List<(Int, Int, Int)> {
-  window.threads.map(thread => (Int(thread.id), Int(thread.ran), Int(thread.waited)))
+import ./proc_files { stat_after }
+import ./staged_linux {
+  FakeThread, Mask, end, line_of, put, record_while, run_series, run_while, usages, windows_in,
+  with_machine,
 }
 
 test "records what each thread did in the window, and leaves itself out" with scenarios {
@@ -266,16 +190,16 @@ fn random_life(edit rng: random.Rng) -> List<Tick> {
 }
 
 // Counts as Linux does, which adds a wait only when it's over.
-fn FakeThread.begin_tick(edit self, life: [Tick], tick: Int) {
+fn begin_tick(edit thread: FakeThread, life: [Tick], tick: Int) {
   (done, next) = (life[tick - 1], life[tick])
-  if done is :running { @ran_ms += 10 }
-  if done is :running and next is :asleep { @sleeps += 1 }
+  if done is :running { thread.ran_ms += 10 }
+  if done is :running and next is :asleep { thread.sleeps += 1 }
   if done is :waiting and next is :running {
     began = (life[..tick].find_last_where(earlier => earlier is not :waiting) else -1) + 1
-    @waited_ms += 10 * (tick - began)
+    thread.waited_ms += 10 * (tick - began)
   }
 
-  @state = if next is :asleep { "S" } else { "R" }
+  thread.state = if next is :asleep { "S" } else { "R" }
 }
 
 test "demand is the part of the window in which the thread really was runnable" (seed: u64)
@@ -285,13 +209,13 @@ test "demand is the part of the window in which the thread really was runnable" 
   life = random_life(edit rng)
   with_machine(() => {
     // The window is the ticks from 300 to 500, and falls a millisecond behind them.
-    for tick in 1..=300 { thread.begin_tick(life, tick) }
+    for tick in 1..=300 { begin_tick(edit thread, life, tick) }
     put(thread)
     process = start_command("record")
     scenarios.wait(9ms)
     for tick in 301..=700 {
       earlier = copy thread
-      thread.begin_tick(life, tick)
+      begin_tick(edit thread, life, tick)
       if thread != earlier { put(thread) }
       scenarios.wait(10ms)
     }
@@ -334,11 +258,6 @@ test "a cpuset's isolated partition is as isolated as processors that were at bo
     expect report.contains("(101) is on isolated processors") and not report.contains("taskset")
   })
 }
-
-// A set of the simulated machine's processors, with a bit for each.
-type Mask = Int where 0 <= it < 16
-
-fn line_of(mask: Int) -> Text { "{Cpus { set: model.set_of(mask) }}\n" }
 
 test "a processor is isolated exactly if Linux lists it so, in either place" (
   at_boot: Mask,
@@ -542,22 +461,6 @@ test "output that can't be written is no verdict" with scenarios {
   })
 }
 
-// Each window's recording starts a line of its own.
-fn windows_in(recording: Str) -> List<Window> {
-  recording.split_text("]}\n").filter(part => part != "").map(part => machine.decode(part + "]}"))
-}
-
-// Makes a change in the middle of each window of 2 seconds.
-fn run_series(command: Str, count: Int, change: fn(Int)) -> CommandResult {
-  run_while(
-    "{command} --count {count}",
-    () => for number in 1..=count {
-      if number > 1 { scenarios.wait(2s) }
-      change(number)
-    },
-  )
-}
-
 test "records each window of a series, with what was done in that one alone" with scenarios {
   sim.set_max_delay(0ms)
   with_machine(() => {
@@ -656,13 +559,13 @@ test "each window's demand is the part of it in which the thread really was runn
   life = random_life(edit rng) + random_life(edit rng)
   with_machine(() => {
     // The windows are 200 ticks each from 300 on, and fall a millisecond behind them.
-    for tick in 1..=300 { thread.begin_tick(life, tick) }
+    for tick in 1..=300 { begin_tick(edit thread, life, tick) }
     put(thread)
     process = start_command("record --count 3")
     scenarios.wait(9ms)
     for tick in 301..=1100 {
       earlier = copy thread
-      thread.begin_tick(life, tick)
+      begin_tick(edit thread, life, tick)
       if thread != earlier { put(thread) }
       scenarios.wait(10ms)
     }
@@ -670,12 +573,12 @@ test "each window's demand is the part of it in which the thread really was runn
     expect process.wait_for_exit(1m) == 0
     for at, window in windows_in(process.stdout()) {
       demand = Int(window.threads[1].demand())
-      end = 500 + 200 * at
-      if life[end..=end + 200].all(tick => tick is :waiting) {
+      last = 500 + 200 * at
+      if life[last..=last + 200].all(tick => tick is :waiting) {
         expect demand == 1000
       } else {
         // Each of its ends may be out by a hundredth of the window, and by one tick of running.
-        expect (demand - 5 * life[end - 200..end].count(tick => tick is not :asleep)).abs() <= 15
+        expect (demand - 5 * life[last - 200..last].count(tick => tick is not :asleep)).abs() <= 15
       }
     }
   })

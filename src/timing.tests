@@ -1,6 +1,6 @@
 // These tests measure a simulated Linux, where it matters just when each thread is read.
 import random
-import ./linux {
+import ./timed_linux {
   Life, Pause, Spell, measure_among, never_ever, process, repeated, sleepers, working,
 }
 import ./machine { Window }

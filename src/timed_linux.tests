@@ -4,6 +4,7 @@ import sim
 import system { At, FileTime, Fs, Stat }
 import ./machine { Window }
 import ./measure
+import ./proc_files
 
 const read_time = 10        // For each file. A listing takes 1 for each thread.
 const start_tick = 100_000  // When the tool started, in ticks since boot.
@@ -55,19 +56,13 @@ fn Life.file(self, name: Str, now: Int) -> Text? {
   var state = if @spells.any(spell => spell.woke <= now < spell.slept) { "R" } else { "S" }
   if now >= @died { state = "Z" }
   match name {
-    "stat" => {
-      started = start_tick + @born.floor_div(10_000)
-      "{@id} (t{@id}) {state} 1 1 1 0 -1 0 0 0 0 0 0 0 0 0 20 0 1 0 {started} 0 0\n"
-    }
-    "status" => {
-      sleeps = @spells.count(spell => spell.slept <= now)
-      "State:\t{state}\nCpus_allowed_list:\t1\nvoluntary_ctxt_switches:\t{sleeps}\n"
-    }
+    "stat" => proc_files.stat(@id, "t{@id}", state, started: start_tick + @born.floor_div(10_000))
+    "status" => proc_files.status(state, "1", sleeps: @spells.count(spell => spell.slept <= now))
     "schedstat" => {
       // Linux adds a wait only when it's over.
       waited =
         @spells.sum(spell => if spell.ran_from <= now { spell.ran_from - spell.woke } else { 0 })
-      "{1000 * @running_time(@born, now) + 1} {1000 * waited} 1\n"
+      proc_files.schedstat(1000 * @running_time(@born, now) + 1, 1000 * waited)
     }
     "cgroup" => ""
     else => none
@@ -121,7 +116,7 @@ fn Linux.file(edit self, path: [Text]) -> Text? {
     ["proc", "stat"] => {
       @edges.push(now)
       idle = 100_000_000 + now - @lives.sum(life => life.running_time(0, now))
-      "cpu1 0 0 0 {idle / 10_000} 0\n"
+      proc_files.stat_after([idle / 10_000], processors: [1])
     }
     [.., "online"] => "1\n"
     [.., "isolated"] => "\n"
