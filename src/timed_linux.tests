@@ -183,3 +183,11 @@ pub fn measure_among(
 
   Measured { windows: measured.windows, edges: linux.edges.last_items(count + 1).map(at => at) }
 }
+
+pub fn demand_of(window: Window, id: Int) -> Int {
+  window.threads.sum(thread => if thread.id == id { Int(thread.demand()) } else { 0 })
+}
+
+// A wait that crosses an end of the window may be out by a hundredth of the window, and 2,000
+// threads take 2 ms to list, which is another.
+pub const tolerance = 25
