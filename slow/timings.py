@@ -8,20 +8,20 @@ import sys
 import time
 
 sys.path.insert(0, str(pathlib.Path(__file__).resolve().parent.parent / "test"))
-from recordings import check_series, confirm_relief, confirm_series_relief
+from recordings import check_series, confirm_relief
 from recordings import overlapping, runs, scattered, series, thread
 
 
 def timed(title, threads, cpu_count, seconds):
     start = time.monotonic()
-    added = confirm_relief(threads, cpu_count, seconds=3 * seconds)
+    added = confirm_relief([threads], cpu_count, seconds=3 * seconds)
     took = time.monotonic() - start
     print(f"{len(threads)} threads, {title}: {added} suggestions in {took:.1f} s", flush=True)
 
 
 def timed_series(title, windows, cpu_count, seconds):
     start = time.monotonic()
-    added = confirm_series_relief(windows, cpu_count, seconds=3 * seconds)
+    added = confirm_relief(windows, cpu_count, seconds=3 * seconds)
     took = time.monotonic() - start
     print(f"600 windows, {title}: {added} suggestions in {took:.1f} s", flush=True)
 

@@ -128,37 +128,8 @@ fn begin_tick(edit thread: FakeThread, life: [Tick], tick: Int) {
   thread.state = if next is :asleep { "S" } else { "R" }
 }
 
-test "demand is the part of the window in which the thread really was runnable" (seed: u64)
-    with scenarios {
-  sim.set_max_delay(0ms)
-  var rng = random.new(seed), thread = FakeThread { id: 101 }
-  life = random_life(edit rng)
-  with_machine(() => {
-    // The window is the ticks from 300 to 500, and falls a millisecond behind them.
-    for tick in 1..=300 { begin_tick(edit thread, life, tick) }
-    put(thread)
-    process = start_command("record")
-    scenarios.wait(9ms)
-    for tick in 301..=700 {
-      earlier = copy thread
-      begin_tick(edit thread, life, tick)
-      if thread != earlier { put(thread) }
-      scenarios.wait(10ms)
-    }
-
-    expect process.wait_for_exit(1m) == 0
-    demand = Int(machine.decode(process.stdout()).threads[1].demand())
-    if life[500..=700].all(tick => tick is :waiting) {
-      expect demand == 1000  // It's starved, and nothing shows since when.
-    } else {
-      // It may be out by a hundredth of the window, and by one tick of running.
-      expect (demand - 5 * life[300..500].count(tick => tick is not :asleep)).abs() <= 15
-    }
-  })
-}
-
-test "each window's demand is the part of it in which the thread really was runnable" (seed: u64)
-    with scenarios {
+// Each window's demand is the part of it in which a random thread really was runnable.
+fn expect_true_demand(seed: u64, count: Int) {
   sim.set_max_delay(0ms)
   var rng = random.new(seed), thread = FakeThread { id: 101 }
   life = random_life(edit rng) + random_life(edit rng)
@@ -166,9 +137,9 @@ test "each window's demand is the part of it in which the thread really was runn
     // The windows are 200 ticks each from 300 on, and fall a millisecond behind them.
     for tick in 1..=300 { begin_tick(edit thread, life, tick) }
     put(thread)
-    process = start_command("record --count 3")
+    process = start_command("record --count {count}")
     scenarios.wait(9ms)
-    for tick in 301..=1100 {
+    for tick in 301..=500 + 200 * count {
       earlier = copy thread
       begin_tick(edit thread, life, tick)
       if thread != earlier { put(thread) }
@@ -176,15 +147,27 @@ test "each window's demand is the part of it in which the thread really was runn
     }
 
     expect process.wait_for_exit(1m) == 0
-    for at, window in windows_in(process.stdout()) {
+    windows = windows_in(process.stdout())
+    expect windows.size == count
+    for at, window in windows {
       demand = Int(window.threads[1].demand())
       last = 500 + 200 * at
       if life[last..=last + 200].all(tick => tick is :waiting) {
-        expect demand == 1000
+        expect demand == 1000  // It's starved, and nothing shows since when.
       } else {
         // Each of its ends may be out by a hundredth of the window, and by one tick of running.
         expect (demand - 5 * life[last - 200..last].count(tick => tick is not :asleep)).abs() <= 15
       }
     }
   })
+}
+
+test "demand is the time that the thread really was runnable, in one window" (seed: u64)
+    with scenarios {
+  expect_true_demand(seed, 1)
+}
+
+test "demand is the time that the thread really was runnable, in a series" (seed: u64)
+    with scenarios {
+  expect_true_demand(seed, 3)
 }

@@ -2,7 +2,7 @@
 """Checks large recordings, and confirms from the report's own text that what it says is true."""
 import random
 
-from recordings import check, check_series, confirm_relief, confirm_series_relief
+from recordings import check, check_series, confirm_relief
 from recordings import overlapping, runs, scattered, series, thread
 
 # 20,000 threads in overlapping sets on half of 256 processors, with some of them fixed.
@@ -13,14 +13,14 @@ for id in range(1, 20_001):
     allowed = "0-255" if id % 4 == 0 else f"{first}-{first + rng.randrange(8)}"
     demand = rng.choice([0, 0, 1, 2, 5, rng.randrange(90)])
     threads[id] = thread(id, demand, allowed, "sensor" if id % 5 == 0 else "worker")
-confirm_relief(threads, 256, "--fixed", "sensor")
+confirm_relief([threads], 256, "--fixed", "sensor")
 
 # Long plans for overlapping sets. slow/timings.py has these at ten times the size.
-assert confirm_relief(overlapping(2000, 50, runs(4, among=32)), 64) > 300
-assert confirm_relief(overlapping(2000, 50, scattered(4, among=32)), 64) > 300
+assert confirm_relief([overlapping(2000, 50, runs(4, among=32))], 64) > 300
+assert confirm_relief([overlapping(2000, 50, scattered(4, among=32))], 64) > 300
 
 # A pile on one processor, which takes a suggestion for nearly every thread.
-confirm_relief({id: thread(id, 1000, "0") for id in range(1, 501)}, 8192)
+confirm_relief([{id: thread(id, 1000, "0") for id in range(1, 501)}], 8192)
 
 # The most threads that Linux can have would take too long here, so this has a twentieth.
 result = check({id: thread(id, 1000, "0-3") for id in range(1, 210_001)}, 4)
@@ -37,7 +37,7 @@ assert result.returncode == 2 and first.endswith("crowding processors 0-8191."),
 assert [int(line.split()[3]) for line in others] == sorted(threads)
 
 # 600 windows of 500 threads, with a burst in every tenth.
-assert confirm_series_relief(series(lambda at: 20 if at % 10 else 40, runs(4, among=8)), 16) > 50
+assert confirm_relief(series(lambda at: 20 if at % 10 else 40, runs(4, among=8)), 16) > 50
 
 # A long series, in which each window has a thread of its own that crowds the one that lasts.
 windows = [{1: thread(1, 600, "0"), id: thread(id, 600, "0")} for id in range(2, 100_002)]

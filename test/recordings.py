@@ -28,38 +28,29 @@ def expand(cpus):
     return {cpu for ends in ranges for cpu in range(int(ends[0]), int(ends[-1]) + 1)}
 
 
-def confirm_relief(threads, cpu_count, *options, seconds=50):
-    """Returns how many permissions the commands add."""
-    result = check(threads, cpu_count, *options, seconds=seconds)
-    assert result.returncode == 1, result.stderr
-    groups = [part for part in result.stdout.split("\n\n") if part.startswith("Overloaded")]
-    assert groups
-    for group in groups:
-        heading, _, *rows = group.splitlines()
-        members = [threads[id] for id in {int(row.split()[0]) for row in rows}]
+def confirm_groups(windows, report):
+    """Each group has to ask for more than its threads' processors have, in its own window."""
+    groups = re.findall(r"^(?:Window (\d+).*\n)?(Overloaded.*)\n.*\n((?:.+\n)+)", report, re.M)
+    assert groups and len(groups) == report.count("Overloaded")
+    for number, heading, rows in groups:
+        threads = windows[int(number or 1) - 1]
+        members = [threads[id] for id in {int(row.split()[0]) for row in rows.splitlines()}]
         demand = sum(member["ran"] for member in members)
         capacity = 1000 * len(set().union(*(expand(member["allowed"]) for member in members)))
         assert demand > capacity and f"Demand {demand}, capacity {capacity}," in heading, heading
 
+
+def confirm_relief(windows, cpu_count, *options, seconds=50):
+    """Every window has to fit once the commands are run. Returns how many permissions they add."""
+    result = check_series(windows, cpu_count, *options, seconds=seconds)
+    assert result.returncode == 1 and "all the demand fits" in result.stdout, result.stderr
+    confirm_groups(windows, result.stdout)
+
     added = 0
     for cpus, id in re.findall(r"taskset -pc (\S+) (\d+)", result.stdout):
-        widened = threads[int(id)]
+        widened = windows[-1][int(id)]
         assert widened["name"] != "sensor" and expand(cpus) > expand(widened["allowed"])
         added += len(expand(cpus) - expand(widened["allowed"]))
-        widened["allowed"] = cpus
-    assert check(threads, cpu_count).returncode == 0
-    return added
-
-
-def confirm_series_relief(windows, cpu_count, seconds=50):
-    """Every window has to fit once the commands are run. Returns how many permissions they add."""
-    result = check_series(windows, cpu_count, seconds=seconds)
-    assert result.returncode == 1 and "all the demand fits" in result.stdout, result.stderr
-    added = 0
-    for cpus, id in re.findall(r"taskset -pc (\S+) (\d+)", result.stdout):
-        before = expand(windows[-1][int(id)]["allowed"])
-        assert expand(cpus) > before
-        added += len(expand(cpus) - before)
         for threads in windows:
             threads[int(id)]["allowed"] = cpus
     assert check_series(windows, cpu_count).returncode == 0
