@@ -54,13 +54,12 @@ each starting where the last ended, and judges every one.
 2. Record the series and check it, or pass `--window` and `--count` straight to `check`.
 3. Run the commands, and measure again in the same way.
 
-Here the logger was at work at the start, after 5 seconds, and again at the end:
+In this series, the logger was at work at the start and again at the end:
 
-    $ out/too-many record --window 500ms --count 20 > run.json
-    $ out/too-many check --from run.json --fixed reader
-    20 windows on processors 0-3: 6 overloaded, 0 in doubt, 14 fitting.
+    $ out/too-many check --from examples/logger-bursts.json --fixed reader
+    6 windows on processors 0-3: 3 overloaded, 0 in doubt, 3 fitting.
 
-    Window 1 (also 2,10-12,20):
+    Window 1 (also 2,6):
     Overloaded: 2 threads confined to processor 1. Demand 1968, capacity 1000, short by 968.
       THREAD  NAME    PROCESS        RAN  WAITED  DEMAND  ALLOWED
         5861  logger  logger (5861)  510     490    1000  1
@@ -68,10 +67,10 @@ Here the logger was at work at the start, after 5 seconds, and again at the end:
 
     Suggested permissions. Solved again in every window with all of these, all the demand fits.
       THREAD  NAME    ADD PROCESSOR  SHORT WITHOUT IT  IN WINDOW
-        5861  logger              2               968          1
+        5861  logger              0               968          1
 
     To add them, run these, and then measure again:
-      taskset -pc 1-2 5861
+      taskset -pc 0-1 5861
 
 The exit code is 1 if any window is overloaded, or else 2 if any is in doubt, and 0 only if all fit.
 A group is shown once, from the window where it's worst, and the heading lists the others in which
@@ -91,9 +90,10 @@ To leave out windows that you don't care about, such as those in which the rig w
 the others with `--pick`. The list is written like processors, as in `3-20` or `2,5-7`, and it needs
 `--from`.
 
-    $ out/too-many check --from run.json --fixed reader --pick 3-19
-    17 of 20 windows (3-19) on processors 0-3: 3 overloaded, 0 in doubt, 14 fitting.
-    ...
+    $ out/too-many check --from examples/logger-bursts.json --pick 3-5
+    3 of 6 windows (3-5) on processors 0-3: 0 overloaded, 0 in doubt, 3 fitting.
+
+    Fits: every thread's demand can be met on the processors it may use.
 
 The counts, the groups, doubt, what the plan relieves and the exit code then come from those windows
 alone, so "Fits" says nothing of the rest. Windows keep their numbers. The commands still have to be
