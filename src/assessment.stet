@@ -1,7 +1,7 @@
 // What one window shows when it's taken alone, before any permission is added.
 import ./allocation { Crowd, Need, excess, is_confined }
 import ./doubts { Doubts }
-import ./machine { Window, Thread }
+import ./machine { Thread, Window }
 import ./solver { Solution, is_solution }
 
 // `busy` has the threads that have any demand. The other fields refer to them by position.

@@ -5,7 +5,7 @@ import ./cpus { Cpus }
 import ./edges { Edge }
 import ./fates
 import ./linux_files { Error }
-import ./machine { Id, Window, Thread }
+import ./machine { Id, Thread, Window }
 import ./readings { Counter, Idle, Usage }
 
 // The window began no earlier than the tick `opened`.

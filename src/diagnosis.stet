@@ -4,15 +4,15 @@ part proofs/diagnosis
 import ./allocation { excess, is_confined }
 import ./assessment { Assessment, Verdict }
 import ./holds { History }
-import ./machine { Window, Thread }
+import ./machine { Thread, Window }
 import ./picks { Place }
 import ./relief { Grant, Plan }
 import ./series { Series, WindowNumber }
 import ./taskset
 
-// `picked` has the numbers of the windows that were judged. `alone`, `planned` and
-// the plan know each of those by its place in `picked`. `planned` is what the plan was made from.
-// `history` and `commands` go by the whole series, so that the commands are safe to run after it.
+// `picked` has the numbers of the windows that were judged. `alone`, `planned` and the plan know
+// each of those by its place in `picked`. `planned` is what the plan was made from. `history` and
+// `commands` go by the whole series, so that the commands are safe to run after it.
 pub data Diagnosis {
   picked: List<WindowNumber>,
   alone: List<Assessment>,

@@ -1,5 +1,5 @@
 // Signs that a machine may be dropping work, even if its threads' demand fits.
-import ./machine { Window, Thread }
+import ./machine { Thread, Window }
 
 const notable = 100  // This much uncounted work, or waiting, is more than noise.
 const nearly_full = 900

@@ -1,7 +1,7 @@
 // Which threads have to stay where they are, and where the others could go.
 import bitset { BitSet }
 import ./cpus
-import ./machine { Id, Window, Thread }
+import ./machine { Id, Thread, Window }
 import ./series { Series }
 
 const kernel_name_bytes = 15  // Linux keeps this much of a thread's name.

@@ -163,7 +163,7 @@ Linux is Fs {
   forward begin, write, list_with_stat, prefetch, mkdir, mkdir_above, rename, remove
 }
 
-// The window at each position ended at the next of `edges`.
+// `windows[at]` ran from `edges[at]` to `edges[at + 1]`.
 pub data Measured { windows: List<Window>, edges: List<Int> }
 
 pub fn measure_among(
