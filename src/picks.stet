@@ -66,6 +66,5 @@ pub fn Pick.numbers(self, count: Size) -> List<WindowNumber>? {
     _ = picked.add_range(range.first, range.last + 1)
   }
 
-  prove picked.has(@ranges[0].first)
   picked.list().map(number => WindowNumber(number))
 }

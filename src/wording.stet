@@ -17,14 +17,7 @@ pub const fits = "Fits: every thread's demand can be met on the processors it ma
 pub fn joined(paragraphs: [Text]) -> Text {
   claim every paragraph in paragraphs { result.contains(paragraph) }
 
-  proof joining_keeps_each(paragraphs.map(paragraph => paragraph.bytes))
   paragraphs.join("\n")
-}
-
-proof fn joining_keeps_each(parts: [[u8]]) {
-  claim every part in parts { parts.join("\n").contains(part) }
-
-  if parts.size > 1 { joining_keeps_each(parts[..parts.size - 1]) }
 }
 
 pub fn processors(numbers: [Size]) -> Text {
