@@ -52,6 +52,8 @@ id or the name of a thread or a process, or the start of a name, as in `'can-*'`
 Nor does the tool widen a thread that the kernel has bound, or that has only isolated processors. It
 never suggests a processor that's offline, isolated or outside the thread's cpuset.
 
+The tool reads only /proc, /sys and any recordings that you name.
+
 ## When it says "No verdict"
 
 If the demand fits but something is in doubt, one or more of these lines take the place of "Fits", in
